@@ -1,0 +1,74 @@
+// Closing a run on a known mark: its error, whether that's acceptable, and the corrections.
+import ./route { back_minus_fore }
+import ./sight { Setup }
+import ./tolerance { Tolerance, is_within }
+import ./units { Units, fine_per_thousandth }
+
+// `error` is the measured height less the known one, in thousandths. `allowance` and the
+// corrections, one for each setup, are fine numbers. A run that fails has no corrections at all.
+pub type Closure {
+  pub readonly error: Int,
+  pub readonly allowance: Int,
+  pub readonly corrections: List<Int>?,
+}
+  claim (@corrections is not none) == (-@allowance <= @error * 10 <= @allowance)
+  claim if @corrections is some(corrections) { corrections.sum() + @error * 10 == 0 }
+
+pub fn Closure.passes(self) -> Bool { @corrections is not none }
+
+// The distance along the route, from its upper and lower wires.
+pub spec fn distance_along(setups: [Setup]) -> Int {
+  setups.sum(s => s.back.upper - s.back.lower + s.fore.upper - s.fore.lower)
+}
+
+// Each setup's share is less than one step from its exact part of the total.
+pub spec fn is_in_proportion(shares: [Int], total: Int, setups: [Setup]) -> Bool {
+  whole = distance_along(setups)
+  shares.size == setups.size and every i in 0..setups.size {
+    -whole < shares[i] * whole - total * setups[i].length() < whole
+  }
+}
+
+// Judges a route that should have risen by `known_rise`.
+pub fn close(setups: [Setup], known_rise: Int, tolerance: Tolerance, units: Units) -> Closure {
+  require setups.size > 0
+  claim result.error == back_minus_fore(setups) - known_rise
+  claim result.passes() == is_within(result.error, tolerance, units, distance_along(setups))
+  claim if result.corrections is some(shares) {
+    is_in_proportion(shares, -result.error * 10, setups)
+  }
+
+  error = route.back_total(setups) - route.fore_total(setups) - known_rise
+  allowance = tolerance.allowance(units, route.length(setups))
+  fine_error = error * fine_per_thousandth
+  if fine_error.abs() > allowance { return Closure { error, allowance, corrections: none } }
+
+  Closure { error, allowance, corrections: spread(-fine_error, setups) }
+}
+
+// Shares out `total` by distance. What's rounded off one share is carried into the next, so
+// rounding never builds up along the route.
+fn spread(total: Int, setups: [Setup]) -> List<Int> {
+  require setups.size > 0
+  claim result.sum() == total
+  claim is_in_proportion(result, total, setups)
+
+  // No setup is corrected the wrong way, or by more than the whole error.
+  claim every share in result { min(total, 0) <= share <= max(total, 0) }
+
+  whole = route.length(setups)
+  var shares = List<Int>(), carry = whole / 2  // Starting at a half rounds to the nearest.
+  for at, setup in setups {
+    invariant 0 <= carry < whole and shares.size == at
+    invariant shares.sum() * whole + carry == total * distance_along(setups[..at]) + whole / 2
+    invariant every i in 0..at {
+      -whole < shares[i] * whole - total * setups[i].length() < whole
+    }
+
+    due = total * setup.length() + carry
+    shares.push(due.floor_div(whole))
+    carry = due.floor_mod(whole)
+  }
+
+  shares
+}
