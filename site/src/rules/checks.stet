@@ -1,0 +1,89 @@
+// What's checked while the level still stands, when a mistake costs only another look.
+import json { Json }
+import ./sight { Reading, Setup, Sight }
+import ./units { Units }
+
+// A distance comes from two readings, so it has the same range.
+pub type Distance = Reading
+
+pub data Limits {
+  wire_gap: Reading,
+  rod_length: Reading,
+  lowest_reading: Reading,  // Warm air near the ground bends a line of sight.
+  longest_sight: Distance,
+  setup_imbalance: Distance,
+  run_imbalance: Distance,
+}
+
+pub Limits is Json
+
+pub fn Limits.usual(units: Units) -> Limits {
+  match units {
+    :meters => Limits {
+      wire_gap: 3,
+      rod_length: 5_000,
+      lowest_reading: 300,
+      longest_sight: 700,
+      setup_imbalance: 100,
+      run_imbalance: 100,
+    }
+    :feet => Limits {
+      wire_gap: 10,
+      rod_length: 16_000,
+      lowest_reading: 1_000,
+      longest_sight: 2_300,
+      setup_imbalance: 330,
+      run_imbalance: 330,
+    }
+  }
+}
+
+// Each holds the figure that broke its limit.
+pub type Concern =
+  | wires_disagree(gap: Int)
+  | off_the_rod(upper: Int)
+  | too_low(lower: Int)
+  | too_far(distance: Int)
+  | setup_uneven(imbalance: Int)
+  | run_uneven(imbalance: Int)
+
+pub fn of_sight(sight: Sight, limits: Limits) -> List<Concern> {
+  claim result.is_empty()
+    == (-limits.wire_gap <= sight.upper + sight.lower - 2 * sight.middle <= limits.wire_gap
+      and limits.lowest_reading <= sight.lower
+      and sight.upper <= limits.rod_length
+      and sight.upper - sight.lower <= limits.longest_sight)
+
+  var found = List<Concern>()
+  if sight.wire_gap() > limits.wire_gap { found.push(:wires_disagree(sight.wire_gap())) }
+  if sight.upper > limits.rod_length { found.push(:off_the_rod(sight.upper)) }
+  if sight.lower < limits.lowest_reading { found.push(:too_low(sight.lower)) }
+  if sight.distance() > limits.longest_sight { found.push(:too_far(sight.distance())) }
+  found
+}
+
+// If one wire of a sound sight is keyed wrongly, by more than twice the wires' limit, it's caught.
+pub proof fn one_wrong_wire_is_caught(called: Sight, keyed: Sight, limits: Limits) {
+  spec upper = keyed.upper - called.upper
+  spec middle = keyed.middle - called.middle
+  spec lower = keyed.lower - called.lower
+
+  require called.wire_gap() <= limits.wire_gap
+  require (upper, middle) == (0, 0) or (upper, lower) == (0, 0) or (middle, lower) == (0, 0)
+  require (upper + middle + lower).abs() > 2 * limits.wire_gap
+
+  claim not of_sight(keyed, limits).is_empty()
+}
+
+// `before` is the imbalance of the run up to this setup. A setup that leaves a lopsided run no
+// worse than it found it isn't blamed for it.
+pub fn of_balance(setup: Setup, before: Int, limits: Limits) -> List<Concern> {
+  var found = List<Concern>()
+  if setup.imbalance().abs() > limits.setup_imbalance {
+    found.push(:setup_uneven(setup.imbalance()))
+  }
+
+  after = before + setup.imbalance()
+  if after.abs() > max(limits.run_imbalance, before.abs()) { found.push(:run_uneven(after)) }
+  found
+}

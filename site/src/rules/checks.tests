@@ -1,0 +1,32 @@
+import ./helpers { sight_at }
+
+const usual = Limits.usual(:meters)
+
+fn wires(upper: Reading, middle: Reading, lower: Reading) -> List<Concern> {
+  of_sight(Sight { upper, middle, lower }, usual)
+}
+
+fn balance(back: Int, fore: Int, before: Int) -> List<Concern> {
+  of_balance(Setup { back: sight_at(1500, back), fore: sight_at(1500, fore) }, before, usual)
+}
+
+test "a sight at each limit passes, and one just past it doesn't" {
+  expect wires(1703, 1500, 1300) == [] and wires(1704, 1500, 1300) == [:wires_disagree(4)]
+  expect wires(5000, 4800, 4600) == [] and wires(5001, 4800, 4600) == [:off_the_rod(5001)]
+  expect wires(700, 500, 300) == [] and wires(700, 500, 299) == [:too_low(299)]
+  expect wires(1850, 1500, 1150) == [] and wires(1851, 1500, 1150) == [:too_far(701)]
+}
+
+test "a setup may be uneven up to its limit, either way" {
+  expect balance(400, 300, 0) == [] and balance(300, 400, 0) == []
+  expect balance(300, 401, 50) == [:setup_uneven(-101)]
+}
+
+test "small imbalances that add up are caught" {
+  expect balance(400, 350, 50) == [] and balance(400, 350, 51) == [:run_uneven(101)]
+  expect balance(350, 400, -51) == [:run_uneven(-101)]
+}
+
+test "a setup that begins to mend a lopsided run isn't blamed for it" {
+  expect balance(300, 350, 400) == []
+}
