@@ -1,0 +1,118 @@
+// A run's points, as the book, the drawing and the spreadsheet show them. The brief's three rules
+// are claimed here, about the very figures that those are given.
+import ./checks { Concern }
+import ./closing { distance_along }
+import ./route { back_minus_fore }
+import ./run { Run }
+import ./sight { Setup }
+import ./tolerance { is_within }
+import ./units { fine_per_thousandth }
+
+// Both are fine numbers. `correction` is for the one setup that led to the point, and `height` has
+// all the corrections so far.
+pub data Adjusted { correction: Int, height: Int }
+
+pub fn heights(run: Run) -> List<Int> {
+  claim result.size == run.setups.size + 1
+  claim every i in 0..result.size {
+    result[i] - run.plan.start.height == back_minus_fore(run.setups[..i])
+  }
+
+  route.heights(run.plan.start.height, run.setups)
+}
+
+spec fn known_end(run: Run) -> Int? {
+  match run.stage {
+    :closed(:at_start) => run.plan.start.height
+    :closed(:at_mark(mark)) => mark.height
+    else => none
+  }
+}
+
+spec fn is_acceptable(run: Run) -> Bool {
+  known = known_end(run) else return false
+  error = run.plan.start.height + back_minus_fore(run.setups) - known
+  is_within(error, run.plan.tolerance, run.plan.units, distance_along(run.setups))
+}
+
+pub fn adjusted(run: Run) -> List<Adjusted>? {
+  // A run is adjusted exactly when it's closed, and within the tolerance that was entered.
+  claim (result is not none) == is_acceptable(run)
+
+  // Both marks keep their known heights.
+  claim if result is some(points) and known_end(run) is some(known) {
+    points.size == run.setups.size + 1
+      and points[0].height == run.plan.start.height * 10
+      and points[run.setups.size].height == known * 10
+  }
+
+  // From one point to the next, the height changes by the measured rise plus a correction, which
+  // is that setup's share of the error by distance.
+  claim if result is some(points) and known_end(run) is some(known) {
+    error = run.plan.start.height + back_minus_fore(run.setups) - known
+    whole = distance_along(run.setups)
+    every i, setup in run.setups {
+      points[i + 1].height - points[i].height == setup.rise() * 10 + points[i + 1].correction
+        and -whole < points[i + 1].correction * whole + error * 10 * setup.length() < whole
+    }
+  }
+
+  corrections = try (try run.closure()).corrections
+  start = run.plan.start.height * fine_per_thousandth
+  var points: List<Adjusted> = [Adjusted { correction: 0, height: start }]
+  for at, setup in run.setups {
+    invariant points.size == at + 1 and points[0].height == start
+    invariant points[at].height
+      == start + back_minus_fore(run.setups[..at]) * 10 + corrections[..at].sum()
+    invariant every i in 0..at {
+      points[i + 1].correction == corrections[i]
+        and points[i + 1].height - points[i].height == run.setups[i].rise() * 10 + corrections[i]
+    }
+
+    height = points[at].height + setup.rise() * fine_per_thousandth + corrections[at]
+    points.push(Adjusted { correction: corrections[at], height })
+  }
+
+  points
+}
+
+// `setup` is the one that led here, so the starting mark has none. `concerns` are that setup's.
+pub data Point {
+  key number: Int,
+  name: Text,
+  distance: Int,
+  height: Int,
+  adjusted: Adjusted?,
+  setup: Setup?,
+  concerns: List<Concern>,
+}
+
+pub fn of(run: Run) -> List<Point> {
+  adjustments = adjusted(run) else []
+  limits = run.plan.limits
+  var points = List<Point>(), distance = 0, imbalance = 0
+  for number, height in heights(run) {
+    setup = run.setups.get(number - 1)
+    var concerns = List<Concern>()
+    if setup is some(it) {
+      concerns = checks.of_sight(it.back, limits)
+        + checks.of_sight(it.fore, limits)
+        + checks.of_balance(it, imbalance, limits)
+      distance += it.length()
+      imbalance += it.imbalance()
+    }
+
+    name = run.point_name(number)
+    points.push(Point {
+      number,
+      name,
+      distance,
+      height,
+      adjusted: adjustments.get(number),
+      setup,
+      concerns,
+    })
+  }
+
+  points
+}
