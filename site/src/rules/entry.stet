@@ -1,0 +1,112 @@
+// What has been keyed for one sight. A reading always has three decimals, so the point can be left
+// out: 1432 is 1.432. The entry moves on to the next wire as soon as a reading is complete.
+import ./sight { Reading, Sight }
+
+const decimals = 3
+
+pub table Wire | label: Str {
+  upper        | "Upper"
+  middle       | "Middle"
+  lower        | "Lower"
+}
+
+pub type Digit = Int where 0 <= it <= 9
+
+// `next` fills up a short reading with zeros. After `select`, typing replaces that wire's reading.
+pub type Key = digit(Digit) | point | backspace | next | select(Wire)
+
+pub type Entry {
+  typed: [Text; 3] = ["", "", ""],
+  pub readonly wire: Wire = :upper,
+  pub readonly is_replacing: Bool = false,
+}
+
+pub fn Entry.new() -> Entry { Entry {} }
+
+pub fn Entry.of(sight: Sight) -> Entry {
+  Entry {
+    typed: [keys_for(sight.upper), keys_for(sight.middle), keys_for(sight.lower)],
+    wire: :lower,
+  }
+}
+
+fn keys_for(reading: Reading) -> Text {
+  if reading < 10_000 { return reading.zero_pad(decimals + 1) }
+  "{reading / 1000}.{(reading % 1000).zero_pad(decimals)}"
+}
+
+// The digits before and after the point, which follows the first digit unless it was typed.
+fn split(typed: Str) -> (Str, Str) {
+  if typed.cut('.') is (whole, some(fraction)) { return (whole, fraction) }
+  at = min(typed.size, 1)
+  (typed[..at], typed[at..])
+}
+
+fn is_complete(typed: Str) -> Bool { split(typed).1.size == decimals }
+
+pub fn Entry.is_empty(self) -> Bool { @typed.all(typed => typed.is_empty()) }
+
+// A wire's digits so far, with a dash for each one that's still to come.
+pub fn Entry.shown(self, wire: Wire) -> Text {
+  (whole, fraction) = split(@typed[Int(wire)])
+  "{if whole.is_empty() { "–" } else { whole }}.{fraction}{"–".repeat(decimals - fraction.size)}"
+}
+
+pub fn Entry.reading(self, wire: Wire) -> Reading? {
+  typed = @typed[Int(wire)]
+  if not is_complete(typed) { return none }
+  Reading.of(try typed.replace(".", "").parse_digits(10))
+}
+
+pub fn Entry.readings(self) -> (Reading, Reading, Reading)? {
+  (try @reading(:upper), try @reading(:middle), try @reading(:lower))
+}
+
+// It's none until all three wires are complete and in order.
+pub fn Entry.sight(self) -> Sight? {
+  (upper, middle, lower) = try @readings()
+  Sight.from_wires(upper, middle, lower)
+}
+
+pub fn Entry.press(edit self, key: Key) {
+  match key {
+    :digit(digit) => @add_digit(digit)
+    :point => @add_point()
+    :backspace => @erase()
+    :next => @fill_with_zeros()
+    :select(wire) => @wire = wire
+  }
+
+  @is_replacing = key is :select(_)
+}
+
+fn Entry.add_digit(edit self, digit: Digit) {
+  edit typed = @typed[Int(@wire)]
+  if @is_replacing { typed.clear() }
+  if is_complete(typed) { return }
+  typed.add("{digit}")
+  if is_complete(typed) { @move_on() }
+}
+
+fn Entry.add_point(edit self) {
+  edit typed = @typed[Int(@wire)]
+  if @is_replacing or typed.is_empty() { typed = "0" }
+  if typed.size <= 2 and not typed.has('.') { typed.add(".") }
+}
+
+fn Entry.erase(edit self) {
+  if @typed[Int(@wire)].is_empty() { @wire = Wire.all.get(Int(@wire) - 1) else return }
+  edit typed = @typed[Int(@wire)]
+  typed.truncate(max(typed.size - 1, 0))
+}
+
+fn Entry.fill_with_zeros(edit self) {
+  edit typed = @typed[Int(@wire)]
+  if typed.is_empty() { return }
+  while not is_complete(typed) { typed.add("0") }
+  @move_on()
+}
+
+fn Entry.move_on(edit self) {
+  @wire = Wire.all.first_where(wire => @reading(wire) is none) else return
+}

@@ -1,0 +1,54 @@
+// Besides the digits and the point, < is Backspace, > is Next, and U, M and L pick a wire.
+fn keyed(keys: Str) -> Text {
+  var entry = Entry()
+  for key in keys.bytes {
+    entry.press(match key {
+      '.' => :point
+      '<' => :backspace
+      '>' => :next
+      'U' => :select(:upper)
+      'M' => :select(:middle)
+      'L' => :select(:lower)
+      else => :digit(key - '0')
+    })
+  }
+
+  Wire.all.map(wire => entry.shown(wire)).join(" ")
+}
+
+test "twelve digits are a sight, with or without points and Next" {
+  keys = each("174215231304", "1.7421.5231.304", "1742>1523>1304>", "174215231304999")
+  expect keyed(keys) == "1.742 1.523 1.304"
+}
+
+test "a point makes room for two whole digits, or none" {
+  expect keyed("12.345.98714") == "12.345 0.987 1.4––"
+  expect keyed("1..4.3.2") == "1.432 –.––– –.–––"
+  expect keyed("143.2") == "1.432 –.––– –.–––"
+}
+
+test "only Next fills a short reading with zeros" {
+  expect keyed("2>18>1.6>") == "2.000 1.800 1.600"
+  expect keyed("17M1523") == "1.7–– 1.523 –.–––"
+}
+
+test "Backspace reaches back into the wire before" {
+  expect keyed("1742<3") == "1.743 –.––– –.–––"
+  expect keyed("17421<<<<<<<") == "–.––– –.––– –.–––"
+}
+
+test "picking a wire lets it be keyed again, and leaves the others" {
+  expect keyed("174215321304M") == "1.742 1.532 1.304"
+  expect keyed("174215321304M1523") == "1.742 1.523 1.304"
+  expect keyed("174215321304L.9>") == "1.742 1.532 0.900"
+}
+
+test "whatever is pressed, a reading is just what's shown" (keys: List<Key>, wire: Wire) {
+  var entry = Entry()
+  for key in keys { entry.press(key) }
+  expect entry.reading(wire) == entry.shown(wire).replace(".", "").to_int()
+}
+
+test "a sight comes back to the keypad unchanged" (sight: Sight) {
+  expect Entry.of(sight).sight() == sight
+}
