@@ -1,5 +1,6 @@
 // What has been keyed for one sight. A reading always has three decimals, so the point can be left
 // out: 1432 is 1.432. The entry moves on to the next wire as soon as a reading is complete.
+import json { Json }
 import ./sight { Reading, Sight }
 
 const decimals = 3
@@ -19,7 +20,9 @@ pub type Entry {
   typed: [Text; 3] = ["", "", ""],
   pub readonly wire: Wire = :upper,
   pub readonly is_replacing: Bool = false,
-}
+} where typed.all(text => split(text).1.size <= decimals)
+
+pub Entry is Json
 
 pub fn Entry.new() -> Entry { Entry {} }
 

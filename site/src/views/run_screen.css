@@ -1,0 +1,4 @@
+header { display: flex; align-items: center; gap: 0.6rem; margin-bottom: clamp(0.5rem, 1.5vw, 1rem) }
+hgroup { flex: 1; min-width: 0; gap: 0; overflow-wrap: anywhere }
+h1 { font-size: clamp(1.25rem, 3vw, 1.8rem); line-height: 1.15 }
+hgroup p { margin: 0; font-size: 0.85rem }

@@ -1,0 +1,62 @@
+// The screen for one run.
+import icons { Icon }
+import locale
+import widgets/dialog
+import widgets/menus { Menu, MenuItem }
+import ../book
+import ../rules/run { Run }
+import ../rules/sheet { Sheet }
+import ./plan_form { PlanForm }
+
+pub view RunScreen(sheet: Sheet) {
+  <Heading id={sheet.id} run={sheet.run}/>
+}
+
+view Heading(id: Int, run: Run) {
+  var is_revising = false
+
+  action ask_to_delete() {
+    skip if running
+
+    detail = "Its readings can't be brought back."
+    if await dialog.confirm(
+      "Delete {run.plan.title}?",
+      detail,
+      accept: "Delete",
+      is_destructive: true,
+    ) {
+      book.delete(id)
+    }
+  }
+
+  plan = run.plan
+
+  <header>
+    <button class="ghost icon" aria-label="All runs" on.click={book.open(none)}>
+      <Icon name={icons.arrow_left}/>
+    </button>
+    <hgroup>
+      <h1>{plan.title}</h1>
+      <p>
+        "From {plan.start.name} at {plan.units.height().text(plan.start.height)} · {locale.date(run.date)}"
+      </p>
+    </hgroup>
+    <Menu class="ghost icon" aria-label="More">
+      view label() { <Icon name={icons.ellipsis}/> }
+      <MenuItem on.click={@is_revising = true}>
+        <Icon name={icons.settings_2}/>"Details and limits"
+      </MenuItem>
+      <MenuItem on.click={ask_to_delete()}><Icon name={icons.trash_2}/>"Delete run"</MenuItem>
+    </Menu>
+  </header>
+  if @is_revising {
+    <PlanForm
+      plan={plan}
+      on.save={
+        book.change(sheet => sheet.run.revise(value))
+        @is_revising = false
+      }
+      on.close={@is_revising = false}
+    />
+  }
+}
