@@ -13,7 +13,7 @@
   --bad: light-dark(#b3261e, #ff9288);
   --back: light-dark(#1d62b0, #82b9f7);
   --fore: light-dark(#b83c0a, #ffa271);
-  --yellow: #f6b81e;
+  --yellow: light-dark(#f6b81e, #cf9a16);
 }
 
 html, body { background: var(--paper) }

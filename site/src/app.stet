@@ -1,13 +1,14 @@
 import widgets/dialog
 import ./book
 import ./views/home { Home }
+import ./views/keypad
 import ./views/run_screen { RunScreen }
 
 // A run can't be measured again from a desk, so none is deleted without asking.
 claim before book.delete(_) { dialog.confirm returned true }
 
 view Page() {
-  <main>
+  <main on.keydown={keypad.hear(event)}>
     if book.open_sheet is some(sheet) { <RunScreen key={sheet.id} sheet={sheet}/> } else { <Home/> }
     <dialog.ConfirmDialog/>
   </main>

@@ -2,3 +2,9 @@ header { display: flex; align-items: center; gap: 0.6rem; margin-bottom: clamp(0
 hgroup { flex: 1; min-width: 0; gap: 0; overflow-wrap: anywhere }
 h1 { font-size: clamp(1.25rem, 3vw, 1.8rem); line-height: 1.15 }
 hgroup p { margin: 0; font-size: 0.85rem }
+
+.desk { display: grid; grid-template-columns: minmax(0, 1fr); gap: 1.25rem; align-items: start }
+
+@media screen and (min-width: 56rem) {
+  .desk { grid-template-columns: 23rem minmax(0, 1fr) }
+}

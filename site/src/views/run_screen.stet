@@ -7,9 +7,13 @@ import ../book
 import ../rules/run { Run }
 import ../rules/sheet { Sheet }
 import ./plan_form { PlanForm }
+import ./recorder { Recorder }
 
 pub view RunScreen(sheet: Sheet) {
   <Heading id={sheet.id} run={sheet.run}/>
+  <div class="desk">
+    <Recorder sheet={sheet}/>
+  </div>
 }
 
 view Heading(id: Int, run: Run) {

@@ -1,0 +1,90 @@
+// The keys on the screen, and the keyboard's that do the same.
+import icons { Icon }
+import ../book
+import ../rules/entry { Entry, Key, Wire }
+import ../rules/sheet { Sheet }
+
+fn press(key: Key) { book.change(sheet => sheet.entry.press(key)) }
+
+// This also keeps Enter from pressing whichever digit was last clicked.
+fn hear_enter(event: KeyEvent) {
+  if event.key != "Enter" { return }
+  event.prevent_default()
+  if not event.repeat { book.change(sheet => sheet.enter()) }
+}
+
+// From here, Enter books the sight, and doesn't press some other button.
+pub fn focus_readings() { Window.focus("readings") }
+
+// Hears a key from anywhere on the page.
+pub fn hear(event: KeyEvent) {
+  sheet = book.open_sheet else return
+  if sheet.run.is_closed() or event.in_text_field or event.ctrl or event.meta or event.alt {
+    return
+  }
+
+  if event.key == "Enter" and event.target_is_self { return hear_enter(event) }
+
+  key: Key = match event.key {
+    "." | "," => :point
+    "Backspace" => :backspace
+    else => :digit(entry.Digit.of(event.key.parse_digits(10) else return) else return)
+  }
+
+  event.prevent_default()
+  press(key)
+  focus_readings()
+}
+
+// The three wires' readings. Picking one lets it be keyed again.
+pub view Readings(keyed: Entry) {
+  fn step(by: Int) {
+    press(:select(Wire.all.get(Int(keyed.wire) + by) else return))
+  }
+
+  <div
+    id="readings"
+    role="group"
+    aria-label="Readings"
+    tabindex="-1"
+    on.keydown={hear_enter(event)}
+    on.keydown.up.prevent={step(-1)}
+    on.keydown.down.prevent={step(1)}
+  >
+    for wire in Wire.all {
+      <button
+        class="plain wire wire-{wire.name}"
+        class.replacing={keyed.is_replacing}
+        aria-pressed={wire == keyed.wire}
+        on.click={press(:select(wire))}
+      >
+        <small>{wire.label}</small>
+        <b>{keyed.shown(wire)}</b>
+      </button>
+    }
+  </div>
+}
+
+pub view Keypad(sheet: Sheet) {
+  live is_complete = sheet.entry.readings() is not none
+  live is_sound = sheet.entry.sight() is some(sight) and sheet.run.concerns(sight).is_empty()
+
+  <div class="keys" role="group" aria-label="Keypad" on.keydown={hear_enter(event)}>
+    for digit in [7, 8, 9, 4, 5, 6, 1, 2, 3, 0] {
+      <button class="plain digit-{digit}" on.click={press(:digit(digit))}>"{digit}"</button>
+    }
+    <button class="plain" aria-label="Point" on.click={press(:point)}>"."</button>
+    <button class="plain erase" aria-label="Backspace" on.click={press(:backspace)}>
+      <Icon name={icons.delete}/>
+    </button>
+    <button class="plain clear" on.click={book.change(it => it.entry = Entry())}>"Clear"</button>
+    <button
+      class="plain enter"
+      class.ready={@is_sound}
+      disabled={@is_complete and not @is_sound}
+      on.click={book.change(it => it.enter())}
+    >
+      if @is_complete { "Book" } else { "Next" }
+    </button>
+  </div>
+}

@@ -1,0 +1,102 @@
+// What the recorder's screen says: advice until a sight is complete, and then what its checks
+// found.
+import icons { Icon }
+import ../book
+import ../rules/balance
+import ../rules/checks { Concern }
+import ../rules/run { Run }
+import ../rules/sheet { Sheet }
+import ../rules/sight { Setup, Sight }
+import ../wording
+
+pub view Message(sheet: Sheet) {
+  <div class="message" role="status">
+    if sheet.entry.sight() is some(sight) {
+      concerns = sheet.run.concerns(sight)
+      if concerns.is_empty() {
+        <Sound run={sheet.run} sight={sight}/>
+      } else {
+        <Doubtful run={sheet.run} concerns={concerns}/>
+      }
+    } else if sheet.entry.readings() is not none {
+      <div class="bad">
+        <h3><Icon name={icons.octagon_alert}/>"Wires out of order"</h3>
+        <p>
+          "The upper wire has to read highest, and the lower wire lowest. Tap a reading to key it again."
+        </p>
+      </div>
+    } else if sheet.run.stage is :foresight(back) {
+      <PlaceRod run={sheet.run} back={back}/>
+    } else {
+      <PlaceLevel run={sheet.run}/>
+    }
+  </div>
+}
+
+view PlaceLevel(run: Run) {
+  difference = balance.next_difference(run.imbalance(), run.plan.limits)
+  by = run.plan.units.distance().text(difference.abs())
+
+  <div>
+    if run.setups.is_empty() {
+      <h3><Icon name={icons.crosshair}/>"Read the rod on the mark"</h3>
+      <p>
+        "Key the three wires as they're called. 1742 is 1.742, so you only need the point from 10 up."
+      </p>
+    } else {
+      <h3><Icon name={icons.footprints}/>"The level can move on"</h3>
+      if difference == 0 {
+        <p>"Set it up halfway to the next point."</p>
+      } else {
+        <p>
+          "Set it up so that the foresight is {by} {if difference > 0 { "longer" } else { "shorter" }} than the backsight."
+        </p>
+      }
+    }
+  </div>
+}
+
+view PlaceRod(run: Run, back: Sight) {
+  scale = run.plan.units.distance()
+  ahead = balance.best_foresight(back, run.imbalance(), run.plan.limits)
+  left_over = run.imbalance() + back.distance() - ahead
+
+  <div>
+    <h3><Icon name={icons.ruler}/>"Send the rod {scale.text(ahead)} ahead"</h3>
+    <p>
+      "Leave the level where it is. The backsight was {scale.text(back.distance())}, so that "
+      if left_over == 0 {
+        "makes the run even."
+      } else {
+        "leaves {scale.text(left_over.abs())} to even out later."
+      }
+    </p>
+  </div>
+}
+
+view Sound(run: Run, sight: Sight) {
+  units = run.plan.units
+
+  <div class="good">
+    <h3>
+      <Icon name={icons.circle_check}/>"Good sight, {units.distance().text(sight.distance())}"
+    </h3>
+    <p>{wording.halves(sight, units)}</p>
+    if run.stage is :foresight(back) {
+      rise = Setup { back, fore: sight }.rise()
+      <p>
+        "The ground {if rise < 0 { "falls" } else { "rises" }} {units.height().text(rise.abs())}."
+      </p>
+    }
+  </div>
+}
+
+view Doubtful(run: Run, concerns: List<Concern>) {
+  <div class="bad">
+    <h3><Icon name={icons.hand}/>"Hold the level"</h3>
+    <button class="small" on.click={book.change(sheet => sheet.book_anyway())}>
+      "Book anyway"
+    </button>
+    for i, concern in concerns key i { <p>{wording.concern(concern, run.plan)}</p> }
+  </div>
+}

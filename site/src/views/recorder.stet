@@ -1,0 +1,47 @@
+// The handheld recorder: its screen, its keypad, and the buttons below them.
+import icons { Icon }
+import ../book
+import ../rules/run { Run }
+import ../rules/sheet { Sheet }
+import ./keypad { Keypad, Readings }
+import ./message { Message }
+
+pub view Recorder(sheet: Sheet) {
+  fn take_back() {
+    book.change(it => it.take_back())
+    keypad.focus_readings()
+  }
+
+  <section
+    class="recorder"
+    class.looking-ahead={sheet.run.stage is :foresight(_)}
+    aria-label="Recorder"
+  >
+    <div class="screen">
+      <Prompt run={sheet.run}/>
+      <Readings keyed={sheet.entry}/>
+      <Message sheet={sheet}/>
+    </div>
+    <Keypad sheet={sheet}/>
+    <footer>
+      <button class="plain" disabled={not sheet.can_take_back()} on.click={take_back()}>
+        <Icon name={icons.undo_2}/>"Take back"
+      </button>
+    </footer>
+  </section>
+}
+
+view Prompt(run: Run) {
+  done = run.setups.size
+
+  <header>
+    if run.stage is :foresight(_) {
+      <h2>
+        <Icon name={icons.arrow_right}/><span>"Foresight to {run.point_name(done + 1)}"</span>
+      </h2>
+    } else {
+      <h2><Icon name={icons.arrow_left}/><span>"Backsight to {run.point_name(done)}"</span></h2>
+    }
+    <small>"Setup {done + 1}"</small>
+  </header>
+}

@@ -1,0 +1,109 @@
+import test_tabs { css, open_tab }
+import ../crew { key_in, message, pick, prompt, readings, start_run }
+
+with test_tabs
+
+const blank = "–.––– –.––– –.–––"
+
+test "a setup is keyed, checked and booked, with advice at each step" {
+  tab = start_run()
+  expect prompt(tab) == "Backsight to BM 1"
+  for digit in "174215231306".chars { tab.click("{digit}") }
+  expect message(tab) == ["Good sight, 43.6 m", "The wires are 219 and 217 mm apart."]
+  tab.click("Book")
+  expect prompt(tab) == "Foresight to TP 1" and readings(tab) == blank
+  expect message(tab)[0] == "Send the rod 43.6 m ahead"
+
+  key_in(tab, "2200 2000 1800")
+  expect message(tab)[2] == "The ground falls 0.477 m."
+  tab.press("enter")
+  expect message(tab) == [
+    "The level can move on",
+    "Set it up so that the foresight is 3.6 m longer than the backsight.",
+  ]
+
+  key_in(tab, "1650 1500 1350;")
+  expect message(tab) == [
+    "Send the rod 33.6 m ahead",
+    "Leave the level where it is. The backsight was 30.0 m, so that makes the run even.",
+  ]
+  key_in(tab, "1180 1000 0820;")
+  expect message(tab)[1] == "Set it up so that the foresight is 2.4 m shorter than the backsight."
+}
+
+test "a doubtful sight is explained, and Enter doesn't book it" {
+  (keys, reason) = each(
+    ("1742 1530 1304", "The wires disagree by 14 mm (limit 3)."),
+    ("5100 4900 4700", "5.100 is off the top of a 5.000 m rod."),
+    ("0600 0400 0200", "0.200 is too near the ground (limit 0.300)."),
+    ("1900 1500 1100", "The sight is 80.0 m long (limit 70.0)."),
+  )
+
+  tab = start_run()
+  key_in(tab, "{keys};;")
+  expect message(tab)[..2] == ["Hold the level", reason]
+  expect tab.is_disabled("Book") and prompt(tab) == "Backsight to BM 1"
+}
+
+test "wires that are out of order can't be booked at all, but one can be keyed again" {
+  tab = start_run()
+  key_in(tab, "1742 2523 1304;")
+  expect message(tab)[0] == "Wires out of order" and not tab.is_visible("Book anyway")
+  if each(true, false) { tab.click(css(".wire-middle")) } else { tab.press("up") }
+  key_in(tab, "1523;")
+  expect prompt(tab) == "Foresight to TP 1"
+}
+
+test "an uneven setup can be booked anyway, and is then mended in stages" {
+  tab = start_run()
+  key_in(tab, "1750 1500 1250; 1625 1500 1375;")
+  expect message(tab)[1..] == [
+    "The setup is 25.0 m longer back (limit 10.0).",
+    "The run is 25.0 m longer back (limit 10.0).",
+  ]
+  tab.click("Book anyway")
+  key_in(tab, "1650 1500 1350;")
+  expect message(tab)[0] == "Send the rod 40.0 m ahead"
+  expect message(tab)[1].ends_with("leaves 15.0 m to even out later.")
+}
+
+test "booking twice books once, and taking back twice takes back once" {
+  tab = start_run()
+  key_in(tab, "1742 1523 1304; 1200 1000 0800")
+  tab.double_click("Book")
+  expect prompt(tab) == "Backsight to TP 1"
+  tab.double_click("Take back")
+  tab.reload()
+  expect prompt(tab) == "Foresight to TP 1" and readings(tab) == "1.200 1.000 0.800"
+  tab.click("Clear")
+  tab.click("Take back")
+  expect prompt(tab) == "Backsight to BM 1" and readings(tab) == "1.742 1.523 1.304"
+}
+
+test "Enter books after a click on a digit, and after a reload" {
+  tab = start_run()
+  key_in(tab, "1742 1523 130")
+  tab.click("4")
+  if each(true, false) { tab.reload() }
+  tab.press("enter")
+  expect prompt(tab) == "Foresight to TP 1" and readings(tab) == blank
+}
+
+test "the browser's shortcuts, and keys in a dialog, don't reach the keypad" {
+  tab = start_run()
+  tab.press("ctrl+1")
+  pick(tab, "Details and limits")
+  tab.press_in("Cancel", "7")
+  tab.click("Cancel")
+  expect readings(tab) == blank
+}
+
+test "two tabs share one keypad, so a sight isn't booked by both" {
+  first = start_run()
+  second = open_tab("/")
+  key_in(first, "1742 15")
+  key_in(second, "23 1304")
+  first.press("enter")
+  second.press("enter")
+  expect prompt(first) == "Foresight to TP 1" and prompt(second) == "Foresight to TP 1"
+}

@@ -1,0 +1,33 @@
+// The sentences that tell the crew what a check found.
+import ./rules/checks { Concern }
+import ./rules/plan { Plan }
+import ./rules/sight { Sight }
+import ./rules/units { Units }
+
+pub fn halves(sight: Sight, units: Units) -> Text {
+  scale = units.error()
+  "The wires are {scale.number(sight.upper_half())} and {scale.text(sight.lower_half())} apart."
+}
+
+pub fn imbalance(amount: Int, units: Units) -> Text {
+  if amount == 0 { return "Even" }
+  "{units.distance().text(amount.abs())} longer {if amount > 0 { "back" } else { "ahead" }}"
+}
+
+pub fn concern(found: Concern, plan: Plan) -> Text {
+  (units, limits) = (plan.units, plan.limits)
+  (error, height, distance) = (units.error(), units.height(), units.distance())
+  match found {
+    :wires_disagree(gap) =>
+      "The wires disagree by {error.text(gap)} (limit {error.number(limits.wire_gap)})."
+    :off_the_rod(upper) =>
+      "{height.number(upper)} is off the top of a {height.text(limits.rod_length)} rod."
+    :too_low(lower) => "{height.number(lower)} is too near the ground (limit {height.number(limits.lowest_reading)})."
+    :too_far(length) =>
+      "The sight is {distance.text(length)} long (limit {distance.number(limits.longest_sight)})."
+    :setup_uneven(amount) =>
+      "The setup is {imbalance(amount, units)} (limit {distance.number(limits.setup_imbalance)})."
+    :run_uneven(amount) =>
+      "The run is {imbalance(amount, units)} (limit {distance.number(limits.run_imbalance)})."
+  }
+}
