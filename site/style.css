@@ -20,7 +20,7 @@ html, body { background: var(--paper) }
 
 main { max-width: 88rem; margin-inline: auto; padding: clamp(0.6rem, 2vw, 1.5rem) }
 
-h2 { font-size: 1.3rem }
+h2 { margin: 0; font-family: var(--font-heading); font-size: 1.35rem }
 
 /* A leaf of the field book. */
 .leaf {

@@ -26,3 +26,14 @@ pub fn key_in(tab: BrowserTab, keys: Str) {
 pub fn prompt(tab: BrowserTab) -> Text { tab.texts(css(".recorder h2")).join("") }
 pub fn readings(tab: BrowserTab) -> Text { tab.texts(css(".wire b")).join(" ") }
 pub fn message(tab: BrowserTab) -> List<Text> { tab.texts(css(".message h3, .message p")) }
+
+// Three setups of 42, 60 and 98 m, which rise by 0.500 and 0.800 and then fall by 0.300. The
+// backsights come to 4 m more than the foresights. The first one's wires disagree by 2 mm, so
+// their mean isn't its middle.
+pub fn key_three_setups() -> BrowserTab {
+  tab = start_run()
+  key_in(tab, "1611 1500 1391; 1100 1000 0900;")
+  key_in(tab, "2145 2000 1855; 1355 1200 1045;")
+  key_in(tab, "1355 1100 0845; 1635 1400 1165;")
+  tab
+}

@@ -31,3 +31,8 @@ pub fn concern(found: Concern, plan: Plan) -> Text {
       "The run is {imbalance(amount, units)} (limit {distance.number(limits.run_imbalance)})."
   }
 }
+
+pub fn longer_side(amount: Int) -> Text {
+  if amount == 0 { return "Back and ahead are equal" }
+  "{if amount > 0 { "Backsights" } else { "Foresights" }} are longer"
+}

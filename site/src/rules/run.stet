@@ -20,6 +20,7 @@ pub type Run {
   pub readonly date: time.Date,
   pub readonly setups: List<Setup> = [],
   pub readonly stage: Stage = :backsight,
+  pub readonly names: Map<Int, Text> = Map(),  // What the crew calls some of its turning points.
 
   // The tolerance when the run was first closed, so that a report can tell if it was changed after
   // the error had been seen.
@@ -99,14 +100,13 @@ pub fn Run.revise(edit self, take plan: Plan) { @plan = Plan { ..plan, units: @p
 
 // Point 0 is the starting mark, and point 1 is the one ahead of the first setup.
 pub fn Run.name_point(edit self, point: Int, name: Str) {
-  if 1 <= point <= @setups.size { @setups[point - 1].name = name.trim() }
+  if name.is_blank() { @names.swap_remove(point) } else { @names[point] = name.trim() }
 }
 
 pub fn Run.point_name(self, point: Int) -> Text {
   if point == 0 { return @plan.start.name }
   if point == @setups.size and @stage is :closed(ending) { return @mark_at(ending).name }
-  if @setups.get(point - 1) is some(setup) and not setup.name.is_empty() { return setup.name }
-  "TP {point}"
+  @names.get(point) else "TP {point}"
 }
 
 pub fn Run.mark_at(self, ending: Ending) -> Mark {

@@ -28,8 +28,8 @@ pub fn Sight.lower_half(self) -> Int { @middle - @lower }
 // The middle wire is halfway between the others, so a perfect sight has no gap.
 pub fn Sight.wire_gap(self) -> Int { (@upper_half() - @lower_half()).abs() }
 
-// One stand of the level. `name` is for the point ahead, and is empty if the crew gave it none.
-pub data Setup { back: Sight, fore: Sight, name: Text = "" }
+// One stand of the level.
+pub data Setup { back: Sight, fore: Sight }
 pub Setup is Json
 
 pub fn Setup.rise(self) -> Int { @back.middle - @fore.middle }

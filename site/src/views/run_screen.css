@@ -3,8 +3,13 @@ hgroup { flex: 1; min-width: 0; gap: 0; overflow-wrap: anywhere }
 h1 { font-size: clamp(1.25rem, 3vw, 1.8rem); line-height: 1.15 }
 hgroup p { margin: 0; font-size: 0.85rem }
 
-.desk { display: grid; grid-template-columns: minmax(0, 1fr); gap: 1.25rem; align-items: start }
+.desk, .in-hand, .pages { display: grid; grid-template-columns: minmax(0, 1fr); gap: 1rem; align-items: start }
 
 @media screen and (min-width: 56rem) {
   .desk { grid-template-columns: 23rem minmax(0, 1fr) }
+}
+
+/* The recorder stays in view beside a long book, if there's room for all of it. */
+@media screen and (min-width: 56rem) and (min-height: 48rem) {
+  .in-hand { position: sticky; top: 1rem }
 }

@@ -4,15 +4,24 @@ import locale
 import widgets/dialog
 import widgets/menus { Menu, MenuItem }
 import ../book
+import ../rules/points
 import ../rules/run { Run }
 import ../rules/sheet { Sheet }
+import ./ledger { Ledger }
 import ./plan_form { PlanForm }
 import ./recorder { Recorder }
+import ./tally { Tally }
 
 pub view RunScreen(sheet: Sheet) {
+  live route = points.of(sheet.run)
+
   <Heading id={sheet.id} run={sheet.run}/>
   <div class="desk">
-    <Recorder sheet={sheet}/>
+    <div class="in-hand"><Recorder sheet={sheet}/></div>
+    <div class="pages">
+      <Tally run={sheet.run} last={@route[sheet.run.setups.size]}/>
+      <Ledger run={sheet.run} points={@route}/>
+    </div>
   </div>
 }
 

@@ -1,0 +1,20 @@
+.ledger :global(table) { --row-background: var(--leaf) }
+.ledger :global(td) { padding-block: 0.35rem }
+.ledger :global(:is(td, th):first-child) { text-align: start }
+
+.name { font-weight: 600 }
+.wires, .rise, .height, .correction, .adjusted, dd { font-family: var(--figures) }
+.adjusted { color: var(--good) }
+.flag { color: var(--bad) }
+span.flag { margin-inline-start: 0.4rem }
+
+.wires { display: inline-grid; align-items: center; justify-items: end; column-gap: 0.7rem; line-height: 1.15 }
+.wires small { color: var(--muted-foreground); font-size: 0.72rem }
+.wires .distance { grid-area: 1 / 2 / 4; font-family: var(--font-sans) }
+
+.page-check { display: grid; grid-template-columns: auto 1fr; gap: 0.2rem 1rem; margin: 0; padding-top: 0.75rem; border-top: 3px double var(--rule) }
+.page-check dd { margin: 0; text-align: end }
+
+@media (max-width: 36rem) {
+  .page-check { grid-template-columns: 1fr }
+}

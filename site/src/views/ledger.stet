@@ -1,0 +1,161 @@
+// The page of the book: a line for each setup, and below them the surveyor's check of the sums.
+import fields
+import icons { Icon }
+import extra/data_table { Column, column }
+import widgets/dialog
+import ../book
+import ../rules/points { Point }
+import ../rules/route
+import ../rules/run { Run }
+import ../rules/sight { Sight }
+import ../rules/units { Units }
+import ../wording
+
+// A line is for the point with this number. A setup that's half done has a line, but no point yet.
+data Line { number: Int }
+pub Line is fields.Fields
+
+fn columns(is_adjusted: Bool) -> List<Column> {
+  var labels: List<Text> = ["Backsight", "Foresight", "Rise", "Height"]
+  if is_adjusted { labels.extend(["Correction", "Adjusted"]) }
+  [column("number", "Point", sortable: false, cell_class: "wrap")]
+    + labels.map(label => column(label, label, numeric: true, has_data: false))
+}
+
+pub view Ledger(run: Run, points: List<Point>) {
+  var renaming: Int? = none
+  live lines = List.filled_by(1 + run.sight_count().ceil_div(2), number => Line { number })
+  live shown_columns = columns(points.any(point => point.adjusted is not none))
+  live table = data_table.table(@lines, line => "{line.number}", @shown_columns, is_paged: false)
+
+  <section class="leaf ledger">
+    <h2>"The book"</h2>
+    <data_table.Table table={@table} label="The book" cards={false} class="pin-first">
+      // The book is read straight down the page, so every line is drawn, and not just those in
+      // view.
+      view body() {
+        for position in @table.positions {
+          row = @table.row_at(position) else continue
+          <data_table.TableRow table={@table} index={position} row={row}>
+            view cell(line, field) {
+              <Cell
+                run={run}
+                number={line.number}
+                point={points.get(line.number)}
+                field={field}
+                on.rename={@renaming = line.number}
+              />
+            }
+          </data_table.TableRow>
+        }
+      }
+    </data_table.Table>
+    if run.setups.is_empty() {
+      <p class="muted">
+        "Each setup adds a line here, for the point that it carries the height to."
+      </p>
+    } else {
+      <PageCheck run={run} last={points[run.setups.size]}/>
+    }
+    for point in points {
+      for i, concern in point.concerns key i {
+        <p class="flag">
+          <Icon name={icons.flag}/>
+          " Setup {point.number}, to {point.name}: {wording.concern(concern, run.plan)}"
+        </p>
+      }
+    }
+  </section>
+  if @renaming is some(number) {
+    <Rename run={run} number={number} on.close={@renaming = none}/>
+  }
+}
+
+view Cell(run: Run, number: Int, point: Point?, field: Str, on.rename) {
+  if field == "number" {
+    <Name run={run} number={number} on.rename={on.rename()}/>
+    if point is some(it) and not it.concerns.is_empty() {
+      <span class="flag"><Icon name={icons.flag}/></span>
+    }
+  } else if point is some(it) {
+    <Figure point={it} field={field} units={run.plan.units}/>
+  } else if field == "Backsight" and run.stage is :foresight(back) {
+    <Wires sight={back} units={run.plan.units}/>
+  }
+}
+
+// The marks are named where their heights are entered, and the points between them here.
+view Name(run: Run, number: Int, on.rename) {
+  name = run.point_name(number)
+
+  if number > 0 and not (run.is_closed() and number == run.setups.size) {
+    <button class="link name" aria-label="Rename {name}" on.click={on.rename()}>{name}</button>
+  } else {
+    <span class="name">{name}</span>
+  }
+}
+
+view Figure(point: Point, field: Str, units: Units) {
+  scale = units.height()
+
+  match (field, point.setup, point.adjusted) {
+    ("Backsight", some(setup), _) => <Wires sight={setup.back} units={units}/>
+    ("Foresight", some(setup), _) => <Wires sight={setup.fore} units={units}/>
+    ("Rise", some(setup), _) => <span class="rise">{scale.signed_number(setup.rise())}</span>
+    ("Height", _, _) => <span class="height">{scale.number(point.height)}</span>
+    ("Correction", some(_), some(adjusted)) => <span class="correction">
+      {units.error().fine().signed_text(adjusted.correction)}
+    </span>
+    ("Adjusted", _, some(adjusted)) => <b class="adjusted">
+      {scale.fine().number(adjusted.height)}
+    </b>
+    else => {}
+  }
+}
+
+view Wires(sight: Sight, units: Units) {
+  scale = units.height()
+
+  <span class="wires">
+    <small>{scale.number(sight.upper)}</small>
+    <span>{scale.number(sight.middle)}</span>
+    <small>{scale.number(sight.lower)}</small>
+    <small class="distance">{units.distance().text(sight.distance())}</small>
+  </span>
+}
+
+// The two lines are worked out separately, as they would be on paper.
+view PageCheck(run: Run, last: Point) {
+  scale = run.plan.units.height()
+  (back, fore) = (route.back_total(run.setups), route.fore_total(run.setups))
+  first = run.plan.start.height
+
+  <dl class="page-check">
+    <dt>"Backsights − foresights"</dt>
+    <dd>"{scale.number(back)} − {scale.number(fore)} = {scale.signed_text(back - fore)}"</dd>
+    <dt>"Last height − first"</dt>
+    <dd>
+      "{scale.number(last.height)} − {scale.number(first)} = {scale.signed_text(last.height - first)}"
+    </dd>
+  </dl>
+}
+
+view Rename(run: Run, number: Int, on.close) {
+  var name: Text = run.names.get(number) else ""
+
+  fn save() {
+    (point, typed) = (number, copy @name)
+    book.change(sheet => sheet.run.name_point(point, typed))
+    on.close()
+  }
+
+  <dialog.Dialog aria-label="Rename point" on.close={on.close()}>
+    <form on.submit={save()}>
+      <label>"Name of this point" <input placeholder="TP {number}" value={edit @name}/></label>
+      <footer>
+        <button type="button" on.click={on.close()}>"Cancel"</button>
+        <button class="primary">"Save"</button>
+      </footer>
+    </form>
+  </dialog.Dialog>
+}

@@ -1,0 +1,52 @@
+import test_tabs { css }
+import ../crew { key_in, key_three_setups, prompt, readings, start_run }
+
+with test_tabs
+
+test "the book has every reading, rise and height, and its sums agree" {
+  tab = key_three_setups()
+  expect tab.texts(css(".ledger .name")) == ["BM 1", "TP 1", "TP 2", "TP 3"]
+  expect tab.texts(css(".wires > *"))[..8].join(" ")
+    == "1.611 1.500 1.391 22.0 m 1.100 1.000 0.900 20.0 m"
+  expect tab.texts(css(".rise")) == ["+0.500", "+0.800", "−0.300"]
+  expect tab.texts(css(".height")) == ["100.000", "100.500", "101.300", "101.000"]
+  expect tab.texts(css(".page-check dd"))
+    == ["4.600 − 3.600 = +1.000 m", "101.000 − 100.000 = +1.000 m"]
+}
+
+test "the tally has the height, the distance, the balance and the allowance" {
+  tab = key_three_setups()
+  expect tab.texts(css(".tally dt + dd")) == ["101.000 m", "200.0 m", "4.0 m", "±5.3 mm"]
+  expect tab.texts(css(".tally dd + dd"))
+    == ["+1.000 m from the start", "3 setups", "Backsights are longer", "12 mm × √km"]
+  expect tab.attribute(css(".vial ellipse"), "cx") == "8.8"
+}
+
+test "a backsight is in the book at once, and gives the line of sight" {
+  tab = start_run()
+  key_in(tab, "1742 1523 1304;")
+  expect tab.texts(css(".wires > span")) == ["1.523"] and tab.texts(css(".height")) == ["100.000"]
+  expect tab.is_visible("Line of sight 101.523 m")
+}
+
+test "a sight that was booked anyway is flagged" {
+  tab = key_three_setups()
+  expect tab.count(css(".flag")) == 0
+  key_in(tab, "1708 1500 1300")
+  tab.click("Book anyway")
+  key_in(tab, "1700 1500 1300;")
+  expect tab.texts(css("p.flag")) == ["Setup 4, to TP 4: The wires disagree by 8 mm (limit 3)."]
+}
+
+test "a point can be named, and digits in its name don't reach the keypad" {
+  tab = key_three_setups()
+  tab.click("Rename TP 3")
+  tab.type("Name of this point", "Gate ")
+  key_in(tab, "7;")
+  expect prompt(tab) == "Backsight to Gate 7" and readings(tab) == "–.––– –.––– –.–––"
+
+  // Correcting the sight to a point leaves its name.
+  tab.click("Take back")
+  tab.press("enter")
+  expect prompt(tab) == "Backsight to Gate 7"
+}
