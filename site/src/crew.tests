@@ -37,3 +37,13 @@ pub fn key_three_setups() -> BrowserTab {
   key_in(tab, "1355 1100 0845; 1635 1400 1165;")
   tab
 }
+
+pub fn close_at(tab: BrowserTab, height: Str) {
+  tab.click("Close on a mark")
+  tab.type("Known height", height)
+  tab.click("Check the run")
+}
+
+pub fn verdict(tab: BrowserTab) -> Text {
+  tab.texts(css(".report h2, .report .error b")).join(", ")
+}

@@ -121,3 +121,8 @@ pub fn Run.closure(self) -> Closure? {
   known_rise = @mark_at(ending).height - @plan.start.height
   closing.close(@setups, known_rise, @plan.tolerance, @plan.units)
 }
+
+// The tolerance that the run was first judged by, if it has been changed since.
+pub fn Run.replaced_tolerance(self) -> Tolerance? {
+  if @first_tolerance == @plan.tolerance { none } else { @first_tolerance }
+}

@@ -3,10 +3,14 @@ import icons { Icon }
 import ../book
 import ../rules/run { Run }
 import ../rules/sheet { Sheet }
+import ./close_form { CloseForm }
 import ./keypad { Keypad, Readings }
 import ./message { Message }
 
 pub view Recorder(sheet: Sheet) {
+  var is_closing = false
+  live can_close = sheet.run.can_close() and sheet.entry.is_empty()
+
   fn take_back() {
     book.change(it => it.take_back())
     keypad.focus_readings()
@@ -27,8 +31,14 @@ pub view Recorder(sheet: Sheet) {
       <button class="plain" disabled={not sheet.can_take_back()} on.click={take_back()}>
         <Icon name={icons.undo_2}/>"Take back"
       </button>
+      <button class="plain" disabled={not @can_close} on.click={@is_closing = true}>
+        <Icon name={icons.map_pin}/>"Close on a mark"
+      </button>
     </footer>
   </section>
+  if @is_closing {
+    <CloseForm run={sheet.run} on.close={@is_closing = false}/>
+  }
 }
 
 view Prompt(run: Run) {

@@ -10,17 +10,27 @@ import ../rules/sheet { Sheet }
 import ./ledger { Ledger }
 import ./plan_form { PlanForm }
 import ./recorder { Recorder }
+import ./report { Report }
 import ./tally { Tally }
 
 pub view RunScreen(sheet: Sheet) {
   live route = points.of(sheet.run)
 
-  <Heading id={sheet.id} run={sheet.run}/>
+  run = sheet.run
+  last = @route[run.setups.size]
+
+  <Heading id={sheet.id} run={run}/>
   <div class="desk">
-    <div class="in-hand"><Recorder sheet={sheet}/></div>
+    <div class="in-hand">
+      if run.stage is :closed(ending) and run.closure() is some(closure) {
+        <Report run={run} closure={closure} mark={run.mark_at(ending)} measured={last.height}/>
+      } else {
+        <Recorder sheet={sheet}/>
+      }
+    </div>
     <div class="pages">
-      <Tally run={sheet.run} last={@route[sheet.run.setups.size]}/>
-      <Ledger run={sheet.run} points={@route}/>
+      <Tally run={run} last={last}/>
+      <Ledger run={run} points={@route}/>
     </div>
   </div>
 }

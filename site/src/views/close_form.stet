@@ -1,0 +1,62 @@
+// Asks which known mark the last foresight was on.
+import widgets/dialog
+import ../book
+import ../rules/plan { Mark, max_height }
+import ../rules/run { Ending, Run }
+import ./number_field { NumberField }
+
+pub view CloseForm(run: Run, on.close) {
+  var is_loop = false
+  var name: Text = run.names.get(run.setups.size) else "BM 2"
+  var height: Int? = none
+  var was_sent = false
+
+  fn entered() -> Ending? {
+    if @is_loop { return :at_start }
+    :at_mark(Mark {
+      name: if @name.is_blank() { "BM 2" } else { @name.trim() },
+      height: try @height,
+    })
+  }
+
+  fn send() {
+    @was_sent = true
+    ending = entered() else return
+    on.close()
+    book.change(sheet => sheet.run.close(ending))
+  }
+
+  <dialog.AlertDialog aria-label="Close on a mark" on.close={on.close()}>
+    <form on.submit={send()}>
+      <h2>"Close on a mark"</h2>
+      <fieldset>
+        <legend>"The last foresight was to"</legend>
+        <label>
+          <input type="radio" name="ending" checked={not @is_loop} on.change={@is_loop = false}/>
+          "Another known mark"
+        </label>
+        <label>
+          <input type="radio" name="ending" checked={@is_loop} on.change={@is_loop = true}/>
+          "{run.plan.start.name}, where the run began"
+        </label>
+      </fieldset>
+      if not @is_loop {
+        <div class="pair">
+          <label>"Closing mark" <input value={edit @name}/></label>
+          <NumberField
+            label="Known height"
+            scale={run.plan.units.height()}
+            low={-max_height}
+            high={max_height}
+            is_checked={@was_sent}
+            amount={edit @height}
+          />
+        </div>
+      }
+      <footer>
+        <button type="button" on.click={on.close()}>"Cancel"</button>
+        <button class="primary">"Check the run"</button>
+      </footer>
+    </form>
+  </dialog.AlertDialog>
+}

@@ -1,0 +1,92 @@
+import test_tabs { css, open_tab }
+import ../crew { close_at, key_in, key_three_setups, pick, readings, start_run, verdict }
+
+with test_tabs
+
+// Over these 200 m, the tolerance allows 12 × √0.2, or 5.37 mm.
+test "an error just inside the tolerance is spread by distance" {
+  tab = key_three_setups()
+  close_at(tab, "100.995")
+  expect verdict(tab) == "Within tolerance, +5 mm"
+  expect tab.texts(css(".report dd")) == ["101.000 m", "100.995 m", "±5.3 mm"]
+  expect tab.has_text(css(".outcome"), "Corrections of −5 mm in all")
+  expect tab.attribute(css(".needle"), "transform") == "translate(47.2)"
+
+  // The exact shares are 1.05, 1.5 and 2.45 mm.
+  expect tab.texts(css(".correction")) == ["−1.0 mm", "−1.5 mm", "−2.5 mm"]
+  expect tab.texts(css(".adjusted")) == ["100.0000", "100.4990", "101.2975", "100.9950"]
+  expect tab.texts(css(".height")) == ["100.000", "100.500", "101.300", "101.000"]
+  tab.click("All runs")
+  expect tab.texts(css(".runs .badge")) == ["Within tolerance"]
+}
+
+test "an error just outside it adjusts nothing, even after a reload" {
+  tab = key_three_setups()
+  close_at(tab, "101.006")
+  tab.reload()
+  expect verdict(tab) == "Outside tolerance, −6 mm"
+  expect tab.count(css(".correction, .adjusted")) == 0
+  expect tab.attribute(css(".needle"), "transform") == "translate(-56.6)"
+  tab.click("All runs")
+  expect tab.texts(css(".runs .badge")) == ["Outside tolerance"]
+}
+
+test "a tolerance that's changed after closing is applied, and the report says so" {
+  tab = key_three_setups()
+  close_at(tab, "101.006")
+  expect tab.count(css(".report .alert")) == 0
+  tab.click("Reopen the run")
+  pick(tab, "Details and limits")
+  tab.type("Applied as", "A fixed limit")
+  tab.click("Save")
+  close_at(tab, "101.006")
+  expect verdict(tab) == "Within tolerance, −6 mm"
+  expect tab.texts(css(".report .alert"))
+    == ["The tolerance was 12 mm × √km when this run was first closed."]
+
+  pick(tab, "Details and limits")
+  tab.type("Closing tolerance", "5")
+  tab.click("Save")
+  expect verdict(tab) == "Outside tolerance, −6 mm" and tab.count(css(".adjusted")) == 0
+}
+
+test "a loop in feet closes on its own mark" {
+  tab = open_tab("/")
+  tab.click("Start a run")
+  tab.type("Units", "Feet")
+  tab.type("Known height", "-2")
+  tab.click("Start")
+  key_in(tab, "12.66; 12.; 11.34;; 466; 4; 334;;")
+  key_in(tab, "3660 3000 2340; 11.670 11.010 10.350;")
+  tab.click("Close on a mark")
+  tab.click("BM 1, where the run began")
+  tab.click("Check the run")
+
+  // 528 ft is a tenth of a mile, and 0.05 × √0.1 is 0.01581.
+  expect verdict(tab) == "Within tolerance, −0.010 ft"
+  expect tab.texts(css(".report dd")) == ["−2.010 ft", "−2.000 ft", "±0.0158 ft"]
+  expect tab.texts(css(".adjusted")) == ["−2.0000", "6.0050", "−2.0000"]
+}
+
+test "a run closes only between setups, with nothing on the keypad" {
+  tab = start_run()
+  for keys in ["", "1742 1523 1304;", "1742 1523 1304; 1"] {
+    key_in(tab, keys)
+    expect tab.is_disabled("Close on a mark")
+  }
+
+  tab.click("Backspace")
+  close_at(tab, "100")
+  expect verdict(tab) == "Within tolerance, 0 mm"
+}
+
+test "a run doesn't close without a height, and takes no keys once it has" {
+  tab = key_three_setups()
+  close_at(tab, "")
+  expect verdict(tab) == "" and tab.count(css("form [role=alert]")) == 1
+  tab.click("Cancel")
+  close_at(tab, "101")
+  key_in(tab, "1742")
+  tab.click("Reopen the run")
+  expect readings(tab) == "–.––– –.––– –.–––" and tab.count(css(".adjusted")) == 0
+}
