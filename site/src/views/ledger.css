@@ -1,4 +1,6 @@
-.ledger :global(table) { --row-background: var(--leaf) }
+/* Every line is drawn, so the columns can fit their figures in place of the part's fixed widths. */
+.ledger :global(table) { min-width: 0 !important; table-layout: auto !important }
+.ledger :global(tr) { --row-background: var(--leaf) }
 .ledger :global(td) { padding-block: 0.35rem }
 .ledger :global(:is(td, th):first-child) { text-align: start }
 

@@ -9,6 +9,7 @@ import ../rules/run { Run }
 import ../rules/sheet { Sheet }
 import ./ledger { Ledger }
 import ./plan_form { PlanForm }
+import ./profile { Profile }
 import ./recorder { Recorder }
 import ./report { Report }
 import ./tally { Tally }
@@ -30,6 +31,7 @@ pub view RunScreen(sheet: Sheet) {
     </div>
     <div class="pages">
       <Tally run={run} last={last}/>
+      <Profile run={run} points={@route}/>
       <Ledger run={run} points={@route}/>
     </div>
   </div>
