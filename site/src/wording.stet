@@ -1,7 +1,9 @@
 // The sentences that tell the crew what a check found.
 import ./rules/checks { Concern }
 import ./rules/plan { Plan }
-import ./rules/sight { Sight }
+import ./rules/run { Run }
+import ./rules/sight { Reading, Sight }
+import ./rules/slips { Blunder }
 import ./rules/units { Units }
 
 pub fn halves(sight: Sight, units: Units) -> Text {
@@ -35,4 +37,23 @@ pub fn concern(found: Concern, plan: Plan) -> Text {
 pub fn longer_side(amount: Int) -> Text {
   if amount == 0 { return "Back and ahead are equal" }
   "{if amount > 0 { "Backsights" } else { "Foresights" }} are longer"
+}
+
+// What to ask the observer when three readings don't agree. A long list of guesses wouldn't help.
+pub fn what_to_ask(readings: (Reading, Reading, Reading), plan: Plan) -> Text {
+  (upper, middle, lower) = readings
+  guesses = slips.in_sight(upper, middle, lower, plan.limits.wire_gap)
+    .map(slip => "the {slip.wire.name} {plan.units.height().number(slip.meant)}")
+  if 1 <= guesses.size <= 2 {
+    return "Was {guesses.join(", or ")}? Ask for it again, and tap it to rekey."
+  }
+
+  "Ask for all three again, and tap one to rekey it."
+}
+
+pub fn blunder(found: Blunder, run: Run) -> Text {
+  match found {
+    :whole_unit => "The error is about 1 {run.plan.units.symbol}. Was a whole number misread, on the rod or in a mark's height?"
+    :sights_swapped(setup) => "The error is about twice the rise to {run.point_name(setup)}. Were the two sights of setup {setup} swapped?"
+  }
 }

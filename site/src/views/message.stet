@@ -16,14 +16,13 @@ pub view Message(sheet: Sheet) {
       if concerns.is_empty() {
         <Sound run={sheet.run} sight={sight}/>
       } else {
-        <Doubtful run={sheet.run} concerns={concerns}/>
+        <Doubtful run={sheet.run} sight={sight} concerns={concerns}/>
       }
-    } else if sheet.entry.readings() is not none {
+    } else if sheet.entry.readings() is some(readings) {
       <div class="bad">
         <h3><Icon name={icons.octagon_alert}/>"Wires out of order"</h3>
-        <p>
-          "The upper wire has to read highest, and the lower wire lowest. Tap a reading to key it again."
-        </p>
+        <p>"They should fall from upper to lower."</p>
+        <p>{wording.what_to_ask(readings, sheet.run.plan)}</p>
       </div>
     } else if sheet.run.stage is :foresight(back) {
       <PlaceRod run={sheet.run} back={back}/>
@@ -91,12 +90,15 @@ view Sound(run: Run, sight: Sight) {
   </div>
 }
 
-view Doubtful(run: Run, concerns: List<Concern>) {
+view Doubtful(run: Run, sight: Sight, concerns: List<Concern>) {
   <div class="bad">
     <h3><Icon name={icons.hand}/>"Hold the level"</h3>
     <button class="small" on.click={book.change(sheet => sheet.book_anyway())}>
       "Book anyway"
     </button>
     for i, concern in concerns key i { <p>{wording.concern(concern, run.plan)}</p> }
+    if concerns.any(concern => concern is :wires_disagree(_)) {
+      <p>{wording.what_to_ask((sight.upper, sight.middle, sight.lower), run.plan)}</p>
+    }
   </div>
 }

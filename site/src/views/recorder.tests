@@ -107,3 +107,10 @@ test "two tabs share one keypad, so a sight isn't booked by both" {
   second.press("enter")
   expect prompt(first) == "Foresight to TP 1" and prompt(second) == "Foresight to TP 1"
 }
+
+test "a likely slip is put as a question, and the reading is left as it was keyed" {
+  tab = start_run()
+  key_in(tab, "1742 {each("1623", "1253")} 1304")
+  expect message(tab).last() == "Was the middle 1.523? Ask for it again, and tap it to rekey."
+  expect not readings(tab).contains("1.523")
+}

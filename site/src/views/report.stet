@@ -4,7 +4,9 @@ import ../book
 import ../rules/closing { Closure }
 import ../rules/plan { Mark }
 import ../rules/run { Run }
+import ../rules/slips
 import ../rules/units { fine_per_thousandth }
+import ../wording
 
 pub view Report(run: Run, closure: Closure, mark: Mark, measured: Int) {
   units = run.plan.units
@@ -35,6 +37,9 @@ pub view Report(run: Run, closure: Closure, mark: Mark, measured: Int) {
         "Corrections of {units.error().signed_text(-closure.error)} in all are spread along the route by distance, and shown in the book."
       }
     </p>
+    for i, blunder in slips.in_run(run) key i {
+      <p class="alert hint">{wording.blunder(blunder, run)}</p>
+    }
     if run.replaced_tolerance() is some(first) {
       <p class="alert warning">
         "The tolerance was {first.describe(units)} when this run was first closed."

@@ -90,3 +90,10 @@ test "a run doesn't close without a height, and takes no keys once it has" {
   tab.click("Reopen the run")
   expect readings(tab) == "–.––– –.––– –.–––" and tab.count(css(".adjusted")) == 0
 }
+
+test "a failed run's report says where to look" {
+  tab = key_three_setups()
+  close_at(tab, "99.402")
+  expect tab.texts(css(".report .hint"))
+    == ["The error is about twice the rise to TP 2. Were the two sights of setup 2 swapped?"]
+}
