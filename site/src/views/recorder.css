@@ -34,3 +34,5 @@ footer button {
 
 footer button:hover:enabled { background: #fff4 }
 footer button:disabled { opacity: 0.35 }
+
+.sighting { display: grid; grid-template-columns: minmax(0, 8.6rem) 1fr; gap: 0.5rem; align-items: center }

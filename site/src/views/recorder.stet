@@ -6,6 +6,7 @@ import ../rules/sheet { Sheet }
 import ./close_form { CloseForm }
 import ./keypad { Keypad, Readings }
 import ./message { Message }
+import ./scope { Scope }
 
 pub view Recorder(sheet: Sheet) {
   var is_closing = false
@@ -23,7 +24,10 @@ pub view Recorder(sheet: Sheet) {
   >
     <div class="screen">
       <Prompt run={sheet.run}/>
-      <Readings keyed={sheet.entry}/>
+      <div class="sighting">
+        <Scope keyed={sheet.entry} max_gap={sheet.run.plan.limits.wire_gap}/>
+        <Readings keyed={sheet.entry}/>
+      </div>
       <Message sheet={sheet}/>
     </div>
     <Keypad sheet={sheet}/>

@@ -68,6 +68,7 @@ test "an uneven setup can be booked anyway, and is then mended in stages" {
 }
 
 test "booking twice books once, and taking back twice takes back once" {
+  set_time_limit(120s)  // A double click needs Chromium, which is slow to start.
   tab = start_run()
   key_in(tab, "1742 1523 1304; 1200 1000 0800")
   tab.double_click("Book")
@@ -113,4 +114,14 @@ test "a likely slip is put as a question, and the reading is left as it was keye
   key_in(tab, "1742 {each("1623", "1253")} 1304")
   expect message(tab).last() == "Was the middle 1.523? Ask for it again, and tap it to rekey."
   expect not readings(tab).contains("1.523")
+}
+
+test "the telescope shows the rod at the keyed height, and a middle reading that's astray" {
+  tab = start_run()
+  key_in(tab, "2700 2600 2300")
+  expect tab.texts(css(".scope .block[transform='translate(0 -42)']")) == ["2.7"]
+  expect tab.attribute(css(".scope .astray"), "transform") == "translate(0 -21.0)"
+  tab.press("up")
+  key_in(tab, "2500")
+  expect tab.count(css(".scope .astray")) == 0
 }
