@@ -22,7 +22,8 @@ html, body { background: var(--paper) }
 
 main { max-width: 88rem; margin-inline: auto; padding: clamp(0.6rem, 2vw, 1.5rem) }
 
-h2 { margin: 0; font-family: var(--font-heading); font-size: 1.35rem }
+h1, h2, p { margin: 0 }
+h2 { font-family: var(--font-heading); font-size: 1.35rem }
 
 /* A leaf of the field book. */
 .leaf {

@@ -3,7 +3,9 @@
 import json { Json }
 import locale
 import storage
+import time
 import ./rules/plan { Plan }
+import ./rules/practice
 import ./rules/run { Run }
 import ./rules/sheet { Sheet }
 
@@ -16,10 +18,26 @@ pub live sheets = @saved.value.sheets
 pub live open_sheet: Sheet? = @sheets.first_where(sheet => sheet.id == @saved.value.open_id)
 pub live is_unreadable = @saved.is_unreadable
 
-pub fn start(plan: Plan) {
-  run = Run(plan, locale.local_date(Clock.now()) else panic("today has a date"))
+pub fn today() -> time.Date {
+  locale.local_date(Clock.now()) else panic("today has a date")
+}
+
+pub fn start(plan: Plan) { add(Run(plan, today())) }
+
+pub fn start_practice() {
+  add(practice.new_run("Practice run", today()), is_practice: true)
+}
+
+pub fn open_sample() {
+  match @sheets.first_where(sheet => sheet.run == practice.finished_run(sheet.run.date)) {
+    some(sheet) => open(copy sheet.id)
+    none => add(practice.finished_run(today()))
+  }
+}
+
+fn add(run: Run, is_practice: Bool = false) {
   @saved.change(book => {
-    book.sheets.insert(0, Sheet { id: book.next_id, run })
+    book.sheets.insert(0, Sheet { id: book.next_id, run, is_practice })
     book.open_id = book.next_id
     book.next_id += 1
   })

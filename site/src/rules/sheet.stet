@@ -4,7 +4,7 @@ import json { Json }
 import ./entry { Entry }
 import ./run { Run }
 
-pub data Sheet { key id: Int, run: Run, entry: Entry = Entry() }
+pub data Sheet { key id: Int, run: Run, entry: Entry = Entry(), is_practice: Bool = false }
 pub Sheet is Json
 
 // The big key. It finishes a short reading, or else books the sight if there's nothing wrong with

@@ -2,8 +2,11 @@
 import icons { Icon }
 import locale
 import ../book
+import ../rules/points
+import ../rules/practice
 import ../rules/run { Run }
 import ./plan_form { PlanForm }
+import ./profile { Profile }
 
 pub view Home() {
   var is_starting = false
@@ -19,6 +22,12 @@ pub view Home() {
         <button class="primary" on.click={@is_starting = true}>
           <Icon name={icons.plus}/>"Start a run"
         </button>
+        <button on.click={book.start_practice()}>
+          <Icon name={icons.megaphone}/>"Practice with a crew"
+        </button>
+        <button on.click={book.open_sample()}>
+          <Icon name={icons.book_open}/>"See a finished run"
+        </button>
       </div>
     </header>
     if book.is_unreadable {
@@ -27,10 +36,31 @@ pub view Home() {
       </p>
     }
     if not book.sheets.is_empty() { <RunList/> }
+    <HowItWorks/>
   </div>
   if @is_starting {
     <PlanForm plan={none} on.save={book.start(value)} on.close={@is_starting = false}/>
   }
+}
+
+view HowItWorks() {
+  var sample = practice.finished_run(book.today())
+
+  <Profile run={@sample} points={points.of(@sample)}/>
+  <ol class="steps">
+    <li>
+      <h2 class="back">"Look back"</h2>
+      "Read the rod on a known height. The outer wires give the distance, and check the middle one."
+    </li>
+    <li>
+      <h2 class="fore">"Look ahead"</h2>
+      "The book says how far to send the rod, to keep the run even. Back minus ahead is the rise."
+    </li>
+    <li>
+      <h2 class="close">"Close"</h2>
+      "At a known mark you get the error. If it's within your tolerance, it's spread along the route."
+    </li>
+  </ol>
 }
 
 view RunList() {

@@ -6,7 +6,8 @@ hgroup p { margin: 0; font-size: 0.85rem }
 .desk, .in-hand, .pages { display: grid; grid-template-columns: minmax(0, 1fr); gap: 1rem; align-items: start }
 
 @media screen and (min-width: 56rem) {
-  .desk { grid-template-columns: 23rem minmax(0, 1fr) }
+  .desk { grid-template-columns: 23rem minmax(0, 1fr); grid-template-rows: auto 1fr }
+  .in-hand { grid-area: 1 / 1 / 3 }
 }
 
 /* The recorder stays in view beside a long book, if there's room for all of it. */

@@ -8,6 +8,7 @@ import ../rules/points
 import ../rules/run { Run }
 import ../rules/sheet { Sheet }
 import ./ledger { Ledger }
+import ./observer { Observer }
 import ./plan_form { PlanForm }
 import ./profile { Profile }
 import ./recorder { Recorder }
@@ -22,6 +23,7 @@ pub view RunScreen(sheet: Sheet) {
 
   <Heading id={sheet.id} run={run}/>
   <div class="desk">
+    if sheet.is_practice and not run.is_closed() { <Observer run={run}/> }
     <div class="in-hand">
       if run.stage is :closed(ending) and run.closure() is some(closure) {
         <Report run={run} closure={closure} mark={run.mark_at(ending)} measured={last.height}/>
