@@ -1,5 +1,6 @@
 // The sentences that tell the crew what a check found.
 import ./rules/checks { Concern }
+import ./rules/closing { Closure }
 import ./rules/plan { Plan }
 import ./rules/run { Run }
 import ./rules/sight { Reading, Sight }
@@ -56,4 +57,9 @@ pub fn blunder(found: Blunder, run: Run) -> Text {
     :whole_unit => "The error is about 1 {run.plan.units.symbol}. Was a whole number misread, on the rod or in a mark's height?"
     :sights_swapped(setup) => "The error is about twice the rise to {run.point_name(setup)}. Were the two sights of setup {setup} swapped?"
   }
+}
+
+pub fn verdict(closure: read Closure?) -> Text {
+  closed = closure else return "Open"
+  if closed.passes() { "Within tolerance" } else { "Outside tolerance" }
 }

@@ -7,6 +7,7 @@ import ../rules/practice
 import ../rules/run { Run }
 import ./plan_form { PlanForm }
 import ./profile { Profile }
+import ../wording
 
 pub view Home() {
   var is_starting = false
@@ -85,9 +86,10 @@ view RunList() {
 }
 
 view Standing(run: Run) {
-  match run.closure() {
-    none => <span class="badge">"Open"</span>
-    some(closure) if closure.passes() => <span class="badge success">"Within tolerance"</span>
-    some(_) => <span class="badge danger">"Outside tolerance"</span>
-  }
+  closure = run.closure()
+  passes = closure?.passes()
+
+  <span class="badge" class.success={passes == true} class.danger={passes == false}>
+    {wording.verdict(closure)}
+  </span>
 }

@@ -41,7 +41,7 @@ pub view Ledger(run: Run, points: List<Point>) {
               <Cell
                 run={run}
                 number={line.number}
-                point={points.get(line.number)}
+                points={points}
                 field={field}
                 on.rename={@renaming = line.number}
               />
@@ -71,7 +71,9 @@ pub view Ledger(run: Run, points: List<Point>) {
   }
 }
 
-view Cell(run: Run, number: Int, point: Point?, field: Str, on.rename) {
+view Cell(run: Run, number: Int, points: [Point], field: Str, on.rename) {
+  point: read Point? = points.get(number)
+
   if field == "number" {
     <Name run={run} number={number} on.rename={on.rename()}/>
     if point is some(it) and not it.concerns.is_empty() {

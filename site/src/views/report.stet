@@ -14,7 +14,7 @@ pub view Report(run: Run, closure: Closure, mark: Mark, measured: Int) {
   <section class="leaf report" class.failed={not closure.passes()} aria-label="Closing report">
     <h2 tabindex="-1" autofocus>
       <Icon name={if closure.passes() { icons.badge_check } else { icons.octagon_x }}/>
-      if closure.passes() { "Within tolerance" } else { "Outside tolerance" }
+      {wording.verdict(closure)}
     </h2>
     <p class="error">
       <b>{units.error().signed_text(closure.error)}</b>"closing error at {mark.name}"

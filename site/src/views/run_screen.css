@@ -14,3 +14,7 @@ hgroup p { margin: 0; font-size: 0.85rem }
 @media screen and (min-width: 56rem) and (min-height: 48rem) {
   .in-hand { position: sticky; top: 1rem }
 }
+
+@media print {
+  header :global(button), .in-hand :global(:is(button, .recorder, .gauge)) { display: none }
+}

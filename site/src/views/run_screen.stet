@@ -1,4 +1,5 @@
 // The screen for one run.
+import browser
 import icons { Icon }
 import locale
 import widgets/dialog
@@ -7,6 +8,7 @@ import ../book
 import ../rules/points
 import ../rules/run { Run }
 import ../rules/sheet { Sheet }
+import ../spreadsheet
 import ./ledger { Ledger }
 import ./observer { Observer }
 import ./plan_form { PlanForm }
@@ -42,6 +44,10 @@ pub view RunScreen(sheet: Sheet) {
 view Heading(id: Int, run: Run) {
   var is_revising = false
 
+  fn download() {
+    Files.download(File([spreadsheet.of(run)], "{run.plan.title}.csv"))
+  }
+
   action ask_to_delete() {
     skip if running
 
@@ -73,6 +79,8 @@ view Heading(id: Int, run: Run) {
       <MenuItem on.click={@is_revising = true}>
         <Icon name={icons.settings_2}/>"Details and limits"
       </MenuItem>
+      <MenuItem on.click={download()}><Icon name={icons.download}/>"Download CSV"</MenuItem>
+      <MenuItem on.click={Window.print()}><Icon name={icons.printer}/>"Print"</MenuItem>
       <MenuItem on.click={ask_to_delete()}><Icon name={icons.trash_2}/>"Delete run"</MenuItem>
     </Menu>
   </header>

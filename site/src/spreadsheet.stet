@@ -1,0 +1,73 @@
+// A run as a CSV file: a row for each point, and then the run's details and its verdict.
+import csv
+import ./rules/points { Point }
+import ./rules/run { Run }
+import ./rules/sight { Sight }
+import ./rules/units { Scale, Units }
+import ./wording
+
+const headings = "Point,Back upper,Backsight,Back lower,Back distance,"
+  + "Fore upper,Foresight,Fore lower,Fore distance,Rise,Height,Correction,Adjusted height,Flags"
+
+pub fn of(run: Run) -> Text {
+  var writer = csv.Writer.for_people(',', [:words])
+  writer.write_row(headings.split(',').map(heading => Text(heading)))
+  for point in points.of(run) { writer.write_row(point_row(point, run)) }
+  if run.stage is :foresight(back) {
+    writer.write_row([run.point_name(run.setups.size + 1)] + sight_cells(back, run.plan.units))
+  }
+
+  writer.write_row(["", ""])
+  for (label, value) in details(run) { writer.write_row([label, value]) }
+
+  "\u{feff}{writer.take_text()}"  // Excel needs this mark to read UTF-8.
+}
+
+// A spreadsheet doesn't take a typographer's minus for a number.
+fn cell(amount: Int?, scale: Scale) -> Text {
+  scale.number(amount else return "").replace("−", "-")
+}
+
+fn sight_cells(sight: Sight?, units: Units) -> List<Text> {
+  [sight?.upper, sight?.middle, sight?.lower].map(reading => cell(reading, units.height()))
+    + [cell(sight?.distance(), units.distance())]
+}
+
+fn point_row(point: Point, run: Run) -> List<Text> {
+  units = run.plan.units
+  results: List<Text> = [
+    cell(point.setup?.rise(), units.height()),
+    cell(point.height, units.height()),
+    cell(point.adjusted?.correction, units.height().fine()),
+    cell(point.adjusted?.height, units.height().fine()),
+    point.concerns.map(concern => wording.concern(concern, run.plan)).join(" "),
+  ]
+
+  [point.name]
+    + sight_cells(point.setup?.back, units)
+    + sight_cells(point.setup?.fore, units)
+    + results
+}
+
+fn details(run: Run) -> List<(Text, Text)> {
+  units = run.plan.units
+  var rows: List<(Text, Text)> = [
+    ("Run", run.plan.title),
+    ("Date", "{run.date}"),
+    ("Units", units.name),
+    ("Tolerance", run.plan.tolerance.describe(units)),
+  ]
+
+  if run.replaced_tolerance() is some(first) {
+    rows.push(("Tolerance when first closed", first.describe(units)))
+  }
+
+  if run.stage is :closed(ending) and run.closure() is some(closure) {
+    rows.push(("Known closing height", cell(run.mark_at(ending).height, units.height())))
+    rows.push(("Closing error", cell(closure.error, units.height())))
+    rows.push(("Error allowed", cell(closure.allowance, units.height().fine())))
+  }
+
+  rows.push(("Result", wording.verdict(run.closure())))
+  rows
+}
