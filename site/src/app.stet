@@ -1,8 +1,12 @@
+import site
 import widgets/dialog
 import ./book
 import ./views/home { Home }
 import ./views/keypad
 import ./views/run_screen { RunScreen }
+
+// A crew is often out of signal, so once the page has been visited it opens without a network.
+const config = site.Config { base: "./", offline: site.Offline { files: ["icon.svg"] } }
 
 // A run can't be measured again from a desk, so none is deleted without asking.
 claim before book.delete(_) { dialog.confirm returned true }
