@@ -1,5 +1,5 @@
 import test_tabs { css, open_tab, role }
-import ./crew { pick, start_run }
+import ./crew { key_in, pick, start_run }
 
 with test_tabs
 
@@ -75,4 +75,19 @@ test "saved text that can't be read is reported" {
   tab = open_tab("/")
   tab.store(:unsent, "field-book", "[")
   expect tab.is_visible("The runs that were saved in this browser couldn't be read.")
+}
+
+test "on a phone, nothing runs off the side, and the keys stay put as the message changes" {
+  set_time_limit(120s)  // Layout needs Chromium, which is slow to start.
+  tab = start_run()
+  tab.resize(390, 760)
+  before = tab.bounding_box("7")
+  key_in(tab, "9742 1523 0104")
+  expect tab.is_visible("Hold the level") and tab.bounding_box("7") == before
+  expect not tab.overflows_horizontally(css("html"))
+  tab.click("All runs")
+  expect not tab.overflows_horizontally(css("html"))
+  tab.click("See a finished run")
+  expect not tab.overflows_horizontally(css("html"))
+  expect not tab.overflows_horizontally(css(".pin-first"))
 }

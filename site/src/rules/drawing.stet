@@ -6,9 +6,9 @@ import ./units { Units }
 
 pub const height = 270.0
 pub const left = 76.0
+pub const bottom = 212.0
 
 const top = 28.0
-const bottom = 212.0
 const right_margin = 40.0
 const label_width = 72.0
 

@@ -17,6 +17,13 @@ span.flag { margin-inline-start: 0.4rem }
 .page-check { display: grid; grid-template-columns: auto 1fr; gap: 0.2rem 1rem; margin: 0; padding-top: 0.75rem; border-top: 3px double var(--rule) }
 .page-check dd { margin: 0; text-align: end }
 
+/* A phone has room for every height once the distances go under their wires, and the rises go. */
 @media (max-width: 36rem) {
+  .ledger :global(:is(td, th)) { min-width: 0; padding-inline: 0.2rem; font-size: 0.72rem }
+  .ledger :global(:is(td, th):first-child) { padding-inline-start: 0.6rem }
+  .ledger :global(:is(td, th):last-child) { padding-inline-end: 0.6rem }
+  .ledger :global(:is(td, th):nth-child(4)) { display: none }
+  .wires > span { font-weight: 700 }
+  .wires .distance { grid-area: auto }
   .page-check { grid-template-columns: 1fr }
 }

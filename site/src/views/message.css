@@ -17,4 +17,5 @@
 .message > .bad { --accent-color: var(--bad) }
 
 h3 { display: flex; align-items: center; gap: 0.4rem; margin: 0; color: var(--accent-color); font: 700 1.1rem var(--font-sans) }
+button { border: 1px solid var(--accent-color); background: none; color: var(--accent-color) }
 p { grid-column: 1 / -1; margin: 0; font-size: 0.9rem; line-height: 1.3 }

@@ -83,7 +83,7 @@ pub view PlanForm(plan: Plan?, on.save: Plan, on.close) {
     <form on.submit={send()}>
       <h2>{@heading}</h2>
       <div class="pair">
-        <label>"Title" <input placeholder="Mill Lane" value={edit @title}/></label>
+        <label>"Title" <input placeholder="Untitled run" value={edit @title}/></label>
         <label>
           "Units"
           <select

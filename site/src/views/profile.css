@@ -17,6 +17,7 @@ text { fill: var(--foreground); font-size: 11.5px }
 .telescope { fill: var(--yellow); stroke: #262a2e; stroke-width: 1.3 }
 
 .station { font-weight: 600; text-anchor: middle }
+.station line { stroke: var(--foreground); stroke-dasharray: 1 3; opacity: 0.5 }
 .station path { fill: var(--foreground) }
 .figure { font: 400 11px var(--figures) }
 .final { fill: var(--good); font-weight: 700 }

@@ -4,8 +4,13 @@ import ../rules/points { Point }
 import ../rules/run { Run }
 import ../rules/units { Units }
 
-// A phone gets a narrower drawing, and not a shrunken one, so that its labels can be read.
-fn fitting_width() -> F64 { F64((Window.size().0 - 24).clamp(340, 840)) }
+// A small window gets a narrower drawing, and not a shrunken one, so that its labels can be read.
+// From 896 pixels, run_screen.css puts the recorder beside it.
+fn fitting_width() -> F64 {
+  window = Window.size().0
+  room = if window >= 896 { window - 430 } else { window - 24 }
+  F64(room.clamp(340, 840))
+}
 
 pub view Profile(run: Run, points: List<Point>) {
   var width = fitting_width()
@@ -78,8 +83,9 @@ view Rod(foot: Spot, sight_y: F64) {
 }
 
 view Label(at: Spot, point: Point, units: Units) {
-  <g class="station" transform="translate({at.x} {at.y})">
-    <path d="M0 0l5 8h-10z"/>
+  <g class="station" transform="translate({at.x} {drawing.bottom})">
+    <line y1={at.y - drawing.bottom} y2="10"/>
+    <path d="M0 {at.y - drawing.bottom}l5 8h-10z"/>
     <text y="23">{shortened(point.name)}</text>
     if point.adjusted is some(adjusted) {
       <text class="figure final" y="37">{units.height().fine().number(adjusted.height)}</text>
