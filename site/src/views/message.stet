@@ -4,6 +4,7 @@ import icons { Icon }
 import ../book
 import ../rules/balance
 import ../rules/checks { Concern }
+import ../rules/points
 import ../rules/run { Run }
 import ../rules/sheet { Sheet }
 import ../rules/sight { Setup, Sight }
@@ -51,6 +52,9 @@ view PlaceLevel(run: Run) {
           "Set it up so that the foresight is {by} {if difference > 0 { "longer" } else { "shorter" }} than the backsight."
         </p>
       }
+      done = run.setups.size
+      height = run.plan.units.height().text(points.heights(run)[done])
+      <p>"{run.point_name(done)} is at {height}. If that's a known mark, you can close on it."</p>
     }
   </div>
 }
@@ -96,9 +100,13 @@ view Doubtful(run: Run, sight: Sight, concerns: List<Concern>) {
     <button class="small" on.click={book.change(sheet => sheet.book_anyway())}>
       "Book anyway"
     </button>
-    for i, concern in concerns key i { <p>{wording.concern(concern, run.plan)}</p> }
-    if concerns.any(concern => concern is :wires_disagree(_)) {
-      <p>{wording.what_to_ask((sight.upper, sight.middle, sight.lower), run.plan)}</p>
+    for i, concern in concerns key i {
+      <p>{wording.concern(concern, run.plan)}</p>
+
+      // This comes before the other concerns, since a wrong wire may be the cause of them all.
+      if concern is :wires_disagree(_) {
+        <p>{wording.what_to_ask((sight.upper, sight.middle, sight.lower), run.plan)}</p>
+      }
     }
   </div>
 }

@@ -20,6 +20,7 @@ test "a setup is keyed, checked and booked, with advice at each step" {
   expect message(tab) == [
     "The level can move on",
     "Set it up so that the foresight is 3.6 m longer than the backsight.",
+    "TP 1 is at 99.523 m. If that's a known mark, you can close on it.",
   ]
 
   key_in(tab, "1650 1500 1350;")
