@@ -6,9 +6,9 @@ import ../rules/sheet { Sheet }
 
 fn press(key: Key) { book.change(sheet => sheet.entry.press(key)) }
 
-// This also keeps Enter from pressing whichever digit was last clicked.
+// The digits have this handler too, or Enter would press whichever of them was last clicked.
 fn hear_enter(event: KeyEvent) {
-  if event.key != "Enter" { return }
+  if event.key != "Enter" or not event.target_is_self { return }
   event.prevent_default()
   if not event.repeat { book.change(sheet => sheet.enter()) }
 }
@@ -23,7 +23,7 @@ pub fn hear(event: KeyEvent) {
     return
   }
 
-  if event.key == "Enter" and event.target_is_self { return hear_enter(event) }
+  if event.key == "Enter" { return hear_enter(event) }
 
   key: Key = match event.key {
     "." | "," => :point
@@ -47,6 +47,7 @@ pub view Readings(keyed: Entry) {
     role="group"
     aria-label="Readings"
     tabindex="-1"
+    autofocus
     on.keydown={hear_enter(event)}
     on.keydown.up.prevent={step(-1)}
     on.keydown.down.prevent={step(1)}
@@ -69,11 +70,24 @@ pub view Keypad(sheet: Sheet) {
   live is_complete = sheet.entry.readings() is not none
   live is_sound = sheet.entry.sight() is some(sight) and sheet.run.concerns(sight).is_empty()
 
-  <div class="keys" role="group" aria-label="Keypad" on.keydown={hear_enter(event)}>
+  <div class="keys" role="group" aria-label="Keypad">
     for digit in [7, 8, 9, 4, 5, 6, 1, 2, 3, 0] {
-      <button class="plain digit-{digit}" on.click={press(:digit(digit))}>"{digit}"</button>
+      <button
+        class="plain digit-{digit}"
+        on.click={press(:digit(digit))}
+        on.keydown={hear_enter(event)}
+      >
+        "{digit}"
+      </button>
     }
-    <button class="plain" aria-label="Point" on.click={press(:point)}>"."</button>
+    <button
+      class="plain"
+      aria-label="Point"
+      on.click={press(:point)}
+      on.keydown={hear_enter(event)}
+    >
+      "."
+    </button>
     <button class="plain erase" aria-label="Backspace" on.click={press(:backspace)}>
       <Icon name={icons.delete}/>
     </button>

@@ -126,3 +126,10 @@ test "the telescope shows the rod at the keyed height, and a middle reading that
   key_in(tab, "2500")
   expect tab.count(css(".scope .astray")) == 0
 }
+
+test "Enter on Clear clears a good sight, and doesn't book it" {
+  tab = start_run()
+  key_in(tab, "1742 1523 1304")
+  tab.press_in("Clear", "enter")
+  expect prompt(tab) == "Backsight to BM 1" and readings(tab) == blank
+}
