@@ -88,6 +88,10 @@ pub data Point {
 }
 
 pub fn of(run: Run) -> List<Point> {
+  // The points carry those figures unchanged.
+  claim result.map(point => point.height) == heights(run)
+  claim every i, point in result { point.adjusted == (adjusted(run) else []).get(i) }
+
   adjustments = adjusted(run) else []
   limits = run.plan.limits
   var points = List<Point>(), distance = 0, imbalance = 0
