@@ -91,3 +91,18 @@ test "on a phone, nothing runs off the side, and the keys stay put as the messag
   expect not tab.overflows_horizontally(css("html"))
   expect not tab.overflows_horizontally(css(".pin-first"))
 }
+
+test "the crew is told if a reading can't be saved, and can go on" {
+  tab = start_run()
+  tab.set_storage_full(true)
+  key_in(tab, "1742 1523 1304;")
+  expect tab.has_text(role(:alert), "couldn't be saved")
+  expect tab.is_visible("Foresight to TP 1")
+}
+
+test "nothing that's pressed at random breaks the page" {
+  set_time_limit(120s)
+  tab = open_tab("/")
+  tab.click(each("Start a run", "Practice with a crew", "See a finished run"))
+  tab.run_random_steps(80)
+}
