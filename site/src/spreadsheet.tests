@@ -38,3 +38,13 @@ test "a backsight that's waiting for its foresight is in the file" {
   rows = download(tab)
   expect rows[5] == "TP 4,1.742,1.523,1.304,43.8" and rows.last() == "Result,Open"
 }
+
+test "the file says if the tolerance was changed after closing" {
+  tab = key_three_setups()
+  close_at(tab, "100.994")
+  pick(tab, "Details and limits")
+  tab.type("Closing tolerance", "24")
+  tab.click("Save")
+  expect download(tab)[9..11]
+    == ["Tolerance,24 mm × √km", "Tolerance when first closed,12 mm × √km"]
+}

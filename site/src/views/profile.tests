@@ -17,6 +17,7 @@ test "the profile draws the measured heights at their distances" {
   // The level first stood 22 m out, with its line of sight 1.5 m up.
   expect pixel(tab, ".back[x1='76']", "x2") == "155.6"
     and pixel(tab, ".back[x1='76']", "y1") == "120.0"
+  expect pixel(tab, ".fore[y1='120']", "x2") == "228.0"
 
   key_in(tab, "1742 1523 1304;")
   expect tab.count(css(".sight.back")) == 4 and tab.count(css(".sight.fore")) == 3

@@ -133,3 +133,36 @@ test "Enter on Clear clears a good sight, and doesn't book it" {
   tab.press_in("Clear", "enter")
   expect prompt(tab) == "Backsight to BM 1" and readings(tab) == blank
 }
+
+test "each limit that the crew enters is the one that's checked" {
+  tab = start_run()
+  key_in(tab, "1600 1500 1400;")
+  pick(tab, "Details and limits")
+  tab.click("Checks on each sight")
+  tab.type("Wires agree within", "1")
+  tab.type("Rod length", "1.1")
+  tab.type("Lowest reading", "0.9")
+  tab.type("Longest sight", "25")
+  tab.type("Setup even within", "2")
+  tab.type("Run even within", "4")
+  tab.click("Save")
+  key_in(tab, "1150 1001 0850")
+  expect message(tab)[1..] == [
+    "The wires disagree by 2 mm (limit 1).",
+    "Ask for all three again, and tap one to rekey it.",
+    "1.150 is off the top of a 1.100 m rod.",
+    "0.850 is too near the ground (limit 0.900).",
+    "The sight is 30.0 m long (limit 25.0).",
+    "The setup is 10.0 m longer ahead (limit 2.0).",
+    "The run is 10.0 m longer ahead (limit 4.0).",
+  ]
+
+  tab.click("Book anyway")
+  expect tab.is_visible("Foresights are longer")
+}
+
+test "a foresight that reads less than its backsight is a rise" {
+  tab = start_run()
+  key_in(tab, "1600 1500 1400; 1350 1250 1150")
+  expect message(tab)[2] == "The ground rises 0.250 m."
+}
