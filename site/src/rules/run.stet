@@ -25,6 +25,9 @@ pub type Run {
   // The tolerance when the run was first closed, so that a report can tell if it was changed after
   // the error had been seen.
   pub readonly first_tolerance: Tolerance? = none,
+
+  // The number of the point at which the run was last reopened, and the mark that was there.
+  reopened: (Int, Ending)? = none,
 }
   claim if @stage is :closed(_) { @setups.size > 0 }
 
@@ -92,7 +95,15 @@ pub fn Run.close(edit self, take ending: Ending) {
 }
 
 pub fn Run.reopen(edit self) {
-  if @is_closed() { @stage = :backsight }
+  :closed(ending) = @stage else return
+  @reopened = (@setups.size, ending)
+  @stage = :backsight
+}
+
+// The mark that the run was closed on before, if it's still at that same point.
+pub fn Run.former_ending(self) -> Ending? {
+  (point, ending) = try @reopened
+  if point == @setups.size { ending } else { none }
 }
 
 // The units stay, since the readings are in them.

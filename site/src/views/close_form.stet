@@ -5,10 +5,14 @@ import ../rules/plan { Mark, max_height }
 import ../rules/run { Ending, Run }
 import ./number_field { NumberField }
 
+fn former_mark(run: Run) -> Mark? {
+  if run.former_ending() is some(:at_mark(mark)) { mark } else { none }
+}
+
 pub view CloseForm(run: Run, on.close) {
-  var is_loop = false
-  var name: Text = run.names.get(run.setups.size) else "BM 2"
-  var height: Int? = none
+  var is_loop = run.former_ending() is some(:at_start)
+  var name: Text = former_mark(run)?.name else (run.names.get(run.setups.size) else "BM 2")
+  var height: Int? = former_mark(run)?.height
   var was_sent = false
 
   fn entered() -> Ending? {

@@ -97,3 +97,15 @@ test "a failed run's report says where to look" {
   expect tab.texts(css(".report .hint"))
     == ["The error is about twice the rise to TP 2. Were the two sights of setup 2 swapped?"]
 }
+
+test "a reopened run remembers its mark, until it goes on past it" {
+  tab = key_three_setups()
+  close_at(tab, "100.995")
+  tab.click("Reopen the run")
+  tab.click("Close on a mark")
+  expect tab.value("Known height") == "100.995"
+  tab.click("Cancel")
+  key_in(tab, "1742 1523 1304; 1742 1523 1304;")
+  tab.click("Close on a mark")
+  expect tab.value("Known height") == ""
+}
