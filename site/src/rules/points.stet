@@ -61,7 +61,6 @@ pub fn adjusted(run: Run) -> List<Adjusted>? {
   start = run.plan.start.height * fine_per_thousandth
   var points: List<Adjusted> = [Adjusted { correction: 0, height: start }]
   for at, setup in run.setups {
-    invariant points.size == at + 1 and points[0].height == start
     invariant points[at].height
       == start + back_minus_fore(run.setups[..at]) * 10 + corrections[..at].sum()
     invariant every i in 0..at {

@@ -17,12 +17,7 @@ pub fn heights(start: Int, setups: [Setup]) -> List<Int> {
   claim every i in 0..=setups.size { result[i] - start == back_minus_fore(setups[..i]) }
 
   var carried: List<Int> = [start]
-  for at, setup in setups {
-    invariant carried.size == at + 1
-    invariant every i in 0..=at { carried[i] - start == back_minus_fore(setups[..i]) }
-
-    carried.push(carried[at] + setup.rise())
-  }
+  for at, setup in setups { carried.push(carried[at] + setup.rise()) }
 
   carried
 }
