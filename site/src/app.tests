@@ -101,7 +101,7 @@ test "the crew is told if a reading can't be saved, and can go on" {
 }
 
 test "nothing that's pressed at random breaks the page" {
-  set_time_limit(120s)
+  set_time_limit(5m)  // Each of the three runs starts Chromium.
   tab = open_tab("/")
   tab.click(each("Start a run", "Practice with a crew", "See a finished run"))
   tab.run_random_steps(80)
