@@ -6,6 +6,15 @@ import ./sight { Setup, Sight }
 // How much longer the next foresight should be than its backsight, or shorter if it's negative.
 // `imbalance` is the run's so far. One that's too large for a single setup is mended over several.
 pub fn next_difference(imbalance: Int, limits: Limits) -> Int {
+  claim result.abs() <= limits.setup_imbalance
+
+  // No other difference that a setup may have would leave the run more even.
+  claim every other: Int {
+    if other.abs() <= limits.setup_imbalance {
+      (imbalance - result).abs() <= (imbalance - other).abs()
+    }
+  }
+
   imbalance.clamp(-limits.setup_imbalance, limits.setup_imbalance)
 }
 

@@ -47,7 +47,21 @@ pub type Concern =
   | setup_uneven(imbalance: Int)
   | run_uneven(imbalance: Int)
 
+// Whether a sight deserves this concern, with this figure. It reads just the wires, so that a slip
+// in one of Sight's methods isn't in the claims too.
+pub spec fn fits_sight(concern: Concern, sight: Sight, limits: Limits) -> Bool {
+  match concern {
+    :wires_disagree(gap) =>
+      gap == (sight.upper + sight.lower - 2 * sight.middle).abs() and gap > limits.wire_gap
+    :off_the_rod(upper) => upper == sight.upper and upper > limits.rod_length
+    :too_low(lower) => lower == sight.lower and lower < limits.lowest_reading
+    :too_far(distance) => distance == sight.upper - sight.lower and distance > limits.longest_sight
+    :setup_uneven(_) | :run_uneven(_) => false
+  }
+}
+
 pub fn of_sight(sight: Sight, limits: Limits) -> List<Concern> {
+  claim every concern: Concern { result.has(concern) == fits_sight(concern, sight, limits) }
   claim result.is_empty()
     == (-limits.wire_gap <= sight.upper + sight.lower - 2 * sight.middle <= limits.wire_gap
       and limits.lowest_reading <= sight.lower
@@ -75,9 +89,34 @@ pub proof fn one_wrong_wire_is_caught(called: Sight, keyed: Sight, limits: Limit
   claim not of_sight(keyed, limits).is_empty()
 }
 
-// `before` is the imbalance of the run up to this setup. A setup that leaves a lopsided run no
-// worse than it found it isn't blamed for it.
+// How much farther a setup looked back than ahead, from its wires.
+pub spec fn lean(setup: Setup) -> Int {
+  (setup.back.upper - setup.back.lower) - (setup.fore.upper - setup.fore.lower)
+}
+
+// Whether a setup's distances deserve this concern. A setup that leaves a lopsided run no worse
+// than it found it isn't blamed for it.
+pub spec fn fits_balance(concern: Concern, setup: Setup, before: Int, limits: Limits) -> Bool {
+  match concern {
+    :setup_uneven(own) => own == lean(setup) and own.abs() > limits.setup_imbalance
+    :run_uneven(after) => after == before + lean(setup)
+      and after.abs() > limits.run_imbalance
+      and after.abs() > before.abs()
+    else => false
+  }
+}
+
+// `before` is the imbalance of the run up to this setup.
 pub fn of_balance(setup: Setup, before: Int, limits: Limits) -> List<Concern> {
+  claim every concern: Concern {
+    result.has(concern) == fits_balance(concern, setup, before, limits)
+  }
+
+  // A run never drifts past its limit without a warning.
+  claim if result.is_empty() and before.abs() <= limits.run_imbalance {
+    (before + lean(setup)).abs() <= limits.run_imbalance
+  }
+
   var found = List<Concern>()
   if setup.imbalance().abs() > limits.setup_imbalance {
     found.push(:setup_uneven(setup.imbalance()))
