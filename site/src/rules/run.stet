@@ -31,6 +31,16 @@ pub type Run {
 }
   claim if @stage is :closed(_) { @setups.size > 0 }
 
+  // These hold for any method that's added later, too. A closed run's readings can't change, no
+  // reading changes its unit, and the tolerance at the first closing is never forgotten.
+  claim every method {
+    if old @stage is :closed(_) { @setups == old @setups }
+  }
+  claim every method { @plan.units == old @plan.units }
+  claim every method {
+    old @first_tolerance is none or @first_tolerance == old @first_tolerance
+  }
+
 pub Run is Json
 
 pub fn Run.new(take plan: Plan, date: time.Date) -> Run { Run { plan, date } }
@@ -54,9 +64,12 @@ pub fn Run.concerns(self, sight: Sight) -> List<Concern> {
 
 // Books the next sight. A closed run takes none.
 pub fn Run.book(edit self, sight: Sight) {
-  claim @setups == match old @stage {
-    :foresight(back) => old @setups + [Setup { back, fore: sight }]
-    else => old @setups
+  claim identical(self, Run { ..old self, setups: @setups, stage: @stage })
+  claim match old @stage {
+    :backsight => @setups == old @setups and @stage == :foresight(sight)
+    :foresight(back) =>
+      @setups == old @setups + [Setup { back, fore: sight }] and @stage == :backsight
+    :closed(_) => identical(self, old self)
   }
 
   match @stage {
@@ -71,6 +84,17 @@ pub fn Run.book(edit self, sight: Sight) {
 
 // Removes the last sight of an open run, and returns it.
 pub fn Run.take_back(edit self) -> Sight? {
+  claim identical(self, Run { ..old self, setups: @setups, stage: @stage })
+  claim (result is none)
+    == (old @stage is :closed(_) or (old @stage is :backsight and old @setups.is_empty()))
+  claim match (result, @stage) {
+    (none, _) => identical(self, old self)
+    (some(back), :backsight) => old @setups == @setups and old @stage == :foresight(back)
+    (some(fore), :foresight(back)) =>
+      old @setups == @setups + [Setup { back, fore }] and old @stage == :backsight
+    (some(_), :closed(_)) => false
+  }
+
   match @stage {
     :backsight => {
       setup = try @setups.pop()
@@ -87,7 +111,18 @@ pub fn Run.take_back(edit self) -> Sight? {
 
 pub fn Run.close(edit self, take ending: Ending) {
   // Closing never touches a reading, or the tolerance.
-  claim @setups == old @setups and @plan == old @plan
+  claim identical(
+    self,
+    if old @stage is :backsight and old @setups.size > 0 {
+      Run {
+        ..old self,
+        stage: :closed(ending),
+        first_tolerance: old @first_tolerance else old @plan.tolerance,
+      }
+    } else {
+      old self
+    },
+  )
 
   if not @can_close() { return }
   @stage = :closed(ending)
@@ -95,6 +130,13 @@ pub fn Run.close(edit self, take ending: Ending) {
 }
 
 pub fn Run.reopen(edit self) {
+  claim identical(self, Run { ..old self, stage: @stage, reopened: @reopened })
+  claim if old @stage is :closed(ending) {
+    @stage == :backsight and @former_ending() == ending
+  } else {
+    identical(self, old self)
+  }
+
   :closed(ending) = @stage else return
   @reopened = (@setups.size, ending)
   @stage = :backsight
@@ -107,10 +149,20 @@ pub fn Run.former_ending(self) -> Ending? {
 }
 
 // The units stay, since the readings are in them.
-pub fn Run.revise(edit self, take plan: Plan) { @plan = Plan { ..plan, units: @plan.units } }
+pub fn Run.revise(edit self, take plan: Plan) {
+  claim identical(self, Run { ..old self, plan: Plan { ..plan, units: old @plan.units } })
+
+  @plan = Plan { ..plan, units: @plan.units }
+}
 
 // Point 0 is the starting mark, and point 1 is the one ahead of the first setup.
 pub fn Run.name_point(edit self, point: Int, name: Str) {
+  claim identical(self, Run { ..old self, names: @names })
+  claim if name.is_blank() { not @names.has(point) } else { @names.get(point) == name.trim() }
+  claim every other: Int {
+    other == point or @names.get(other) == (old @names).get(other)
+  }
+
   if name.is_blank() { @names.swap_remove(point) } else { @names[point] = name.trim() }
 }
 
