@@ -1,4 +1,5 @@
 // Carrying a height along a route of setups.
+import ./checks
 import ./sight { Setup }
 
 pub fn back_total(setups: [Setup]) -> Int { setups.sum(setup => setup.back.middle) }
@@ -10,6 +11,9 @@ pub fn imbalance(setups: [Setup]) -> Int { setups.sum(setup => setup.imbalance()
 pub spec fn back_minus_fore(setups: [Setup]) -> Int {
   setups.sum(setup => setup.back.middle) - setups.sum(setup => setup.fore.middle)
 }
+
+// The backward distances minus the forward distances, from the wires.
+pub spec fn total_lean(setups: [Setup]) -> Int { setups.sum(checks.lean) }
 
 // The unadjusted height of the start, and then of the point ahead of each setup.
 pub fn heights(start: Int, setups: [Setup]) -> List<Int> {

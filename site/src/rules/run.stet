@@ -2,10 +2,10 @@
 // worked out afresh from that, so none of them can go stale or be saved wrongly.
 import json { Json }
 import time
-import ./checks { Concern }
+import ./checks { Concern, fits_balance, fits_sight }
 import ./closing { Closure }
 import ./plan { Mark, Plan }
-import ./route
+import ./route { total_lean }
 import ./sight { Setup, Sight }
 import ./tolerance { Tolerance }
 
@@ -53,10 +53,28 @@ pub fn Run.sight_count(self) -> Int {
 }
 
 pub fn Run.length(self) -> Int { route.length(@setups) }
-pub fn Run.imbalance(self) -> Int { route.imbalance(@setups) }
+
+pub fn Run.imbalance(self) -> Int {
+  claim result == total_lean(@setups)
+
+  route.imbalance(@setups)
+}
 
 // What would be wrong with `sight` as the next one.
 pub fn Run.concerns(self, sight: Sight) -> List<Concern> {
+  // Every sight gets its own checks, and a foresight is also weighed against the whole run.
+  claim every concern: Concern {
+    result.has(concern)
+      == (fits_sight(concern, sight, @plan.limits)
+        or (@stage is :foresight(back)
+          and fits_balance(
+            concern,
+            Setup { back, fore: sight },
+            total_lean(@setups),
+            @plan.limits,
+          )))
+  }
+
   alone = checks.of_sight(sight, @plan.limits)
   :foresight(back) = @stage else return alone
   alone + checks.of_balance(Setup { back, fore: sight }, @imbalance(), @plan.limits)
