@@ -29,6 +29,15 @@ pub spec fn is_in_proportion(shares: [Int], total: Int, setups: [Setup]) -> Bool
   }
 }
 
+// The corrections so far, at the point after `count` setups, are within half a step of that point's
+// exact part of the total.
+pub spec fn is_nearest_at(count: Int, so_far: Int, total: Int, setups: [Setup]) -> Bool {
+  require 0 <= count <= setups.size
+
+  whole = distance_along(setups)
+  -whole <= 2 * (so_far * whole - total * distance_along(setups[..count])) <= whole
+}
+
 // Judges a route that should have risen by `known_rise`.
 pub fn close(setups: [Setup], known_rise: Int, tolerance: Tolerance, units: Units) -> Closure {
   require setups.size > 0
@@ -36,6 +45,12 @@ pub fn close(setups: [Setup], known_rise: Int, tolerance: Tolerance, units: Unit
   claim result.passes() == is_within(result.error, tolerance, units, distance_along(setups))
   claim if result.corrections is some(shares) {
     is_in_proportion(shares, -result.error * 10, setups)
+  }
+
+  claim if result.corrections is some(shares) {
+    every i in 0..=setups.size {
+      is_nearest_at(i, shares[..i].sum(), -result.error * 10, setups)
+    }
   }
 
   error = route.back_total(setups) - route.fore_total(setups) - known_rise
@@ -52,6 +67,7 @@ fn spread(total: Int, setups: [Setup]) -> List<Int> {
   require setups.size > 0
   claim result.sum() == total
   claim is_in_proportion(result, total, setups)
+  claim every i in 0..=setups.size { is_nearest_at(i, result[..i].sum(), total, setups) }
 
   // No setup is corrected the wrong way, or by more than the whole error.
   claim every share in result { min(total, 0) <= share <= max(total, 0) }
@@ -61,6 +77,7 @@ fn spread(total: Int, setups: [Setup]) -> List<Int> {
   for at, setup in setups {
     invariant 0 <= carry < whole and shares.size == at
     invariant shares.sum() * whole + carry == total * distance_along(setups[..at]) + whole / 2
+    invariant every i in 0..=at { is_nearest_at(i, shares[..i].sum(), total, setups) }
     invariant every i in 0..at {
       -whole < shares[i] * whole - total * setups[i].length() < whole
     }

@@ -27,13 +27,39 @@ pub Entry is Json
 pub fn Entry.new() -> Entry { Entry {} }
 
 pub fn Entry.of(sight: Sight) -> Entry {
+  claim result.sight() == sight
+
   Entry {
     typed: [keys_for(sight.upper), keys_for(sight.middle), keys_for(sight.lower)],
     wire: :lower,
   }
 }
 
+spec fn digit_at(reading: Int, place: Int) -> u8 {
+  require reading >= 0 and place > 0
+
+  u8('0' + reading / place % 10)
+}
+
+// A reading as it's keyed, which needs its point only from 10 up.
+spec fn spelled(reading: Reading) -> [u8] {
+  if reading < 10_000 {
+    [digit_at(reading, 1000), digit_at(reading, 100), digit_at(reading, 10), digit_at(reading, 1)]
+  } else {
+    [
+      digit_at(reading, 10_000),
+      digit_at(reading, 1000),
+      '.',
+      digit_at(reading, 100),
+      digit_at(reading, 10),
+      digit_at(reading, 1),
+    ]
+  }
+}
+
 fn keys_for(reading: Reading) -> Text {
+  claim result == spelled(reading)
+
   if reading < 10_000 { return reading.zero_pad(decimals + 1) }
   "{reading / 1000}.{(reading % 1000).zero_pad(decimals)}"
 }
@@ -41,7 +67,7 @@ fn keys_for(reading: Reading) -> Text {
 // The digits before and after the point, which follows the first digit unless it was typed.
 fn split(typed: Str) -> (Str, Str) {
   if typed.cut('.') is (whole, some(fraction)) { return (whole, fraction) }
-  at = min(typed.size, 1)
+  at = typed.first_bytes(1).size
   (typed[..at], typed[at..])
 }
 
@@ -56,6 +82,10 @@ pub fn Entry.shown(self, wire: Wire) -> Text {
 }
 
 pub fn Entry.reading(self, wire: Wire) -> Reading? {
+  claim every reading: Reading {
+    if @typed[Int(wire)] == spelled(reading) { result == reading }
+  }
+
   typed = @typed[Int(wire)]
   if not is_complete(typed) { return none }
   Reading.of(try typed.replace(".", "").parse_digits(10))
@@ -67,6 +97,14 @@ pub fn Entry.readings(self) -> (Reading, Reading, Reading)? {
 
 // It's none until all three wires are complete and in order.
 pub fn Entry.sight(self) -> Sight? {
+  claim never panics
+  claim every sight: Sight {
+    (result == sight)
+      == (@reading(:upper) == sight.upper
+        and @reading(:middle) == sight.middle
+        and @reading(:lower) == sight.lower)
+  }
+
   (upper, middle, lower) = try @readings()
   Sight.from_wires(upper, middle, lower)
 }

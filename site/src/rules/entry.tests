@@ -52,3 +52,9 @@ test "whatever is pressed, a reading is just what's shown" (keys: List<Key>, wir
 test "a sight comes back to the keypad unchanged" (sight: Sight) {
   expect Entry.of(sight).sight() == sight
 }
+
+test "a saved keypad that was damaged is refused, without a panic" {
+  saved = json.encode(Entry.of(Sight { upper: 1742, middle: 1523, lower: 1304 }))
+  expect json.try_decode<Entry>(saved) is not none
+  expect json.try_decode<Entry>(saved.replace("1742", "é742")) is none
+}

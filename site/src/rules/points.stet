@@ -1,7 +1,7 @@
 // A run's points, as the book, the drawing and the spreadsheet show them. The brief's three rules
 // are claimed here, about the very figures that those are given.
 import ./checks { Concern }
-import ./closing { distance_along }
+import ./closing { distance_along, is_nearest_at }
 import ./route { back_minus_fore }
 import ./run { Run }
 import ./sight { Setup }
@@ -43,6 +43,7 @@ pub fn adjusted(run: Run) -> List<Adjusted>? {
   claim if result is some(points) and known_end(run) is some(known) {
     points.size == run.setups.size + 1
       and points[0].height == run.plan.start.height * 10
+      and points[0].correction == 0
       and points[run.setups.size].height == known * 10
   }
 
@@ -57,12 +58,24 @@ pub fn adjusted(run: Run) -> List<Adjusted>? {
     }
   }
 
+  // However long the run is, rounding never builds up. Each point is moved by its share of the
+  // error, by its distance from the start, to the nearest step.
+  claim if result is some(points) and known_end(run) is some(known) {
+    error = run.plan.start.height + back_minus_fore(run.setups) - known
+    every i in 0..=run.setups.size {
+      measured = run.plan.start.height + back_minus_fore(run.setups[..i])
+      is_nearest_at(i, points[i].height - measured * 10, -error * 10, run.setups)
+    }
+  }
+
   corrections = try (try run.closure()).corrections
   start = run.plan.start.height * fine_per_thousandth
   var points: List<Adjusted> = [Adjusted { correction: 0, height: start }]
   for at, setup in run.setups {
-    invariant points[at].height
-      == start + back_minus_fore(run.setups[..at]) * 10 + corrections[..at].sum()
+    invariant every i in 0..=at {
+      points[i].height == start + back_minus_fore(run.setups[..i]) * 10 + corrections[..i].sum()
+    }
+
     invariant every i in 0..at {
       points[i + 1].correction == corrections[i]
         and points[i + 1].height - points[i].height == run.setups[i].rise() * 10 + corrections[i]

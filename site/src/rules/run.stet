@@ -80,14 +80,23 @@ pub fn Run.concerns(self, sight: Sight) -> List<Concern> {
   alone + checks.of_balance(Setup { back, fore: sight }, @imbalance(), @plan.limits)
 }
 
+// `after` is `before` with `sight` as its next one, and is the same in every other way.
+pub spec fn adds_sight(before: Run, sight: Sight, after: Run) -> Bool {
+  identical(after, Run { ..before, setups: after.setups, stage: after.stage })
+    and match before.stage {
+      :backsight => after.setups == before.setups and after.stage == :foresight(sight)
+      :foresight(back) =>
+        after.setups == before.setups + [Setup { back, fore: sight }] and after.stage == :backsight
+      :closed(_) => false
+    }
+}
+
 // Books the next sight. A closed run takes none.
 pub fn Run.book(edit self, sight: Sight) {
-  claim identical(self, Run { ..old self, setups: @setups, stage: @stage })
-  claim match old @stage {
-    :backsight => @setups == old @setups and @stage == :foresight(sight)
-    :foresight(back) =>
-      @setups == old @setups + [Setup { back, fore: sight }] and @stage == :backsight
-    :closed(_) => identical(self, old self)
+  claim if old @stage is :closed(_) {
+    identical(self, old self)
+  } else {
+    adds_sight(old self, sight, self)
   }
 
   match @stage {
@@ -100,17 +109,17 @@ pub fn Run.book(edit self, sight: Sight) {
   }
 }
 
+pub spec fn has_sight_to_take(run: Run) -> Bool {
+  run.stage is :foresight(_) or (run.stage is :backsight and run.setups.size > 0)
+}
+
 // Removes the last sight of an open run, and returns it.
 pub fn Run.take_back(edit self) -> Sight? {
-  claim identical(self, Run { ..old self, setups: @setups, stage: @stage })
-  claim (result is none)
-    == (old @stage is :closed(_) or (old @stage is :backsight and old @setups.is_empty()))
-  claim match (result, @stage) {
-    (none, _) => identical(self, old self)
-    (some(back), :backsight) => old @setups == @setups and old @stage == :foresight(back)
-    (some(fore), :foresight(back)) =>
-      old @setups == @setups + [Setup { back, fore }] and old @stage == :backsight
-    (some(_), :closed(_)) => false
+  claim (result is not none) == has_sight_to_take(old self)
+  claim if result is some(sight) {
+    adds_sight(self, sight, old self)
+  } else {
+    identical(self, old self)
   }
 
   match @stage {
