@@ -1,8 +1,8 @@
 // A run's points, as the book, the drawing and the spreadsheet show them. The brief's three rules
 // are claimed here, about the very figures that those are given.
-import ./checks { Concern }
+import ./checks { Concern, fits_balance, fits_sight }
 import ./closing { distance_along, is_nearest_at }
-import ./route { back_minus_fore }
+import ./route { back_minus_fore, total_lean }
 import ./run { Run }
 import ./sight { Setup }
 import ./tolerance { is_within }
@@ -99,15 +99,43 @@ pub data Point {
   concerns: List<Concern>,
 }
 
+// Whether the setup that led to this point deserves a flag, by the run's present limits.
+spec fn fits_point(concern: Concern, run: Run, number: Int) -> Bool {
+  setup = run.setups.get(number - 1) else return false
+  fits_sight(concern, setup.back, run.plan.limits)
+    or fits_sight(concern, setup.fore, run.plan.limits)
+    or fits_balance(concern, setup, total_lean(run.setups[..number - 1]), run.plan.limits)
+}
+
 pub fn of(run: Run) -> List<Point> {
   // The points carry those figures unchanged.
   claim result.map(point => point.height) == heights(run)
   claim every i, point in result { point.adjusted == (adjusted(run) else []).get(i) }
 
+  // Beside them are the point's own name, setup, distance and flags.
+  claim every i, point in result {
+    point.number == i
+      and point.name == run.point_name(i)
+      and point.setup == run.setups.get(i - 1)
+      and point.distance == distance_along(run.setups[..i])
+  }
+
+  claim every i, point in result {
+    every concern: Concern { point.concerns.has(concern) == fits_point(concern, run, i) }
+  }
+
   adjustments = adjusted(run) else []
   limits = run.plan.limits
   var points = List<Point>(), distance = 0, imbalance = 0
   for number, height in heights(run) {
+    invariant points.size == number
+    invariant distance == distance_along(run.setups[..max(number - 1, 0)])
+    invariant imbalance == total_lean(run.setups[..max(number - 1, 0)])
+    invariant every i, point in points { point.distance == distance_along(run.setups[..i]) }
+    invariant every i, point in points {
+      every concern: Concern { point.concerns.has(concern) == fits_point(concern, run, i) }
+    }
+
     setup = run.setups.get(number - 1)
     var concerns = List<Concern>()
     if setup is some(it) {
