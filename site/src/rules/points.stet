@@ -35,6 +35,15 @@ spec fn is_acceptable(run: Run) -> Bool {
   is_within(error, run.plan.tolerance, run.plan.units, distance_along(run.setups))
 }
 
+// The report and the list of runs take the error and the verdict straight from the closure.
+pub proof fn closure_matches_the_readings(run: Run) {
+  claim (run.closure() is none) == (known_end(run) is none)
+  claim if run.closure() is some(closure) and known_end(run) is some(known) {
+    closure.error == run.plan.start.height + back_minus_fore(run.setups) - known
+      and closure.passes() == is_acceptable(run)
+  }
+}
+
 pub fn adjusted(run: Run) -> List<Adjusted>? {
   // A run is adjusted exactly when it's closed, and within the tolerance that was entered.
   claim (result is not none) == is_acceptable(run)
