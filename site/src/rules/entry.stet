@@ -110,6 +110,17 @@ pub fn Entry.sight(self) -> Sight? {
 }
 
 pub fn Entry.press(edit self, key: Key) {
+  // No key changes a wire other than the one that's being keyed, or that Backspace steps back to.
+  claim every wire: Wire {
+    keyed = if key is :backspace { @wire } else { old @wire }
+    wire == keyed or @typed[Int(wire)] == old @typed[Int(wire)]
+  }
+
+  // Next never changes a finished reading, and picking a wire changes none.
+  claim if key is :select(_) or (key is :next and is_complete(old @typed[Int(@wire)])) {
+    @typed == old @typed
+  }
+
   match key {
     :digit(digit) => @add_digit(digit)
     :point => @add_point()

@@ -1,6 +1,5 @@
 // Besides the digits and the point, < is Backspace, > is Next, and U, M and L pick a wire.
-fn keyed(keys: Str) -> Text {
-  var entry = Entry()
+fn press_all(edit entry: Entry, keys: Str) {
   for key in keys.bytes {
     entry.press(match key {
       '.' => :point
@@ -12,7 +11,11 @@ fn keyed(keys: Str) -> Text {
       else => :digit(key - '0')
     })
   }
+}
 
+fn keyed(keys: Str) -> Text {
+  var entry = Entry()
+  press_all(edit entry, keys)
   Wire.all.map(wire => entry.shown(wire)).join(" ")
 }
 
@@ -47,6 +50,42 @@ test "whatever is pressed, a reading is just what's shown" (keys: List<Key>, wir
   var entry = Entry()
   for key in keys { entry.press(key) }
   expect entry.reading(wire) == entry.shown(wire).replace(".", "").to_int()
+}
+
+// The ways that a recorder might key 0.950: 0950, 0.950, .950 and .95 with Next.
+type Habit = no_point | in_full | no_leading_zero | no_trailing_zeros
+
+fn keys_by(habit: Habit, reading: Reading) -> Text {
+  full = "{reading / 1000}.{(reading % 1000).zero_pad(3)}"
+  match habit {
+    :no_point if reading < 10_000 => full.replace(".", "")
+    :no_point | :in_full => full
+    :no_leading_zero => full.strip_prefix("0") else full
+    :no_trailing_zeros =>
+      "{full[..full.size - [10, 100, 1000].count(place => reading % place == 0)]}>"
+  }
+}
+
+test "a sight is read as it was called, however it's keyed" (sight: Sight, habits: [Habit; 3]) {
+  var entry = Entry()
+  for i, reading in [sight.upper, sight.middle, sight.lower] {
+    press_all(edit entry, keys_by(habits[i], reading))
+  }
+
+  expect entry.sight() == sight
+}
+
+test "a wire that's keyed again keeps nothing of what was there" (
+  before: List<Key>,
+  wire: Wire,
+  reading: Reading,
+  habit: Habit,
+) {
+  var entry = Entry()
+  for key in before { entry.press(key) }
+  entry.press(:select(wire))
+  press_all(edit entry, keys_by(habit, reading))
+  expect entry.reading(wire) == reading
 }
 
 test "a sight comes back to the keypad unchanged" (sight: Sight) {

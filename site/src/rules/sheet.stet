@@ -23,6 +23,7 @@ pub fn Sheet.enter(edit self) {
     has_booked(old self, self)
   } else {
     identical(self, Sheet { ..old self, entry: @entry })
+      and ((old @entry).sight() is none or @entry.sight() == (old @entry).sight())
   }
 
   if @entry.sight() is some(sight) and @run.concerns(sight).is_empty() {
