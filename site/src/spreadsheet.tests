@@ -1,13 +1,18 @@
-import test_tabs { BrowserTab }
-import ./crew { close_at, key_in, key_three_setups, pick }
+import test_tabs { BrowserTab, open_tab }
+import ./crew { close_at, key_in, key_three_setups, pick, start_run }
 
 with test_tabs
 
-fn download(tab: BrowserTab) -> List<Text> {
+// The file as a spreadsheet would split it.
+fn download_cells(tab: BrowserTab) -> List<List<Text>> {
   pick(tab, "Download CSV")
-  file = tab.downloads()[0]
-  expect file.name == "Mill Lane.csv"
-  file.text().replace("\"", "").lines().map(line => Text(line))
+  csv.rows(tab.downloads()[0].text(), ',')
+}
+
+fn download(tab: BrowserTab) -> List<Text> {
+  rows = download_cells(tab)
+  expect tab.downloads()[0].name == "Mill Lane.csv"
+  rows.map(cells => cells.join(","))
 }
 
 test "the file has the book's figures, all in the run's own unit" {
@@ -47,4 +52,101 @@ test "the file says if the tolerance was changed after closing" {
   tab.click("Save")
   expect download(tab)[9..11]
     == ["Tolerance,24 mm × √km", "Tolerance when first closed,12 mm × √km"]
+}
+
+test "a setup's flags share the last cell of its own row" {
+  tab = start_run()
+  key_in(tab, "1600 1500 1400; 1600 1500 1400;")
+  for keys in ["1708 1500 1300", "0450 0350 0250"] {
+    key_in(tab, keys)
+    tab.click("Book anyway")
+  }
+
+  key_in(tab, "1600 1500 1400; 1650 1500 1350;")
+  expect download_cells(tab)[..5].map(cells => cells[13..].join("|")) == [
+    "Flags",
+    "",
+    "",
+    "The wires disagree by 8 mm (limit 3). 0.250 is too near the ground (limit 0.300). "
+      + "The setup is 20.8 m longer back (limit 10.0). The run is 20.8 m longer back (limit 10.0).",
+    "",
+  ]
+}
+
+// These 528 ft are a tenth of a mile, and 0.05 × √0.1 is 0.01581. The first setup is a quarter of
+// them.
+test "a loop in feet, below sea level, is written in full" {
+  tab = open_tab("/")
+  tab.click("Start a run")
+  tab.type("Title", "Mill Lane")
+  tab.type("Units", "Feet")
+  tab.type("Known height", "-2")
+  tab.click("Start")
+  key_in(tab, "12.330 12.000 11.670; 4330 4000 3670; 2890 1900 0910")
+  tab.click("Book anyway")
+  key_in(tab, "10.900 9910 8920;")
+  tab.click("Close on a mark")
+  tab.click("BM 1, where the run began")
+  tab.click("Check the run")
+  expect download(tab) == [
+    "Point,Back upper,Backsight,Back lower,Back distance,Fore upper,Foresight,Fore lower,"
+      + "Fore distance,Rise,Height,Correction,Adjusted height,Flags",
+    "BM 1,,,,,,,,,,-2.000,0.0000,-2.0000,",
+    "TP 1,12.330,12.000,11.670,66.0,4.330,4.000,3.670,66.0,8.000,6.000,0.0025,6.0025,",
+    "BM 1,2.890,1.900,0.910,198.0,10.900,9.910,8.920,198.0,-8.010,-2.010,0.0075,-2.0000,"
+      + "0.910 is too near the ground (limit 1.000).",
+    ",",
+    "Run,Mill Lane",
+    "Date,2027-03-01",
+    "Units,feet",
+    "Tolerance,0.050 ft × √mi",
+    "Known closing height,-2.000",
+    "Closing error,-0.010",
+    "Error allowed,0.0158",
+    "Result,Within tolerance",
+  ]
+}
+
+test "a name stays in its own cell, and never runs as a formula" {
+  (name, written) = each(
+    ("Gate, north", "Gate, north"),
+    (`The "Bell" 6" nail`, `The "Bell" 6" nail`),
+    ("Église", "Église"),
+    ("=1+1", "'=1+1"),
+    ("@SUM(K2)", "'@SUM(K2)"),
+    ("-K2", "'-K2"),
+  )
+
+  tab = key_three_setups()
+  pick(tab, "Details and limits")
+  tab.type("Title", name)
+  tab.type("Starting mark", name)
+  tab.click("Save")
+  tab.click("Rename TP 2")
+  tab.type("Name of this point", name)
+  tab.click("Save")
+  tab.click("Close on a mark")
+  tab.type("Closing mark", name)
+  tab.type("Known height", "101")
+  tab.click("Check the run")
+
+  rows = download_cells(tab)
+  expect rows[1..5].map(cells => cells[0]) == [written, "TP 1", written, written]
+  expect rows[1..5].map(cells => cells[10]) == ["100.000", "100.500", "101.300", "101.000"]
+  expect rows[6] == ["Run", written]
+}
+
+test "a point's name isn't left for a spreadsheet to turn into a number or a date" {
+  name = each("007", "3-4")
+  tab = key_three_setups()
+  tab.click("Rename TP 2")
+  tab.type("Name of this point", name)
+  tab.click("Save")
+  expect download_cells(tab)[3][0] == "'{name}"
+}
+
+test "the file begins with the mark that tells Excel it's UTF-8" {
+  tab = start_run()
+  pick(tab, "Download CSV")
+  expect tab.downloads()[0].body.starts_with("\u{feff}")
 }
