@@ -109,3 +109,26 @@ test "a reopened run remembers its mark, until it goes on past it" {
   tab.click("Close on a mark")
   expect tab.value("Known height") == ""
 }
+
+test "a reopened loop is still a loop" {
+  tab = key_three_setups()
+  tab.click("Close on a mark")
+  tab.click("BM 1, where the run began")
+  tab.click("Check the run")
+  tab.click("Reopen the run")
+  tab.click("Close on a mark")
+  expect tab.is_checked("BM 1, where the run began")
+}
+
+test "a run can close on a mark that's below sea level" {
+  tab = key_three_setups()
+  pick(tab, "Details and limits")
+  tab.type("Known height", "-3")
+  tab.click("Save")
+  close_at(tab, "-2.004")
+  expect verdict(tab) == "Within tolerance, +4 mm"
+  expect tab.texts(css(".adjusted")).last() == "−2.0040"
+
+  // The tally goes on giving the height that was measured.
+  expect tab.texts(css(".tally dt + dd"))[0] == "−2.000 m"
+}

@@ -1,0 +1,35 @@
+import test_tabs { css }
+import ../crew { close_at, key_three_setups, pick, verdict }
+
+with test_tabs
+
+// Each differs from the others, and from what a new run suggests.
+const strict_job: List<(Text, Text)> = [
+  ("Closing tolerance", "4"),
+  ("Wires agree within", "2"),
+  ("Rod length", "3.000"),
+  ("Lowest reading", "0.500"),
+  ("Longest sight", "60.0"),
+  ("Setup even within", "5.0"),
+  ("Run even within", "7.5"),
+]
+
+test "retitling a failed run keeps its tolerance and its limits, so it still fails" {
+  tab = key_three_setups()
+  pick(tab, "Details and limits")
+  tab.click("Checks on each sight")
+  tab.type("Applied as", "A fixed limit")
+  for (field, text) in strict_job { tab.type(field, text) }
+  tab.click("Save")
+  close_at(tab, "100.995")
+
+  pick(tab, "Details and limits")
+  tab.type("Title", "Mill Road")
+  tab.click("Save")
+  expect verdict(tab) == "Outside tolerance, +5 mm" and tab.count(css(".report .warning")) == 0
+  expect tab.texts(css(".tally dd + dd")).last() == "4 mm in all"
+
+  pick(tab, "Details and limits")
+  tab.click("Checks on each sight")
+  for (field, text) in strict_job { expect tab.value(field) == text }
+}
