@@ -1,5 +1,5 @@
 import test_tabs { css }
-import ../crew { key_in, key_three_setups, prompt, readings, start_run }
+import ../crew { key_in, key_three_setups, pick, prompt, readings, start_run }
 
 with test_tabs
 
@@ -36,6 +36,36 @@ test "a sight that was booked anyway is flagged" {
   tab.click("Book anyway")
   key_in(tab, "1700 1500 1300;")
   expect tab.texts(css("p.flag")) == ["Setup 4, to TP 4: The wires disagree by 8 mm (limit 3)."]
+}
+
+test "flags follow the present limits, and each is listed and marks its own line" {
+  tab = key_three_setups()
+  pick(tab, "Details and limits")
+  tab.click("Checks on each sight")
+  tab.type("Wires agree within", "1")
+  tab.type("Longest sight", "45")
+  tab.click("Save")
+  expect tab.texts(css("p.flag")) == [
+    "Setup 1, to TP 1: The wires disagree by 2 mm (limit 1).",
+    "Setup 3, to TP 3: The sight is 51.0 m long (limit 45.0).",
+    "Setup 3, to TP 3: The sight is 47.0 m long (limit 45.0).",
+  ]
+  expect tab.texts(css(".ledger tr:has(.flag) .name")) == ["TP 1", "TP 3"]
+}
+
+test "renaming a point starts from its own name, and a blank one brings back its number" {
+  tab = key_three_setups()
+  for (point, name) in [("TP 1", "Stile"), ("TP 2", "Gate")] {
+    tab.click("Rename {point}")
+    tab.type("Name of this point", name)
+    tab.click("Save")
+  }
+
+  tab.click("Rename Stile")
+  expect tab.value("Name of this point") == "Stile"
+  tab.type("Name of this point", " ")
+  tab.click("Save")
+  expect tab.texts(css(".ledger .name")) == ["BM 1", "TP 1", "Gate", "TP 3"]
 }
 
 test "a point can be named, and digits in its name don't reach the keypad" {

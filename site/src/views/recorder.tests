@@ -166,3 +166,16 @@ test "a foresight that reads less than its backsight is a rise" {
   key_in(tab, "1600 1500 1400; 1350 1250 1150")
   expect message(tab)[2] == "The ground rises 0.250 m."
 }
+
+test "a setup that's even enough by itself is held if it tips the run over" {
+  tab = start_run()
+  key_in(tab, "1690 1500 1310; 1650 1500 1350; 1690 1500 1310; 1650 1500 1350;")
+  expect message(tab) == ["Hold the level", "The run is 16.0 m longer back (limit 10.0)."]
+  expect tab.is_disabled("Book") and prompt(tab) == "Foresight to TP 2"
+}
+
+test "a comma is a decimal point too" {
+  tab = start_run()
+  key_in(tab, "12,345 ,987")
+  expect readings(tab) == "12.345 0.987 –.–––"
+}
