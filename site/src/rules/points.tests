@@ -1,5 +1,7 @@
 import ./helpers { run_of, setup_of, sight_at }
-import ./plan { Mark }
+import ./plan { Mark, Plan, max_height }
+import ./sight { Sight, max_reading }
+import ./tolerance { Tolerance, max_tolerance }
 
 // It rises by 1.000 in all, over 20, 60 and 120 m.
 fn climb() -> Run {
@@ -29,4 +31,19 @@ test "a point has the concerns of the setup that led to it" {
   points = of(run_of([leaning, leaning, setup_of(400, 4900, 300)]))
   expect points.map(point => point.concerns)
     == [[], [], [:run_uneven(160)], [:too_low(250), :off_the_rod(5050)]]
+}
+
+// The claims say nothing about a sum that overflows. These 19,999.8 km allow 141.2792 m.
+test "a thousand of the longest setups are adjusted, at the greatest height and tolerance" {
+  longest = Sight { upper: max_reading, middle: 50_000, lower: 0 }
+  var run = run_of(List.filled(1000, Setup { back: longest, fore: longest }))
+  run.revise(Plan {
+    ..run.plan,
+    start: Mark { name: "BM 1", height: max_height },
+    tolerance: Tolerance { amount: max_tolerance, growth: :root_of_length },
+  })
+
+  run.close(:at_mark(Mark { name: "BM 2", height: max_height - 141_279 }))
+  expect run.closure()?.allowance == 1_412_792
+  expect of(run)[500].adjusted?.height == 999_999_990 - 706_395
 }
