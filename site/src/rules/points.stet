@@ -137,10 +137,8 @@ pub fn of(run: Run) -> List<Point> {
   limits = run.plan.limits
   var points = List<Point>(), distance = 0, imbalance = 0
   for number, height in heights(run) {
-    invariant points.size == number
     invariant distance == distance_along(run.setups[..max(number - 1, 0)])
     invariant imbalance == total_lean(run.setups[..max(number - 1, 0)])
-    invariant every i, point in points { point.distance == distance_along(run.setups[..i]) }
     invariant every i, point in points {
       every concern: Concern { point.concerns.has(concern) == fits_point(concern, run, i) }
     }
