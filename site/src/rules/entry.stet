@@ -73,7 +73,12 @@ fn split(typed: Str) -> (Str, Str) {
 
 fn is_complete(typed: Str) -> Bool { split(typed).1.size == decimals }
 
-pub fn Entry.is_empty(self) -> Bool { @typed.all(typed => typed.is_empty()) }
+pub fn Entry.is_empty(self) -> Bool {
+  // Take back writes over an empty keypad, so even one digit has to count.
+  claim result == every wire: Wire { @typed[Int(wire)].size == 0 }
+
+  @typed.all(typed => typed.is_empty())
+}
 
 // A wire's digits so far, with a dash for each one that's still to come.
 pub fn Entry.shown(self, wire: Wire) -> Text {
@@ -82,6 +87,7 @@ pub fn Entry.shown(self, wire: Wire) -> Text {
 }
 
 pub fn Entry.reading(self, wire: Wire) -> Reading? {
+  // Other ways to key a reading, such as 1.742 with its point, are only tested.
   claim every reading: Reading {
     if @typed[Int(wire)] == spelled(reading) { result == reading }
   }
