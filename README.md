@@ -22,27 +22,48 @@ With no level at hand, choose **Practice with a crew**. Its observer calls the r
 
 Every figure in the book is a whole number underneath. Readings are to 0.001, and corrections to one more place, which is 0.1 mm or 0.0001 ft. The rules are in site/src/rules.
 
-**Proved,** for any readings:
+**Proved about the figures,** for any readings:
 
 - At every point, the backsights so far less the foresights so far are exactly the unadjusted rise (points.stet).
 - The corrections add up to cancel the closing error exactly, so both marks keep their known heights. Each is less than one last digit from its setup's share by distance, and none goes the wrong way (closing.stet, points.stet).
-- A run has adjusted heights if, and only if, it's closed and its error is within the entered tolerance. Rounding can't tip that either way (points.stet, tolerance.stet).
-- A sight passes its own checks exactly when its wires agree, and it's on the rod, clear of the ground and not too long. If one wire of a good sight is keyed wrongly by more than twice the wires' limit, it doesn't pass (checks.stet).
-- After a backsight that isn't too long, the advised distance leaves the run no more uneven than it was, and as even as it can be within the limits. The rod is never called in to less than half that backsight (balance.stet).
+- Rounding never builds up. However long the run, each adjusted height is within half a last digit of its exact value (points.stet).
+- A closed run's error is its measured height less the known one. It passes, and has adjusted heights, if and only if that's within the entered tolerance. Rounding can't tip that either way, and an open run isn't adjusted (points.stet, tolerance.stet).
+- Each point has the setup that led to it, its distance from the start, and just the flags that the run's present limits call for (points.stet).
+
+**Proved about the checks and the advice:**
+
+- A sight is warned about exactly when its wires disagree, or it's off the rod, too near the ground or too long. If one wire of a good sight is keyed wrongly by more than twice the wires' limit, it doesn't pass (checks.stet).
+- A foresight is also warned about exactly when its setup is too uneven, or leaves the whole run both over its limit and worse than it was. Every warning carries the figure that broke its limit (checks.stet, run.stet).
+- The advice on where to set up the level evens the run as much as one setup may. After a backsight that isn't too long, the advised distance leaves the run no more uneven than it was, and as even as it can be within the limits, and draws no warning about balance. The rod is never called in to less than half that backsight (balance.stet).
+
+**Proved about changes to the book:**
+
+- **Book** books a sight exactly when the run is open, and the keypad has three readings in order that draw no warning. **Book anyway** waives only the warnings. Both add those very readings as the next backsight or foresight, and change nothing else in the run. A sight that isn't booked stays on the keypad (sheet.stet, run.stet).
+- **Take back** is exactly the reverse, and does nothing unless the keypad is empty. A digit, the point, Backspace or Next changes no more than one wire (sheet.stet, entry.stet).
+- Closing, reopening, changing the details and naming a point change no reading. A closed run's readings can't change, nor can any run's units, or the record of its tolerance when it was first closed (run.stet).
 - The page calls its function that deletes a run only after a yes (app.stet).
 
-These are about calls that return. It isn't proved that nothing panics.
+**Where the proofs stop.** They're about calls that return. A sum that overflows is caught at run time, and it isn't proved that none can, though a test adjusts a thousand of the longest setups. Apart from the last, they're about the rules' functions. So they don't say that a button calls the right one, on the right run, or that a view shows what it's given.
 
-**Only tested:** turning keys into readings, running the checks before a sight is booked, the warnings about uneven distances and the running total that they and the advice start from, the guesses at a slip, reading and writing numbers, saving, the CSV file, and all that the page shows and draws. Opening offline and printing were only tried by hand, in Chromium.
+**Only tested:**
+
+- that the keys which were pressed spell the reading that was meant, and that the keypad shows it
+- that the buttons and forms call the rules with what was entered, and reach only the open run, with one tab or two
+- the order of the warnings and that none is repeated, the name that's shown for a point, the last digit of the error allowed, and the guesses at a slip
+- reading and writing numbers, saving, and all that the page shows and draws
+- the CSV file, including its flags, runs in feet, and names that hold a comma, a quote or a formula
+
+Opening offline and printing were only tried by hand, in Chromium.
 
 ## Where the brief was silent
 
 - The middle wire carries the height, and not the mean of the three. Distance is 100 times the interval between the outer wires.
 - A tolerance is a fixed amount, or an amount times the root of the run's kilometers or miles. The limits that a new run suggests follow no particular standard, so enter your job's own.
 - A tolerance can be corrected later. If it differs from the one at the run's first closing, the report and the CSV file give both.
-- Wires that are out of order can't be booked. The crew may overrule any other check, and flags follow the run's current limits. A flag doesn't stop a run from passing.
+- Wires that are out of order can't be booked. The crew may overrule any other check, and flags follow the run's current limits. A setup's flags show once its foresight is booked. A flag doesn't stop a run from passing.
 - The page may ask whether a reading was a slip for another, but never changes one itself.
 - A mistake that shifts all three wires alike can only show at closing, and two that cancel never do.
+- In the CSV file, a `'` goes before a name or a title that a spreadsheet would run as a formula, and before a point's name that it would turn into a number or a date.
 - Every tab shows the same run and the same keypad.
 
 ## Stet's parts
