@@ -108,6 +108,7 @@ test "a loop in feet, below sea level, is written in full" {
 }
 
 test "a name stays in its own cell, and never runs as a formula" {
+  set_time_limit(120s)  // Each of the six names goes through a whole run.
   (name, written) = each(
     ("Gate, north", "Gate, north"),
     (`The "Bell" 6" nail`, `The "Bell" 6" nail`),
