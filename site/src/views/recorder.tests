@@ -179,3 +179,21 @@ test "a comma is a decimal point too" {
   key_in(tab, "12,345 ,987")
   expect readings(tab) == "12.345 0.987 –.–––"
 }
+
+// The new upper happens to agree with the old middle and lower, so no check would stop that mix.
+test "all three wires can be keyed again in one go" {
+  tab = start_run()
+  key_in(tab, "1742 1533 1304")
+  expect message(tab).last() == "Ask for all three again, and tap one to rekey it."
+  tab.click(css(".wire-upper"))
+  key_in(tab, "1762 1535 1308;")
+  expect tab.texts(css(".wires > *")) == ["1.762", "1.535", "1.308", "45.4 m"]
+}
+
+test "a sight that's keyed over one that was taken back replaces it" {
+  tab = start_run()
+  key_in(tab, "1700 1500 1300;")
+  tab.click("Take back")
+  key_in(tab, "2700 2500 2300;")
+  expect tab.texts(css(".wires > span")) == ["2.500"]
+}
