@@ -88,6 +88,22 @@ test "a wire that's keyed again keeps nothing of what was there" (
   expect entry.reading(wire) == reading
 }
 
+// With no wire picked, this is how the keypad stands after Take back.
+test "keying over a sight replaces every wire that's called again, and no other" (
+  before: Sight,
+  picked: Wire?,
+  called: [Reading; 3],
+  habits: [Habit; 3],
+) {
+  var entry = Entry.of(before), expected = [before.upper, before.middle, before.lower]
+  if picked is some(wire) { entry.press(:select(wire)) }
+  for i in Int(picked else :upper)..3 {
+    press_all(edit entry, keys_by(habits[i], called[i]))
+    expected[i] = called[i]
+    expect entry.readings() == (expected[0], expected[1], expected[2])
+  }
+}
+
 test "a sight comes back to the keypad unchanged" (sight: Sight) {
   expect Entry.of(sight).sight() == sight
 }
