@@ -15,7 +15,7 @@ With no level at hand, choose **Practice with a crew**. Its observer calls the r
 
 1. **Start a run** from a mark, with its height and your closing tolerance.
 2. **Key the upper, middle and lower wires,** on the screen or the keyboard. `1742` is 1.742, and from 10 up you type the point. **Next** fills a short reading with zeros, and **Book** books the sight. Enter does both.
-3. If the screen says **Hold the level**, tap a reading to key it again. **Book anyway** keeps the sight, and flags its setup. **Take back** returns the last sight to an empty keypad.
+3. If the screen says **Hold the level**, tap a reading to key it again. To replace the wires below it too, go on keying, with no **Book** in between. **Book anyway** keeps the sight, and flags its setup. **Take back** returns the last sight to an empty keypad, where you can key over it.
 4. **Close on a mark,** which may be the one you began at. The **⋯** menu changes the limits, prints the book, or downloads it as CSV.
 
 ## The rules that it keeps

@@ -26,12 +26,14 @@ pub Entry is Json
 
 pub fn Entry.new() -> Entry { Entry {} }
 
+// The upper wire is picked, so that a sight that's keyed next replaces this one.
 pub fn Entry.of(sight: Sight) -> Entry {
   claim result.sight() == sight
 
   Entry {
     typed: [keys_for(sight.upper), keys_for(sight.middle), keys_for(sight.lower)],
-    wire: :lower,
+    wire: :upper,
+    is_replacing: true,
   }
 }
 
@@ -116,10 +118,19 @@ pub fn Entry.sight(self) -> Sight? {
 }
 
 pub fn Entry.press(edit self, key: Key) {
+  spec runs_on =
+    key is :digit(_) | :point and not old @is_replacing and is_complete(old @typed[Int(@wire)])
+
   // No key changes a wire other than the one that's being keyed, or that Backspace steps back to.
+  // Typing past the end of a finished reading can change only the wire below it.
   claim every wire: Wire {
-    keyed = if key is :backspace { @wire } else { old @wire }
-    wire == keyed or @typed[Int(wire)] == old @typed[Int(wire)]
+    keyed = if key is :backspace {
+      Int(@wire)
+    } else {
+      Int(old @wire) + if runs_on { 1 } else { 0 }
+    }
+
+    Int(wire) == keyed or @typed[Int(wire)] == old @typed[Int(wire)]
   }
 
   // Next never changes a finished reading, and picking a wire changes none.
@@ -127,6 +138,7 @@ pub fn Entry.press(edit self, key: Key) {
     @typed == old @typed
   }
 
+  if key is :digit(_) | :point { @run_on() }
   match key {
     :digit(digit) => @add_digit(digit)
     :point => @add_point()
@@ -136,6 +148,14 @@ pub fn Entry.press(edit self, key: Key) {
   }
 
   @is_replacing = key is :select(_)
+}
+
+// A reading that has been keyed again stays picked, so that Backspace can still mend it. Typing on
+// from there replaces the wire below.
+fn Entry.run_on(edit self) {
+  if @is_replacing or not is_complete(@typed[Int(@wire)]) { return }
+  @wire = Wire.all.get(Int(@wire) + 1) else return
+  @is_replacing = true
 }
 
 fn Entry.add_digit(edit self, digit: Digit) {

@@ -44,6 +44,7 @@ test "picking a wire lets it be keyed again, and leaves the others" {
   expect keyed("174215321304M") == "1.742 1.532 1.304"
   expect keyed("174215321304M1523") == "1.742 1.523 1.304"
   expect keyed("174215321304L.9>") == "1.742 1.532 0.900"
+  expect keyed("174215321304M1524<3") == "1.742 1.523 1.304"
 }
 
 test "whatever is pressed, a reading is just what's shown" (keys: List<Key>, wire: Wire) {
