@@ -1,4 +1,4 @@
-import test_tabs { css }
+import test_tabs { css, open_tab }
 import ../crew { close_at, key_three_setups, pick, verdict }
 
 with test_tabs
@@ -32,4 +32,20 @@ test "retitling a failed run keeps its tolerance and its limits, so it still fai
   pick(tab, "Details and limits")
   tab.click("Checks on each sight")
   for (field, text) in strict_job { expect tab.value(field) == text }
+}
+
+test "retitling a run doesn't undo the height that another tab has corrected" {
+  retitling = key_three_setups()
+  close_at(retitling, "101")
+  pick(retitling, "Details and limits")
+
+  correcting = open_tab("/")
+  pick(correcting, "Details and limits")
+  correcting.type("Known height", "100.5")
+  correcting.click("Save")
+
+  retitling.type("Title", "Mill Road")
+  retitling.click("Save")
+  expect correcting.texts(css("h1")) == ["Mill Road"]
+  expect verdict(correcting) == "Outside tolerance, +500 mm"
 }
