@@ -1,5 +1,5 @@
-import test_tabs { css, open_tab }
-import ../crew { close_at, key_three_setups, pick, verdict }
+import test_tabs { BrowserTab, css, open_tab }
+import ../crew { close_at, key_three_setups, pick, start_run, verdict }
 
 with test_tabs
 
@@ -48,4 +48,36 @@ test "retitling a run doesn't undo the height that another tab has corrected" {
   retitling.click("Save")
   expect correcting.texts(css("h1")) == ["Mill Road"]
   expect verdict(correcting) == "Outside tolerance, +500 mm"
+}
+
+fn open_details(tab: BrowserTab) {
+  pick(tab, "Details and limits")
+  tab.click("Checks on each sight")
+}
+
+test "if one tab changes any detail while another changes the rest, all the changes are kept" {
+  set_time_limit(120s)  // Each of the ten fields takes two tabs.
+  var changes = copy strict_job
+  changes.extend([
+    ("Title", "Mill Road"), ("Starting mark", "Church step"), ("Known height", "7.000"),
+  ])
+  (late_field, late_text) = changes[each(0..changes.size)]
+
+  (late, early) = (start_run(), open_tab("/"))
+  open_details(late)
+  late.type(late_field, late_text)
+  open_details(early)
+  early.type("Applied as", "A fixed limit")
+  for (field, text) in changes {
+    if field != late_field { early.type(field, text) }
+  }
+
+  early.click("Save")
+  late.click("Save")
+  open_details(early)
+  for (field, text) in changes { expect early.value(field) == text }
+
+  // An amount is applied in the way that its own form showed.
+  tolerance = if late_field == "Closing tolerance" { "4 mm × √km" } else { "4 mm in all" }
+  expect late.texts(css(".tally dd + dd")).last() == tolerance
 }
