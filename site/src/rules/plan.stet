@@ -15,3 +15,36 @@ pub Mark is Json
 
 pub data Plan { title: Text, units: Units, start: Mark, tolerance: Tolerance, limits: Limits }
 pub Plan is Json
+
+// Makes just the changes that turned `shown` into `entered`. Another tab may have revised this plan
+// since a form was filled in from it, and the fields that were left alone mustn't undo that.
+pub fn Plan.with_changes(self, shown: Plan, entered: Plan) -> Plan {
+  claim if self == shown { result == entered }
+  claim if entered == shown { result == self }
+
+  // A run is never judged by one form's amount, applied in another form's way.
+  claim result.tolerance == entered.tolerance or result.tolerance == @tolerance
+
+  (now, before, after) = (@limits, shown.limits, entered.limits)
+  Plan {
+    title: latest(@title, shown.title, entered.title),
+    units: latest(@units, shown.units, entered.units),
+    start: Mark {
+      name: latest(@start.name, shown.start.name, entered.start.name),
+      height: latest(@start.height, shown.start.height, entered.start.height),
+    },
+    tolerance: latest(@tolerance, shown.tolerance, entered.tolerance),
+    limits: Limits {
+      wire_gap: latest(now.wire_gap, before.wire_gap, after.wire_gap),
+      rod_length: latest(now.rod_length, before.rod_length, after.rod_length),
+      lowest_reading: latest(now.lowest_reading, before.lowest_reading, after.lowest_reading),
+      longest_sight: latest(now.longest_sight, before.longest_sight, after.longest_sight),
+      setup_imbalance: latest(now.setup_imbalance, before.setup_imbalance, after.setup_imbalance),
+      run_imbalance: latest(now.run_imbalance, before.run_imbalance, after.run_imbalance),
+    },
+  }
+}
+
+fn latest<T: Equal + Copy>(saved: T, shown: T, entered: T) -> T {
+  if entered == shown { saved } else { entered }
+}

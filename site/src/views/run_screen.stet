@@ -5,6 +5,7 @@ import locale
 import widgets/dialog
 import widgets/menus { Menu, MenuItem }
 import ../book
+import ../rules/plan { Plan }
 import ../rules/points
 import ../rules/run { Run }
 import ../rules/sheet { Sheet }
@@ -42,7 +43,7 @@ pub view RunScreen(sheet: Sheet) {
 }
 
 view Heading(id: Int, run: Run) {
-  var is_revising = false
+  var revising: Plan? = none  // The plan as it was when its form was opened.
 
   fn download() {
     Files.download(File([spreadsheet.of(run)], "{run.plan.title}.csv"))
@@ -76,7 +77,7 @@ view Heading(id: Int, run: Run) {
     </hgroup>
     <Menu class="ghost icon" aria-label="More">
       view label() { <Icon name={icons.ellipsis}/> }
-      <MenuItem on.click={@is_revising = true}>
+      <MenuItem on.click={@revising = plan}>
         <Icon name={icons.settings_2}/>"Details and limits"
       </MenuItem>
       <MenuItem on.click={download()}><Icon name={icons.download}/>"Download CSV"</MenuItem>
@@ -84,14 +85,14 @@ view Heading(id: Int, run: Run) {
       <MenuItem on.click={ask_to_delete()}><Icon name={icons.trash_2}/>"Delete run"</MenuItem>
     </Menu>
   </header>
-  if @is_revising {
+  if @revising is some(shown) {
     <PlanForm
-      plan={plan}
+      plan={shown}
       on.save={
-        book.change(sheet => sheet.run.revise(value))
-        @is_revising = false
+        book.change(sheet => sheet.run.revise(sheet.run.plan.with_changes(shown, value)))
+        @revising = none
       }
-      on.close={@is_revising = false}
+      on.close={@revising = none}
     />
   }
 }
