@@ -80,3 +80,10 @@ test "a point can be named, and digits in its name don't reach the keypad" {
   tab.press("enter")
   expect prompt(tab) == "Backsight to Gate 7"
 }
+
+test "a backsight that was booked anyway is flagged while the level still stands" {
+  tab = start_run()
+  key_in(tab, "1708 1500 1300")
+  tab.click("Book anyway")
+  expect tab.texts(css("p.flag")) == ["Setup 1, to TP 1: The wires disagree by 8 mm (limit 3)."]
+}
