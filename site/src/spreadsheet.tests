@@ -1,5 +1,5 @@
-import test_tabs { BrowserTab, open_tab }
-import ./crew { close_at, key_in, key_three_setups, pick, start_run }
+import test_tabs { BrowserTab, css, open_tab }
+import ./crew { close_at, key_in, key_three_setups, message, pick, start_run }
 
 with test_tabs
 
@@ -71,6 +71,24 @@ test "a setup's flags share the last cell of its own row" {
       + "The setup is 20.8 m longer back (limit 10.0). The run is 20.8 m longer back (limit 10.0).",
     "",
   ]
+}
+
+test "whatever is waived is flagged at once, in the book and in the file" {
+  set_time_limit(120s)  // Each kind of doubtful sight is tried back and ahead.
+  (doubtful, good_backsight) = each(
+    ("1708 1500 1300", "1700 1500 1300;"),
+    ("5100 4900 4700", "1700 1500 1300;"),
+    ("0600 0400 0200", "1700 1500 1300;"),
+    ("1860 1500 1140", "1840 1500 1160;"),
+  )
+
+  tab = start_run()
+  key_in(tab, "{each("", good_backsight)} {doubtful}")
+  warning = message(tab)[1]
+  tab.click("Book anyway")
+  expect download_cells(tab)[2].get(13) == warning
+  expect tab.texts(css("p.flag")) == ["Setup 1, to TP 1: {warning}"]
+  expect tab.texts(css(".ledger tr:has(.flag) .name")) == ["TP 1"]
 }
 
 // These 528 ft are a tenth of a mile, and 0.05 × √0.1 is 0.01581. The first setup is a quarter of
