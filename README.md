@@ -28,7 +28,7 @@ Every figure in the book is a whole number underneath. Readings are to 0.001, an
 - The corrections add up to cancel the closing error exactly, so both marks keep their known heights. Each is less than one last digit from its setup's share by distance, and none goes the wrong way (closing.stet, points.stet).
 - Rounding never builds up. However long the run, each adjusted height is within half a last digit of its exact value (points.stet).
 - A closed run's error is its measured height less the known one. It passes, and has adjusted heights, if and only if that's within the entered tolerance. Rounding can't tip that either way, and an open run isn't adjusted (points.stet, tolerance.stet).
-- Each point has the setup that led to it, its distance from the start, and just the flags that the run's present limits call for (points.stet).
+- Each point has the setup that led to it, its distance from the start, and just the flags that the run's present limits call for. A backsight has its flags as soon as it's booked (points.stet, run.stet).
 
 **Proved about the checks and the advice:**
 
@@ -60,7 +60,7 @@ Opening offline and printing were only tried by hand, in Chromium.
 - The middle wire carries the height, and not the mean of the three. Distance is 100 times the interval between the outer wires.
 - A tolerance is a fixed amount, or an amount times the root of the run's kilometers or miles. The limits that a new run suggests follow no particular standard, so enter your job's own.
 - A tolerance can be corrected later. If it differs from the one at the run's first closing, the report and the CSV file give both.
-- Wires that are out of order can't be booked. The crew may overrule any other check, and flags follow the run's current limits. A setup's flags show once its foresight is booked. A flag doesn't stop a run from passing.
+- Wires that are out of order can't be booked. The crew may overrule any other check, and flags follow the run's current limits. A flag doesn't stop a run from passing.
 - The page may ask whether a reading was a slip for another, but never changes one itself.
 - A mistake that shifts all three wires alike can only show at closing, and two that cancel never do.
 - In the CSV file, a `'` goes before a name or a title that a spreadsheet would run as a formula, and before a point's name that it would turn into a number or a date.

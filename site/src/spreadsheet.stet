@@ -1,5 +1,6 @@
 // A run as a CSV file: a row for each point, and then the run's details and its verdict.
 import csv
+import ./rules/checks { Concern }
 import ./rules/points { Point }
 import ./rules/run { Run }
 import ./rules/sight { Sight }
@@ -13,9 +14,7 @@ pub fn of(run: Run) -> Text {
   var writer = csv.Writer.for_people(',', [:words])
   writer.write_row(headings.split(',').map(heading => Text(heading)))
   for point in points.of(run) { writer.write_row(point_row(point, run)) }
-  if run.stage is :foresight(back) {
-    writer.write_row([run.point_name(run.setups.size + 1)] + sight_cells(back, run.plan.units))
-  }
+  if run.stage is :foresight(back) { writer.write_row(backsight_row(back, run)) }
 
   writer.write_row(["", ""])
   for (label, value) in details(run) { writer.write_row([label, value]) }
@@ -33,6 +32,10 @@ fn sight_cells(sight: Sight?, units: Units) -> List<Text> {
     + [cell(sight?.distance(), units.distance())]
 }
 
+fn flags_cell(concerns: [Concern], run: Run) -> Text {
+  concerns.map(concern => wording.concern(concern, run.plan)).join(" ")
+}
+
 fn point_row(point: Point, run: Run) -> List<Text> {
   units = run.plan.units
   results: List<Text> = [
@@ -40,13 +43,21 @@ fn point_row(point: Point, run: Run) -> List<Text> {
     cell(point.height, units.height()),
     cell(point.adjusted?.correction, units.height().fine()),
     cell(point.adjusted?.height, units.height().fine()),
-    point.concerns.map(concern => wording.concern(concern, run.plan)).join(" "),
+    flags_cell(point.concerns, run),
   ]
 
   [point.name]
     + sight_cells(point.setup?.back, units)
     + sight_cells(point.setup?.fore, units)
     + results
+}
+
+// A setup that's half done has no foresight yet, and so no rise, heights or correction.
+fn backsight_row(back: Sight, run: Run) -> List<Text> {
+  [run.point_name(run.setups.size + 1)]
+    + sight_cells(back, run.plan.units)
+    + sight_cells(none, run.plan.units)
+    + ["", "", "", "", flags_cell(run.backsight_concerns(), run)]
 }
 
 fn details(run: Run) -> List<(Text, Text)> {

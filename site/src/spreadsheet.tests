@@ -41,7 +41,7 @@ test "a backsight that's waiting for its foresight is in the file" {
   tab = key_three_setups()
   key_in(tab, "1742 1523 1304;")
   rows = download(tab)
-  expect rows[5] == "TP 4,1.742,1.523,1.304,43.8" and rows.last() == "Result,Open"
+  expect rows[5] == "TP 4,1.742,1.523,1.304,43.8,,,,,,,,," and rows.last() == "Result,Open"
 }
 
 test "the file says if the tolerance was changed after closing" {

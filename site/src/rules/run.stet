@@ -80,6 +80,16 @@ pub fn Run.concerns(self, sight: Sight) -> List<Concern> {
   alone + checks.of_balance(Setup { back, fore: sight }, @imbalance(), @plan.limits)
 }
 
+// The flags of a backsight that's waiting for its foresight.
+pub fn Run.backsight_concerns(self) -> List<Concern> {
+  claim every concern: Concern {
+    result.has(concern) == (@stage is :foresight(back) and fits_sight(concern, back, @plan.limits))
+  }
+
+  :foresight(back) = @stage else return []
+  checks.of_sight(back, @plan.limits)
+}
+
 // `after` is `before` with `sight` as its next one, and is the same in every other way.
 pub spec fn adds_sight(before: Run, sight: Sight, after: Run) -> Bool {
   identical(after, Run { ..before, setups: after.setups, stage: after.stage })

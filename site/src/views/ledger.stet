@@ -4,6 +4,7 @@ import icons { Icon }
 import extra/data_table { Column, column }
 import widgets/dialog
 import ../book
+import ../rules/checks { Concern }
 import ../rules/points { Point }
 import ../rules/route
 import ../rules/run { Run }
@@ -20,6 +21,10 @@ fn columns(is_adjusted: Bool) -> List<Column> {
   if is_adjusted { labels.extend(["Correction", "Adjusted"]) }
   [column("number", "Point", sortable: false, cell_class: "wrap")]
     + labels.map(label => column(label, label, numeric: true, has_data: false))
+}
+
+fn flags(run: Run, points: [Point], number: Int) -> List<Concern> {
+  points.get(number)?.concerns else run.backsight_concerns()
 }
 
 pub view Ledger(run: Run, points: List<Point>) {
@@ -57,11 +62,11 @@ pub view Ledger(run: Run, points: List<Point>) {
     } else {
       <PageCheck run={run} last={points[run.setups.size]}/>
     }
-    for point in points {
-      for i, concern in point.concerns key i {
+    for line in @lines key line.number {
+      for i, concern in flags(run, points, line.number) key i {
         <p class="flag">
           <Icon name={icons.flag}/>
-          " Setup {point.number}, to {point.name}: {wording.concern(concern, run.plan)}"
+          " Setup {line.number}, to {run.point_name(line.number)}: {wording.concern(concern, run.plan)}"
         </p>
       }
     }
@@ -76,7 +81,7 @@ view Cell(run: Run, number: Int, points: [Point], field: Str, on.rename) {
 
   if field == "number" {
     <Name run={run} number={number} on.rename={on.rename()}/>
-    if point is some(it) and not it.concerns.is_empty() {
+    if not flags(run, points, number).is_empty() {
       <span class="flag"><Icon name={icons.flag}/></span>
     }
   } else if point is some(it) {
