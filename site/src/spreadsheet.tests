@@ -164,6 +164,16 @@ test "a point's name isn't left for a spreadsheet to turn into a number or a dat
   expect download_cells(tab)[3][0] == "'{name}"
 }
 
+test "a title such as 3-4, and a mark such as DEC 5, aren't left to turn into dates" {
+  tab = start_run()
+  pick(tab, "Details and limits")
+  tab.type("Title", "3-4")
+  tab.type("Starting mark", "DEC 5")
+  tab.click("Save")
+  rows = download_cells(tab)
+  expect (rows[3][1], rows[1][0]) == ("'3-4", "'DEC 5")
+}
+
 test "the file begins with the mark that tells Excel it's UTF-8" {
   tab = start_run()
   pick(tab, "Download CSV")
