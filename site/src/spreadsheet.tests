@@ -1,5 +1,7 @@
 import test_tabs { BrowserTab, css, open_tab }
 import ./crew { close_at, key_in, key_three_setups, message, pick, start_run }
+import ./rules/helpers { run_of, setup_of }
+import ./rules/plan { Mark, Plan }
 
 with test_tabs
 
@@ -172,6 +174,33 @@ test "a title such as 3-4, and a mark such as DEC 5, aren't left to turn into da
   tab.click("Save")
   rows = download_cells(tab)
   expect (rows[3][1], rows[1][0]) == ("'3-4", "'DEC 5")
+}
+
+// The cells for a title, a starting mark, a turning point and a last line that all have this name.
+fn cells_named(name: Str, is_closed: Bool) -> List<Text> {
+  mark = Mark { name, height: 0 }
+  var run = run_of(List.filled(2, setup_of(1500, 1500, 300)))
+  run.revise(Plan { ..run.plan, title: name, start: mark })
+  run.name_point(1, name)
+  if is_closed {
+    run.close(:at_mark(mark))
+  } else {
+    run.name_point(2, name)
+    _ = run.take_back()
+  }
+
+  rows = csv.rows(of(run), ',')
+  [rows[5][1], rows[1][0], rows[2][0], rows[3][0]]
+}
+
+test "wherever the crew's words go, they're guarded if they'd be read as a number or a date" {
+  name = each("007", "1E5", "1/2", "10:30", "2027-01-08", "MAR12", "Sept. 5", "5-june", "3 PM")
+  expect cells_named(name, each(true, false)) == List.filled(4, "'{name}")
+}
+
+test "an ordinary name isn't guarded" {
+  name: Text = each("BM 1", "12", "K417", "Mark 3", "Deck 5", "May", "12 May Street")
+  expect cells_named(name, each(true, false)) == List.filled(4, name)
 }
 
 test "the file begins with the mark that tells Excel it's UTF-8" {
