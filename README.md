@@ -63,7 +63,7 @@ Opening offline and printing were only tried by hand, in Chromium.
 - Wires that are out of order can't be booked. The crew may overrule any other check, and flags follow the run's current limits. A flag doesn't stop a run from passing.
 - The page may ask whether a reading was a slip for another, but never changes one itself.
 - A mistake that shifts all three wires alike can only show at closing, and two that cancel never do.
-- In the CSV file, a `'` goes before a name or a title that a spreadsheet would run as a formula, and before a point's name that it would turn into a number or a date.
+- In the CSV file, a `'` goes before a name or a title that a spreadsheet would run as a formula, or turn into a number or a date. It knows only the English months.
 - Every tab shows the same run and the same keypad. Saving a run's details changes only those that you changed in the form. The tolerance and how it's applied count as one.
 
 ## Stet's parts

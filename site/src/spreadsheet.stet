@@ -10,16 +10,41 @@ import ./wording
 const headings = "Point,Back upper,Backsight,Back lower,Back distance,"
   + "Fore upper,Foresight,Fore lower,Fore distance,Rise,Height,Correction,Adjusted height,Flags"
 
+const months =
+  "january february march april may june july august september october november december"
+
 pub fn of(run: Run) -> Text {
-  var writer = csv.Writer.for_people(',', [:words])
+  var writer = csv.Writer.for_people(',')
   writer.write_row(headings.split(',').map(heading => Text(heading)))
-  for point in points.of(run) { writer.write_row(point_row(point, run)) }
-  if run.stage is :foresight(back) { writer.write_row(backsight_row(back, run)) }
+  for point in points.of(run) { write_named(edit writer, point_row(point, run)) }
+  if run.stage is :foresight(back) { write_named(edit writer, backsight_row(back, run)) }
 
   writer.write_row(["", ""])
+  write_named(edit writer, ["Run", run.plan.title], name_at: 1)
   for (label, value) in details(run) { writer.write_row([label, value]) }
 
   "\u{feff}{writer.take_text()}"  // Excel needs this mark to read UTF-8.
+}
+
+// Writes a row in which one cell is the crew's own words, which have to stay as they are. The
+// library's :words lets DEC 5 become a date, and its :codes would put a ' before every TP 1.
+fn write_named(edit writer: csv.Writer, cells: [Text], name_at: Size = 0) {
+  var kinds = List.filled(cells.size, csv.ColumnFormat.general)
+  kinds[name_at] = if spells_a_date(cells[name_at]) { :codes } else { :words }
+  writer.write_row_with_nulls(cells, [], kinds)
+}
+
+// Whether a name has words, and each is a month, AM or PM.
+fn spells_a_date(name: Str) -> Bool {
+  var letters = name.lower_ascii()
+  for mark in "0123456789-/.,:".chars { letters = letters.replace("{mark}", " ") }
+
+  words = letters.words().list()
+  not words.is_empty() and words.all(word => word is "am" | "pm" or is_month(word))
+}
+
+fn is_month(word: Str) -> Bool {
+  word.size >= 3 and months.words().any(month => month.starts_with(word))
 }
 
 // A spreadsheet doesn't take a typographer's minus for a number.
@@ -63,7 +88,6 @@ fn backsight_row(back: Sight, run: Run) -> List<Text> {
 fn details(run: Run) -> List<(Text, Text)> {
   units = run.plan.units
   var rows: List<(Text, Text)> = [
-    ("Run", run.plan.title),
     ("Date", "{run.date}"),
     ("Units", units.name),
     ("Tolerance", run.plan.tolerance.describe(units)),
