@@ -1,4 +1,4 @@
-import test_tabs { css }
+import test_tabs { css, open_tab }
 import ../crew { key_in, key_three_setups, pick, prompt, readings, start_run }
 
 with test_tabs
@@ -86,4 +86,16 @@ test "a backsight that was booked anyway is flagged while the level still stands
   key_in(tab, "1708 1500 1300")
   tab.click("Book anyway")
   expect tab.texts(css("p.flag")) == ["Setup 1, to TP 1: The wires disagree by 8 mm (limit 3)."]
+}
+
+test "a long name with no spaces doesn't push the heights off a printout" {
+  set_time_limit(120s)  // Layout needs Chromium, which is slow to start.
+  tab = open_tab("/")
+  tab.click("See a finished run")
+  tab.click("Rename Culvert")
+  tab.type("Name of this point", "NGS_KV1234_RESET_1987_NORTH_ABUTMENT_MILL_BRIDGE")
+  tab.click("Save")
+  tab.resize(718, 1000)  // This is A4, inside its margins.
+  tab.set_printing(true)
+  expect not tab.overflows_horizontally(css("html"))
 }
