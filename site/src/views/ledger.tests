@@ -99,3 +99,29 @@ test "a long name with no spaces doesn't push the heights off a printout" {
   tab.set_printing(true)
   expect not tab.overflows_horizontally(css("html"))
 }
+
+test "with long names everywhere, the whole book fits a phone, a desk and a sheet of paper" {
+  set_time_limit(120s)  // Layout needs Chromium, which is slow to start.
+  name = each("Abutment_", "Abutment ").repeat(10)
+  tab = start_run()
+  key_in(tab, "1708 1500 1300")
+  tab.click("Book anyway")
+  key_in(tab, "1200 1000 0800; 1700 1500 1300; 1700 1500 1300;")
+  tab.click("Rename TP 1")
+  tab.type("Name of this point", name)
+  tab.click("Save")
+  pick(tab, "Details and limits")
+  for field in ["Title", "Starting mark"] { tab.type(field, name) }
+  tab.click("Save")
+  tab.click("Close on a mark")
+  tab.type("Closing mark", name)
+  tab.type("Known height", "100.502")
+  tab.click("Check the run")
+  expect tab.count(css(".adjusted")) == 3 and tab.count(css("p.flag")) == 1
+
+  for (width, is_paper) in [(390, false), (1280, false), (718, true)] {
+    tab.resize(width, 900)
+    tab.set_printing(is_paper)
+    for part in ["html", ".pin-first"] { expect not tab.overflows_horizontally(css(part)) }
+  }
+}
