@@ -25,6 +25,9 @@ main { max-width: 88rem; margin-inline: auto; padding: clamp(0.6rem, 2vw, 1.5rem
 h1, h2, p { margin: 0 }
 h2 { font-family: var(--font-heading); font-size: 1.35rem }
 
+/* These may hold a name that has no spaces in it. */
+p, label { overflow-wrap: anywhere }
+
 /* A leaf of the field book. */
 .leaf {
   display: grid;

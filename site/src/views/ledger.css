@@ -4,7 +4,9 @@
 .ledger :global(td) { padding-block: 0.35rem }
 .ledger :global(:is(td, th):first-child) { text-align: start }
 
-.name { font-weight: 600 }
+/* A name breaks where it has to, so that it never crowds out the figures. */
+.name { display: inline-block; overflow-wrap: anywhere; font-weight: 600 }
+
 .wires, .rise, .height, .correction, .adjusted, dd { font-family: var(--figures) }
 .adjusted { color: var(--good) }
 .flag { color: var(--bad) }
@@ -23,7 +25,12 @@ span.flag { margin-inline-start: 0.4rem }
   .ledger :global(:is(td, th):first-child) { padding-inline-start: 0.6rem }
   .ledger :global(:is(td, th):last-child) { padding-inline-end: 0.6rem }
   .ledger :global(:is(td, th):nth-child(4)) { display: none }
+  .name { max-width: 3.5rem; overflow-wrap: break-word }
   .wires > span { font-weight: 700 }
   .wires .distance { grid-area: auto }
   .page-check { grid-template-columns: 1fr }
+}
+
+@media print {
+  .ledger :global(:is(td, th):first-child) { min-width: 5rem }
 }

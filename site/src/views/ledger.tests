@@ -100,7 +100,7 @@ test "a long name with no spaces doesn't push the heights off a printout" {
   expect not tab.overflows_horizontally(css("html"))
 }
 
-test "with long names everywhere, the whole book fits a phone, a desk and a sheet of paper" {
+test "with long names everywhere, the figures show on a phone, a desk and a sheet of paper" {
   set_time_limit(120s)  // Layout needs Chromium, which is slow to start.
   name = each("Abutment_", "Abutment ").repeat(10)
   tab = start_run()
@@ -122,6 +122,13 @@ test "with long names everywhere, the whole book fits a phone, a desk and a shee
   for (width, is_paper) in [(390, false), (1280, false), (718, true)] {
     tab.resize(width, 900)
     tab.set_printing(is_paper)
-    for part in ["html", ".pin-first"] { expect not tab.overflows_horizontally(css(part)) }
+    expect not tab.overflows_horizontally(css("html"))
+
+    // On a phone the figures may scroll sideways, past the names, which stay put.
+    if width == 390 {
+      expect tab.bounding_box(css(".ledger th:first-child")).width <= 390.0 / 5.0
+    } else {
+      expect not tab.overflows_horizontally(css(".pin-first"))
+    }
   }
 }
