@@ -18,6 +18,18 @@ With no level at hand, choose **Practice with a crew**. Its observer calls the r
 3. If the screen says **Hold the level**, tap a reading to key it again. To replace the wires below it too, go on keying, with no **Book** in between. **Book anyway** keeps the sight, and flags its setup. **Take back** returns the last sight to an empty keypad, where you can key over it.
 4. **Close on a mark,** which may be the one you began at. The **⋯** menu changes the limits, prints the book, or downloads it as CSV.
 
+## Questions for the owner
+
+The brief doesn't settle these. The first two can turn a run that should fail into a pass, so decide them before a release.
+
+1. **Should a flagged sight be able to earn a pass?** A sight that's booked anyway counts in the run's length. With an upper of 1.700 keyed as 7.100, an 80 m run is allowed 9.4 mm in place of 3.3. The book has the flags, but the verdict doesn't mention them. It could, or such a sight could be left out of the length.
+2. **Should the report say when a failed run was changed until it passed?** It does so only for the tolerance. Changing a mark's height, or reopening and rekeying, leaves no trace. The first closing error could be kept and shown too.
+3. **Should a run that's reopened and carried on keep the mark that it closed on?** That point goes back to being TP 3, say, and the mark's name, height and verdict are lost. They could stay in the book, as a check along the way.
+4. **Should an earlier sight be correctable?** The only way to reach one is to take back and clear every later sight, which erases them without asking.
+5. **After a backsight that's too long, which limit should the advice keep?** After 90 m it says 70 m, the longest allowed, and then warns that the setup is uneven. It could say 90 m.
+6. **Should changing a new run's units keep the numbers that were typed?** The tolerance and the limits, even those that are folded away, go back to the suggested ones.
+7. **Should one damaged run hide the others?** They're saved as one text. If that can't be read, the page says so and starts an empty book. The browser keeps the old text, but the page has no way to get it back.
+
 ## The rules that it keeps
 
 Every figure in the book is a whole number underneath. Readings are to 0.001, and corrections to one more place, which is 0.1 mm or 0.0001 ft. The rules are in site/src/rules.
@@ -27,7 +39,7 @@ Every figure in the book is a whole number underneath. Readings are to 0.001, an
 - At every point, the backsights so far less the foresights so far are exactly the unadjusted rise (points.stet).
 - The corrections add up to cancel the closing error exactly, so both marks keep their known heights. Each is less than one last digit from its setup's share by distance, and none goes the wrong way (closing.stet, points.stet).
 - Rounding never builds up. However long the run, each adjusted height is within half a last digit of its exact value (points.stet).
-- A closed run's error is its measured height less the known one. It passes, and has adjusted heights, if and only if that's within the entered tolerance. Rounding can't tip that either way, and an open run isn't adjusted (points.stet, tolerance.stet).
+- A closed run's error is its measured height less the known one. It passes, and has adjusted heights, if and only if that's within the entered tolerance. That goes by the tolerance, heights and sights as they now stand, flagged or not. Rounding can't tip that either way, and an open run isn't adjusted (points.stet, tolerance.stet).
 - Each point has the setup that led to it, its distance from the start, and just the flags that the run's present limits call for. A backsight has its flags as soon as it's booked (points.stet, run.stet).
 
 **Proved about the checks and the advice:**
@@ -49,11 +61,12 @@ Every figure in the book is a whole number underneath. Readings are to 0.001, an
 
 - that the keys which were pressed spell the reading that was meant, and that the keypad shows it
 - that the buttons and forms call the rules with what was entered, and reach only the open run, with one tab or two
+- that saving a run's details keeps what another tab has changed meanwhile
 - the order of the warnings and that none is repeated, the name that's shown for a point, the last digit of the error allowed, and the guesses at a slip
 - reading and writing numbers, saving, and all that the page shows and draws
 - the CSV file, including its flags, runs in feet, and names that hold a comma, a quote or a formula
 
-Opening offline and printing were only tried by hand, in Chromium.
+Opening offline was only tried by hand, in Chromium. So was printing, apart from its width. No test opens the CSV file in a real spreadsheet.
 
 ## Where the brief was silent
 
