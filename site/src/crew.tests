@@ -47,3 +47,13 @@ pub fn close_at(tab: BrowserTab, height: Str) {
 pub fn verdict(tab: BrowserTab) -> Text {
   tab.texts(css(".report h2, .report .error b")).join(", ")
 }
+
+// Books each sight, and overrules any hold.
+pub fn book_regardless(tab: BrowserTab, sights: [Str]) {
+  for keys in sights {
+    key_in(tab, keys)
+    tab.click(if tab.is_visible("Hold the level") { "Book anyway" } else { "Book" })
+  }
+}
+
+pub fn error_allowed(tab: BrowserTab) -> Text { tab.texts(css(".tally dt + dd"))[3] }

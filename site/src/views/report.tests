@@ -1,5 +1,8 @@
 import test_tabs { css, open_tab }
-import ../crew { close_at, key_in, key_three_setups, pick, readings, start_run, verdict }
+import ../crew {
+  book_regardless, close_at, error_allowed, key_in, key_three_setups, pick, readings, start_run,
+  verdict,
+}
 
 with test_tabs
 
@@ -131,4 +134,14 @@ test "a run can close on a mark that's below sea level" {
 
   // The tally goes on giving the height that was measured.
   expect tab.texts(css(".tally dt + dd"))[0] == "−2.000 m"
+}
+
+// The upper wire was 1.700, so the run is really 80 m long, and 12 × √0.08 is 3.39.
+test "a miskeyed wire doesn't earn a pass" {
+  tab = start_run()
+  book_regardless(tab, ["7100 1500 1300", "1200 1000 0800"])
+  expect tab.texts(css(".tally dt + dd"))[1] == "620.0 m" and error_allowed(tab) == "±3.3 mm"
+  close_at(tab, "100.491")
+  expect verdict(tab) == "Outside tolerance, +9 mm" and tab.count(css(".adjusted")) == 0
+  expect tab.texts(css(".report dd")).last() == "±3.3 mm" and error_allowed(tab) == "±3.3 mm"
 }
