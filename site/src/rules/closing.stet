@@ -1,6 +1,6 @@
 // Closing a run on a known mark: its error, whether that's acceptable, and the corrections.
 import ./route { back_minus_fore }
-import ./sight { Setup }
+import ./sight { Reading, Setup, Sight }
 import ./tolerance { Tolerance, is_within }
 import ./units { Units, fine_per_thousandth }
 
@@ -19,6 +19,40 @@ pub fn Closure.passes(self) -> Bool { @corrections is not none }
 // The distance along the route, from its upper and lower wires.
 pub spec fn distance_along(setups: [Setup]) -> Int {
   setups.sum(s => s.back.upper - s.back.lower + s.fore.upper - s.fore.lower)
+}
+
+// How much of a sight counts toward the error allowed. Twice a half interval in thousandths is 200
+// times it in tenths.
+spec fn part_that_counts(sight: Sight, max_gap: Int) -> Int {
+  (above, below) = (sight.upper - sight.middle, sight.middle - sight.lower)
+  if -max_gap <= above - below <= max_gap { above + below } else { 2 * min(above, below) }
+}
+
+pub spec fn length_that_counts(setups: [Setup], max_gap: Int) -> Int {
+  setups.sum(s => part_that_counts(s.back, max_gap) + part_that_counts(s.fore, max_gap))
+}
+
+spec fn is_good_but_for_one_wire(called: Sight, keyed: Sight, max_gap: Int) -> Bool {
+  (upper, middle, lower) =
+    (keyed.upper == called.upper, keyed.middle == called.middle, keyed.lower == called.lower)
+  -max_gap <= called.upper + called.lower - 2 * called.middle <= max_gap
+    and ((upper and middle) or (upper and lower) or (middle and lower))
+}
+
+// However far one wire of a good sight is miskeyed, anywhere in a run, the length that counts grows
+// by at most 200 times the wires' limit.
+pub proof fn one_wrong_wire_adds_little(
+  before: [Setup],
+  called: Setup,
+  keyed: Setup,
+  after: [Setup],
+  max_gap: Reading,
+) {
+  require (keyed.fore == called.fore and is_good_but_for_one_wire(called.back, keyed.back, max_gap))
+    or (keyed.back == called.back and is_good_but_for_one_wire(called.fore, keyed.fore, max_gap))
+
+  claim length_that_counts(before + [keyed] + after, max_gap)
+    <= length_that_counts(before + [called] + after, max_gap) + 2 * max_gap
 }
 
 // Each setup's share is less than one step from its exact part of the total.

@@ -1,7 +1,7 @@
 // A run's points, as the book, the drawing and the spreadsheet show them. The brief's three rules
 // are claimed here, about the very figures that those are given.
 import ./checks { Concern, fits_balance, fits_sight }
-import ./closing { distance_along, is_nearest_at }
+import ./closing { distance_along, is_nearest_at, length_that_counts }
 import ./route { back_minus_fore, total_lean }
 import ./run { Run }
 import ./sight { Setup }
@@ -32,7 +32,8 @@ spec fn known_end(run: Run) -> Int? {
 spec fn is_acceptable(run: Run) -> Bool {
   known = known_end(run) else return false
   error = run.plan.start.height + back_minus_fore(run.setups) - known
-  is_within(error, run.plan.tolerance, run.plan.units, distance_along(run.setups))
+  length = length_that_counts(run.setups, run.plan.limits.wire_gap)
+  is_within(error, run.plan.tolerance, run.plan.units, length)
 }
 
 // The report and the list of runs take the error and the verdict straight from the closure.
