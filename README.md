@@ -22,7 +22,6 @@ With no level at hand, choose **Practice with a crew**. Its observer calls the r
 
 The brief doesn't settle these. The first two can turn a run that should fail into a pass, so decide them before a release.
 
-1. **Should a flagged sight be able to earn a pass?** A sight that's booked anyway counts in the run's length. With an upper of 1.700 keyed as 7.100, an 80 m run is allowed 9.4 mm in place of 3.3. The book has the flags, but the verdict doesn't mention them. It could, or such a sight could be left out of the length.
 2. **Should the report say when a failed run was changed until it passed?** It does so only for the tolerance. Changing a mark's height, or reopening and rekeying, leaves no trace. The first closing error could be kept and shown too.
 3. **Should a run that's reopened and carried on keep the mark that it closed on?** That point goes back to being TP 3, say, and the mark's name, height and verdict are lost. They could stay in the book, as a check along the way.
 4. **Should an earlier sight be correctable?** The only way to reach one is to take back and clear every later sight, which erases them without asking.
@@ -39,7 +38,8 @@ Every figure in the book is a whole number underneath. Readings are to 0.001, an
 - At every point, the backsights so far less the foresights so far are exactly the unadjusted rise (points.stet).
 - The corrections add up to cancel the closing error exactly, so both marks keep their known heights. Each is less than one last digit from its setup's share by distance, and none goes the wrong way (closing.stet, points.stet).
 - Rounding never builds up. However long the run, each adjusted height is within half a last digit of its exact value (points.stet).
-- A closed run's error is its measured height less the known one. It passes, and has adjusted heights, if and only if that's within the entered tolerance. That goes by the tolerance, heights and sights as they now stand, flagged or not. Rounding can't tip that either way, and an open run isn't adjusted (points.stet, tolerance.stet).
+- A closed run's error is its measured height less the known one. It passes, and has adjusted heights, if and only if that's within the entered tolerance. That goes by the tolerance, heights, sights and wires' limit as they now stand, and by the length that counts. Rounding can't tip that either way, and an open run isn't adjusted (points.stet, tolerance.stet).
+- However far one wire of a good sight is miskeyed, the length that counts grows by at most 200 times the wires' limit, which is 0.6 m for 3 mm (closing.stet).
 - Each point has the setup that led to it, its distance from the start, and just the flags that the run's present limits call for. A backsight has its flags as soon as it's booked (points.stet, run.stet).
 
 **Proved about the checks and the advice:**
@@ -72,6 +72,7 @@ Opening offline was only tried by hand, in Chromium. So was printing, apart from
 
 - The middle wire carries the height, and not the mean of the three. Distance is 100 times the interval between the outer wires.
 - A tolerance is a fixed amount, or an amount times the root of the run's kilometers or miles. The limits that a new run suggests follow no particular standard, so enter your job's own.
+- A sight whose wires disagree by more than the run's present limit counts toward the error allowed as 200 times the smaller of its two half intervals. Every other sight counts in full, flagged or not. **That protects only the error allowed.** The distances in the book, the advice and the shares of the correction still go by the outer wires, so a miskeyed one draws too much or too little of the correction to its setup.
 - A tolerance can be corrected later. If it differs from the one at the run's first closing, the report and the CSV file give both.
 - Wires that are out of order can't be booked. The crew may overrule any other check, and flags follow the run's current limits. A flag doesn't stop a run from passing.
 - The page may ask whether a reading was a slip for another, but never changes one itself.

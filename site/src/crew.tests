@@ -16,6 +16,14 @@ pub fn pick(tab: BrowserTab, menu_item: Str) {
   tab.click(menu_item)
 }
 
+// Saves one change to the run's details.
+pub fn revise(tab: BrowserTab, field: Str, text: Str) {
+  pick(tab, "Details and limits")
+  tab.click("Checks on each sight")
+  tab.type(field, text)
+  tab.click("Save")
+}
+
 // Types on the keyboard. Spaces are only there for the reader, and a semicolon is Enter.
 pub fn key_in(tab: BrowserTab, keys: Str) {
   for key in keys.replace(" ", "").chars {

@@ -72,11 +72,18 @@ pub spec fn is_nearest_at(count: Int, so_far: Int, total: Int, setups: [Setup]) 
   -whole <= 2 * (so_far * whole - total * distance_along(setups[..count])) <= whole
 }
 
-// Judges a route that should have risen by `known_rise`.
-pub fn close(setups: [Setup], known_rise: Int, tolerance: Tolerance, units: Units) -> Closure {
+// Judges a route that should have risen by `known_rise`. `max_gap` is the wires' limit.
+pub fn close(
+  setups: [Setup],
+  known_rise: Int,
+  tolerance: Tolerance,
+  units: Units,
+  max_gap: Int,
+) -> Closure {
   require setups.size > 0
   claim result.error == back_minus_fore(setups) - known_rise
-  claim result.passes() == is_within(result.error, tolerance, units, distance_along(setups))
+  claim result.passes()
+    == is_within(result.error, tolerance, units, length_that_counts(setups, max_gap))
   claim if result.corrections is some(shares) {
     is_in_proportion(shares, -result.error * 10, setups)
   }
@@ -88,7 +95,7 @@ pub fn close(setups: [Setup], known_rise: Int, tolerance: Tolerance, units: Unit
   }
 
   error = route.back_total(setups) - route.fore_total(setups) - known_rise
-  allowance = tolerance.allowance(units, route.length(setups))
+  allowance = tolerance.allowance(units, route.counted_length(setups, max_gap))
   fine_error = error * fine_per_thousandth
   if fine_error.abs() > allowance { return Closure { error, allowance, corrections: none } }
 

@@ -8,25 +8,25 @@ fn climb() -> List<Setup> {
 }
 
 test "an error is spread by distance, with the opposite sign" {
-  high = close(climb(), 996, five_mm, :meters)
+  high = close(climb(), 996, five_mm, :meters, 3)
   expect high.error == 4 and high.corrections == [-4, -12, -24]
-  low = close(climb(), 1003, five_mm, :meters)
+  low = close(climb(), 1003, five_mm, :meters, 3)
   expect low.error == -3 and low.corrections == [3, 9, 18]
 }
 
 test "a perfect run needs no correction, even with no tolerance" {
-  expect close(climb(), 1000, Tolerance { amount: 0, growth: :fixed }, :meters).corrections
+  expect close(climb(), 1000, Tolerance { amount: 0, growth: :fixed }, :meters, 3).corrections
     == [0, 0, 0]
 }
 
 test "an error at the tolerance passes, and one just past it gets no corrections" {
-  expect close(climb(), each(995, 1005), five_mm, :meters).passes()
-  expect close(climb(), each(994, 1006), five_mm, :meters).corrections is none
+  expect close(climb(), each(995, 1005), five_mm, :meters, 3).passes()
+  expect close(climb(), each(994, 1006), five_mm, :meters, 3).corrections is none
 }
 
 test "thirds still add up" {
   even = List.filled(3, setup_of(1500, 1500, 300))
-  expect close(even, 1, five_mm, :meters).corrections == [3, 4, 3]
+  expect close(even, 1, five_mm, :meters, 3).corrections == [3, 4, 3]
 }
 
 test "every point is corrected to the nearest step" (first: Setup, rest: List<Setup>, total: i16) {

@@ -7,6 +7,10 @@ pub fn fore_total(setups: [Setup]) -> Int { setups.sum(setup => setup.fore.middl
 pub fn length(setups: [Setup]) -> Int { setups.sum(setup => setup.length()) }
 pub fn imbalance(setups: [Setup]) -> Int { setups.sum(setup => setup.imbalance()) }
 
+pub fn counted_length(setups: [Setup], max_gap: Int) -> Int {
+  setups.sum(setup => setup.back.counted_distance(max_gap) + setup.fore.counted_distance(max_gap))
+}
+
 // The backward readings minus the forward readings.
 pub spec fn back_minus_fore(setups: [Setup]) -> Int {
   setups.sum(setup => setup.back.middle) - setups.sum(setup => setup.fore.middle)

@@ -3,7 +3,7 @@
 import json { Json }
 import time
 import ./checks { Concern, fits_balance, fits_sight }
-import ./closing { Closure }
+import ./closing { Closure, length_that_counts }
 import ./plan { Mark, Plan }
 import ./route { total_lean }
 import ./sight { Setup, Sight }
@@ -53,6 +53,19 @@ pub fn Run.sight_count(self) -> Int {
 }
 
 pub fn Run.length(self) -> Int { route.length(@setups) }
+
+pub fn Run.counted_length(self) -> Int {
+  claim result == length_that_counts(@setups, @plan.limits.wire_gap)
+
+  route.counted_length(@setups, @plan.limits.wire_gap)
+}
+
+// The error that would be allowed if the run closed now, as a fine number.
+pub fn Run.allowance(self) -> Int {
+  claim if @closure() is some(closure) { result == closure.allowance }
+
+  @plan.tolerance.allowance(@plan.units, @counted_length())
+}
 
 pub fn Run.imbalance(self) -> Int {
   claim result == total_lean(@setups)
@@ -219,7 +232,7 @@ pub fn Run.mark_at(self, ending: Ending) -> Mark {
 pub fn Run.closure(self) -> Closure? {
   :closed(ending) = @stage else return none
   known_rise = @mark_at(ending).height - @plan.start.height
-  closing.close(@setups, known_rise, @plan.tolerance, @plan.units)
+  closing.close(@setups, known_rise, @plan.tolerance, @plan.units, @plan.limits.wire_gap)
 }
 
 // The tolerance that the run was first judged by, if it has been changed since.

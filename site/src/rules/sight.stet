@@ -28,6 +28,12 @@ pub fn Sight.lower_half(self) -> Int { @middle - @lower }
 // The middle wire is halfway between the others, so a perfect sight has no gap.
 pub fn Sight.wire_gap(self) -> Int { (@upper_half() - @lower_half()).abs() }
 
+// The distance that counts toward the error allowed. If the wires disagree, one of them is wrong,
+// so only the smaller half is trusted.
+pub fn Sight.counted_distance(self, max_gap: Int) -> Int {
+  if @wire_gap() > max_gap { 2 * min(@upper_half(), @lower_half()) } else { @distance() }
+}
+
 // One stand of the level.
 pub data Setup { back: Sight, fore: Sight }
 pub Setup is Json

@@ -1,7 +1,7 @@
 import test_tabs { css, open_tab }
 import ../crew {
-  book_regardless, close_at, error_allowed, key_in, key_three_setups, pick, readings, start_run,
-  verdict,
+  book_regardless, close_at, error_allowed, key_in, key_three_setups, pick, readings, revise,
+  start_run, verdict,
 }
 
 with test_tabs
@@ -144,4 +144,34 @@ test "a miskeyed wire doesn't earn a pass" {
   close_at(tab, "100.491")
   expect verdict(tab) == "Outside tolerance, +9 mm" and tab.count(css(".adjusted")) == 0
   expect tab.texts(css(".report dd")).last() == "±3.3 mm" and error_allowed(tab) == "±3.3 mm"
+}
+
+test "a run with a bad wire can still pass, and is corrected by its outer wires" {
+  tab = start_run()
+  book_regardless(tab, ["7100 1500 1300", "1200 1000 0800", "1700 1500 1300", "1700 1500 1300"])
+  close_at(tab, "100.496")
+  expect verdict(tab) == "Within tolerance, +4 mm"
+  expect tab.texts(css(".report dd")).last() == "±4.8 mm"
+  expect tab.texts(css(".correction")) == ["−3.5 mm", "−0.5 mm"]
+  expect tab.texts(css(".adjusted"))[1] == "100.4965"
+}
+
+test "a sight counts in full unless its wires disagree by more than the present limit" {
+  (back, limit, allowed) = each(
+    ("1703 1500 1300", "3", "±283.0 mm"),
+    ("1704 1500 1300", "3", "±282.5 mm"),
+    ("1704 1500 1300", "4", "±283.2 mm"),
+  )
+
+  tab = start_run()
+  revise(tab, "Closing tolerance", "999")
+  book_regardless(tab, [back, "1200 1000 0800"])
+  revise(tab, "Wires agree within", limit)
+  expect error_allowed(tab) == allowed
+}
+
+test "a sight that's flagged for its length counts in full" {
+  tab = start_run()
+  book_regardless(tab, ["1950 1500 1050", "1950 1500 1050"])
+  expect error_allowed(tab) == "±5.0 mm"
 }

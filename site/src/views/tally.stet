@@ -28,7 +28,7 @@ pub view Tally(run: Run, last: Point) {
     </div>
     <div>
       <dt>"Error allowed"</dt>
-      <dd>"±{units.error().fine().text(run.plan.tolerance.allowance(units, last.distance))}"</dd>
+      <dd>"±{units.error().fine().text(run.allowance())}"</dd>
       <dd>{run.plan.tolerance.describe(units)}</dd>
     </div>
   </dl>
