@@ -1,4 +1,5 @@
 // The steps that the page tests share.
+import csv
 import test_tabs { BrowserTab, css, open_tab }
 
 // Starts Mill Lane from BM 1 at 100 m, with the usual limits and a tolerance of 12 mm × √km.
@@ -65,3 +66,13 @@ pub fn book_regardless(tab: BrowserTab, sights: [Str]) {
 }
 
 pub fn error_allowed(tab: BrowserTab) -> Text { tab.texts(css(".tally dt + dd"))[3] }
+
+// The report's cautions. The CSV file has to give the same ones, just before its result.
+pub fn cautions(tab: BrowserTab) -> List<Text> {
+  pick(tab, "Download CSV")
+  rows = csv.rows(tab.downloads().last()?.text() else "", ',')
+  last_figure = rows.find_where(row => row[0] == "Error allowed") else panic("the run isn't closed")
+  shown = tab.texts(css(".report .caution"))
+  expect rows[last_figure + 1..rows.size - 1].map(row => row[1]) == shown
+  shown
+}

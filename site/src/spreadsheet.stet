@@ -101,6 +101,7 @@ fn details(run: Run) -> List<(Text, Text)> {
     rows.push(("Known closing height", cell(run.mark_at(ending).height, units.height())))
     rows.push(("Closing error", cell(closure.error, units.height())))
     rows.push(("Error allowed", cell(closure.allowance, units.height().fine())))
+    rows.extend(wording.cautions(run))
   }
 
   rows.push(("Result", wording.verdict(run.closure())))

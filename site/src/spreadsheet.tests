@@ -123,6 +123,7 @@ test "a loop in feet, below sea level, is written in full" {
     "Known closing height,-2.000",
     "Closing error,-0.010",
     "Error allowed,0.0158",
+    "Flags,1 setup is flagged.",
     "Result,Within tolerance",
   ]
 }

@@ -2,6 +2,7 @@
 import ./rules/checks { Concern }
 import ./rules/closing { Closure }
 import ./rules/plan { Plan }
+import ./rules/points
 import ./rules/run { Run }
 import ./rules/sight { Reading, Sight }
 import ./rules/slips { Blunder }
@@ -57,6 +58,22 @@ pub fn blunder(found: Blunder, run: Run) -> Text {
     :whole_unit => "The error is about 1 {run.plan.units.symbol}. Was a whole number misread, on the rod or in a mark's height?"
     :sights_swapped(setup) => "The error is about twice the rise to {run.point_name(setup)}. Were the two sights of setup {setup} swapped?"
   }
+}
+
+// What whoever signs a closed run has to know beside its verdict, each with a label. The report and
+// the CSV file both give all of these.
+pub fn cautions(run: Run) -> List<(Text, Text)> {
+  var found = List<(Text, Text)>()
+  flagged = points.flagged_setups(run)
+  if flagged > 0 { found.push(("Flags", "{flagged.with_noun("setup is", "setups are")} flagged.")) }
+
+  if run.plan.tolerance.growth == :root_of_length and run.counted_length() < run.length() {
+    counted = run.plan.units.distance().text(run.counted_length())
+    why = "a sight whose wires disagree counts as 200 times its smaller half interval"
+    found.push(("Length", "Only {counted} counted toward the error allowed, because {why}."))
+  }
+
+  found
 }
 
 pub fn verdict(closure: read Closure?) -> Text {

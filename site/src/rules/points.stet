@@ -168,3 +168,5 @@ pub fn of(run: Run) -> List<Point> {
 
   points
 }
+
+pub fn flagged_setups(run: Run) -> Int { of(run).count(point => not point.concerns.is_empty()) }

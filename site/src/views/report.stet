@@ -40,6 +40,9 @@ pub view Report(run: Run, closure: Closure, mark: Mark, measured: Int) {
     for i, blunder in slips.in_run(run) key i {
       <p class="alert hint">{wording.blunder(blunder, run)}</p>
     }
+    for (label, caution) in wording.cautions(run) key label {
+      <p class="alert warning caution">{caution}</p>
+    }
     if run.replaced_tolerance() is some(first) {
       <p class="alert warning">
         "The tolerance was {first.describe(units)} when this run was first closed."

@@ -1,7 +1,7 @@
 import test_tabs { css, open_tab }
 import ../crew {
-  book_regardless, close_at, error_allowed, key_in, key_three_setups, pick, readings, revise,
-  start_run, verdict,
+  book_regardless, cautions, close_at, error_allowed, key_in, key_three_setups, pick, readings,
+  revise, start_run, verdict,
 }
 
 with test_tabs
@@ -136,6 +136,11 @@ test "a run can close on a mark that's below sea level" {
   expect tab.texts(css(".tally dt + dd"))[0] == "−2.000 m"
 }
 
+fn only_counted(length: Str) -> Text {
+  "Only {length} counted toward the error allowed, because a sight whose wires disagree counts as "
+    + "200 times its smaller half interval."
+}
+
 // The upper wire was 1.700, so the run is really 80 m long, and 12 × √0.08 is 3.39.
 test "a miskeyed wire doesn't earn a pass" {
   tab = start_run()
@@ -144,6 +149,7 @@ test "a miskeyed wire doesn't earn a pass" {
   close_at(tab, "100.491")
   expect verdict(tab) == "Outside tolerance, +9 mm" and tab.count(css(".adjusted")) == 0
   expect tab.texts(css(".report dd")).last() == "±3.3 mm" and error_allowed(tab) == "±3.3 mm"
+  expect cautions(tab) == ["1 setup is flagged.", only_counted("80.0 m")]
 }
 
 test "a run with a bad wire can still pass, and is corrected by its outer wires" {
@@ -154,6 +160,7 @@ test "a run with a bad wire can still pass, and is corrected by its outer wires"
   expect tab.texts(css(".report dd")).last() == "±4.8 mm"
   expect tab.texts(css(".correction")) == ["−3.5 mm", "−0.5 mm"]
   expect tab.texts(css(".adjusted"))[1] == "100.4965"
+  expect cautions(tab) == ["1 setup is flagged.", only_counted("160.0 m")]
 }
 
 test "a sight counts in full unless its wires disagree by more than the present limit" {
@@ -174,4 +181,27 @@ test "a sight that's flagged for its length counts in full" {
   tab = start_run()
   book_regardless(tab, ["1950 1500 1050", "1950 1500 1050"])
   expect error_allowed(tab) == "±5.0 mm"
+  close_at(tab, "100")
+  expect cautions(tab) == ["1 setup is flagged."]
+}
+
+// The second setup is flagged only for its balance.
+test "each flagged setup is counted once, and a fixed tolerance gives no counted length" {
+  tab = start_run()
+  book_regardless(tab, ["1700 1500 1300", "1700 1500 1200", "1600 1500 1400", "1700 1500 1300"])
+  book_regardless(tab, ["1700 1500 1300", "1700 1500 1300"])
+  close_at(tab, "100")
+  expect cautions(tab) == ["2 setups are flagged.", only_counted("220.0 m")]
+  revise(tab, "Applied as", "A fixed limit")
+  expect cautions(tab) == ["2 setups are flagged."]
+}
+
+test "the cautions are on the printout" {
+  set_time_limit(120s)  // Print styles need Chromium, which is slow to start.
+  tab = start_run()
+  book_regardless(tab, ["7100 1500 1300", "1200 1000 0800"])
+  close_at(tab, "100.5")
+  tab.set_printing(true)
+  expect not tab.is_visible("Reopen the run")
+  expect tab.is_visible("1 setup is flagged.") and tab.is_visible(only_counted("80.0 m"))
 }
