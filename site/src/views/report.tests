@@ -205,3 +205,63 @@ test "the cautions are on the printout" {
   expect not tab.is_visible("Reopen the run")
   expect tab.is_visible("1 setup is flagged.") and tab.is_visible(only_counted("80.0 m"))
 }
+
+const failed_by_6_mm =
+  "This run failed earlier by −6 mm against ±5.3 mm, from 100.000 m to BM 2 at 101.006 m."
+
+test "a run that's closed again until it passes gives its first fail" {
+  tab = key_three_setups()
+  for height in ["101.006", "101.010"] {
+    close_at(tab, height)
+    expect verdict(tab).starts_with("Outside tolerance") and cautions(tab) == []
+    tab.click("Reopen the run")
+  }
+
+  close_at(tab, "101.002")
+  tab.reload()
+  expect verdict(tab) == "Within tolerance, −2 mm"
+  expect tab.texts(css(".adjusted")).last() == "101.0020"
+  expect cautions(tab) == [failed_by_6_mm]
+}
+
+test "a fail that came from a change of details is kept too" {
+  tab = key_three_setups()
+  close_at(tab, "100.995")
+  expect verdict(tab) == "Within tolerance, +5 mm" and cautions(tab) == []
+  revise(tab, "Known height", "100.003")
+  expect verdict(tab) == "Outside tolerance, +8 mm"
+  revise(tab, "Known height", "100")
+  expect verdict(tab) == "Within tolerance, +5 mm"
+  expect cautions(tab)
+    == ["This run failed earlier by +8 mm against ±5.3 mm, from 100.003 m to BM 2 at 100.995 m."]
+}
+
+// The three setups, closed on BM 2 at 101.006, as the page saved them before it kept a run's fail.
+const older_book = `{"sheets":[{"id":1,"run":{"plan":{"title":"Mill Lane","units":"meters",`
+  + `"start":{"name":"BM 1","height":100000},"tolerance":{"amount":12,"growth":"root_of_length"},`
+  + `"limits":{"wire_gap":3,"rod_length":5000,"lowest_reading":300,"longest_sight":700,`
+  + `"setup_imbalance":100,"run_imbalance":100}},"date":"2027-03-01","setups":[`
+  + `{"back":{"upper":1611,"middle":1500,"lower":1391},`
+  + `"fore":{"upper":1100,"middle":1000,"lower":900}},`
+  + `{"back":{"upper":2145,"middle":2000,"lower":1855},`
+  + `"fore":{"upper":1355,"middle":1200,"lower":1045}},`
+  + `{"back":{"upper":1355,"middle":1100,"lower":845},`
+  + `"fore":{"upper":1635,"middle":1400,"lower":1165}}],`
+  + `"stage":{"closed":{"at_mark":{"name":"BM 2","height":101006}}},"names":[],`
+  + `"first_tolerance":{"amount":12,"growth":"root_of_length"}},`
+  + `"entry":{"typed":["","",""],"wire":"upper","is_replacing":false},"is_practice":false}],`
+  + `"open_id":1,"next_id":2}`
+
+test "a run that an older page saved outside tolerance counts as having failed" {
+  tab = open_tab("/")
+  tab.store(:unsent, "field-book", older_book)
+  tab.reload()
+  if each(true, false) {
+    revise(tab, "Known height", "100.004")
+  } else {
+    tab.click("Reopen the run")
+    close_at(tab, "101.002")
+  }
+
+  expect verdict(tab) == "Within tolerance, −2 mm" and cautions(tab) == [failed_by_6_mm]
+}
