@@ -1,7 +1,9 @@
+import json
 import test_tabs { BrowserTab, css, open_tab }
 import ./crew { close_at, key_in, key_three_setups, message, pick, start_run }
 import ./rules/helpers { run_of, setup_of }
 import ./rules/plan { Mark, Plan }
+import ./rules/tolerance { Tolerance }
 
 with test_tabs
 
@@ -208,4 +210,60 @@ test "the file begins with the mark that tells Excel it's UTF-8" {
   tab = start_run()
   pick(tab, "Download CSV")
   expect tab.downloads()[0].body.starts_with("\u{feff}")
+}
+
+// These are small, so that a run often crosses its tolerance, both ways.
+type Shift = Int where 0 <= it <= 7
+
+type Step =
+  | close_on_mark(Shift)
+  | close_loop
+  | reopen
+  | rekey(middle: Shift, upper: Shift)
+  | move_start(Shift)
+  | set_tolerance(Shift)
+  | set_wire_limit(Shift)
+  | reload
+
+fn take_step(edit run: Run, step: Step, number: Int) {
+  var plan = run.plan
+  match step {
+    :close_on_mark(shift) =>
+      run.close(:at_mark(Mark { name: "K{number}", height: 100_000 + shift }))
+    :close_loop => run.close(:at_start)
+    :reopen => run.reopen()
+    :rekey(middle, upper) => {
+      run.reopen()
+      _ = run.take_back()
+      run.book(Sight { upper: 1900 + 100 * upper, middle: 1500 + middle, lower: 1100 })
+    }
+    :move_start(shift) => plan.start = Mark { name: "S{number}", height: 100_000 + shift }
+    :set_tolerance(amount) => plan.tolerance.amount = 2 * amount
+    :set_wire_limit(limit) => plan.limits.wire_gap = 100 * limit
+    :reload => run = json.decode<Run>(json.encode(run))
+  }
+
+  if plan != run.plan { run.revise(plan) }
+}
+
+test "whatever is done to a run, a pass gives its first fail, if it had one" (steps: List<Step>) {
+  var run = run_of([setup_of(1500, 1500, 800)])
+  run.revise(Plan { ..run.plan, tolerance: Tolerance { amount: 8, growth: :root_of_length } })
+  var first_fail = List<Text>()
+  for number, step in steps {
+    take_step(edit run, step, number)
+    :closed(ending) = run.stage else continue
+    closure = run.closure() else panic("a closed run has a closure")
+    (error, height, mark) = (run.plan.units.error(), run.plan.units.height(), run.mark_at(ending))
+    if not closure.passes() and first_fail.is_empty() {
+      first_fail.push(
+        "This run failed earlier by {error.signed_text(closure.error)} "
+          + "against ±{error.fine().text(closure.allowance)}, "
+          + "from {height.text(run.plan.start.height)} to {mark.name} at {height.text(mark.height)}."
+      )
+    }
+
+    said = csv.rows(of(run), ',').map(row => row[1]).filter(cell => cell.contains("failed"))
+    expect said == if closure.passes() { first_fail } else { [] }
+  }
 }
