@@ -22,7 +22,6 @@ With no level at hand, choose **Practice with a crew**. Its observer calls the r
 
 The brief doesn't settle these. The first two can turn a run that should fail into a pass, so decide them before a release.
 
-2. **Should the report say when a failed run was changed until it passed?** It does so only for the tolerance. Changing a mark's height, or reopening and rekeying, leaves no trace. The first closing error could be kept and shown too.
 3. **Should a run that's reopened and carried on keep the mark that it closed on?** That point goes back to being TP 3, say, and the mark's name, height and verdict are lost. They could stay in the book, as a check along the way.
 4. **Should an earlier sight be correctable?** The only way to reach one is to take back and clear every later sight, which erases them without asking.
 5. **After a backsight that's too long, which limit should the advice keep?** After 90 m it says 70 m, the longest allowed, and then warns that the setup is uneven. It could say 90 m.
@@ -53,6 +52,7 @@ Every figure in the book is a whole number underneath. Readings are to 0.001, an
 - **Book** books a sight exactly when the run is open, and the keypad has three readings in order that draw no warning. **Book anyway** waives only the warnings. Both add those very readings as the next backsight or foresight, and change nothing else in the run. A sight that isn't booked stays on the keypad (sheet.stet, run.stet).
 - **Take back** is exactly the reverse, and does nothing unless the keypad is empty. A digit, the point, Backspace or Next changes no more than one wire (sheet.stet, entry.stet).
 - Closing, reopening, changing the details and naming a point change no reading. A closed run's readings can't change, nor can any run's units, or the record of its tolerance when it was first closed (run.stet).
+- A run keeps the result of the first time that it stood closed and outside tolerance. No change to the run alters or drops that, and a run that never failed gains none (run.stet).
 - The page calls its function that deletes a run only after a yes (app.stet).
 
 **Where the proofs stop.** They're about calls that return. A sum that overflows is caught at run time, and it isn't proved that none can, though a test adjusts a thousand of the longest setups. Apart from the last, they're about the rules' functions. So they don't say that a button calls the right one, on the right run, or that a view shows what it's given.
@@ -74,6 +74,7 @@ Opening offline was only tried by hand, in Chromium. So was printing, apart from
 - A tolerance is a fixed amount, or an amount times the root of the run's kilometers or miles. The limits that a new run suggests follow no particular standard, so enter your job's own.
 - A sight whose wires disagree by more than the run's present limit counts toward the error allowed as 200 times the smaller of its two half intervals. Every other sight counts in full, flagged or not. **That protects only the error allowed.** The distances in the book, the advice and the shares of the correction still go by the outer wires, so a miskeyed one draws too much or too little of the correction to its setup.
 - A tolerance can be corrected later. If it differs from the one at the run's first closing, the report and the CSV file give both.
+- The first time that a run stands closed and outside tolerance, by closing or by a change of its details, it keeps the closing mark's name, both marks' heights, the error and the error allowed. It can still be mended, pass and be adjusted, but then the report, its printout and the CSV file give that earlier fail. A run that an older page saved counts as having failed if it's closed and outside tolerance. Any fail that it had before that was never recorded.
 - Wires that are out of order can't be booked. The crew may overrule any other check, and flags follow the run's current limits. A flag doesn't stop a run from passing.
 - Pass or fail, a closed run's report, printout and CSV file say how many setups are flagged, if any are. If wires that disagree have lowered the length behind a tolerance that grows with length, they give the length that counted, and why.
 - The page may ask whether a reading was a slip for another, but never changes one itself.

@@ -3,7 +3,7 @@ import ./rules/checks { Concern }
 import ./rules/closing { Closure }
 import ./rules/plan { Plan }
 import ./rules/points
-import ./rules/run { Run }
+import ./rules/run { Fail, Run }
 import ./rules/sight { Reading, Sight }
 import ./rules/slips { Blunder }
 import ./rules/units { Units }
@@ -60,10 +60,21 @@ pub fn blunder(found: Blunder, run: Run) -> Text {
   }
 }
 
+fn earlier_fail(first: Fail, units: Units) -> Text {
+  (error, height) = (units.error(), units.height())
+  "This run failed earlier by {error.signed_text(first.error)} "
+    + "against ±{error.fine().text(first.allowance)}, "
+    + "from {height.text(first.start_height)} to {first.mark.name} at {height.text(first.mark.height)}."
+}
+
 // What whoever signs a closed run has to know beside its verdict, each with a label. The report and
 // the CSV file both give all of these.
 pub fn cautions(run: Run) -> List<(Text, Text)> {
   var found = List<(Text, Text)>()
+  if run.closure()?.passes() == true and run.first_fail() is some(first) {
+    found.push(("Earlier result", earlier_fail(first, run.plan.units)))
+  }
+
   flagged = points.flagged_setups(run)
   if flagged > 0 { found.push(("Flags", "{flagged.with_noun("setup is", "setups are")} flagged.")) }
 

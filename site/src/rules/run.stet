@@ -1,10 +1,10 @@
-// A run of levels. It holds only what the crew entered. Heights, verdicts and corrections are
-// worked out afresh from that, so none of them can go stale or be saved wrongly.
+// A run of levels. It holds what the crew entered, and its first fail. Heights, verdicts and
+// corrections are worked out afresh, so none of them can go stale or be saved wrongly.
 import json { Json }
 import time
 import ./checks { Concern, fits_balance, fits_sight }
 import ./closing { Closure, length_that_counts }
-import ./plan { Mark, Plan }
+import ./plan { Height, Mark, Plan }
 import ./route { total_lean }
 import ./sight { Setup, Sight }
 import ./tolerance { Tolerance }
@@ -14,6 +14,10 @@ pub type Ending = at_start | at_mark(Mark)
 
 // What the run is waiting for.
 pub type Stage = backsight | foresight(back: Sight) | closed(Ending)
+
+// How a run stood when it was closed and outside tolerance. `mark` is the one that it closed on,
+// and the last two are as in a Closure.
+pub data Fail { start_height: Height, mark: Mark, error: Int, allowance: Int }
 
 pub type Run {
   pub readonly plan: Plan,
@@ -28,6 +32,8 @@ pub type Run {
 
   // The number of the point at which the run was last reopened, and the mark that was there.
   reopened: (Int, Ending)? = none,
+
+  kept_fail: Fail? = none,  // Read it through `first_fail`.
 }
   claim if @stage is :closed(_) { @setups.size > 0 }
 
@@ -40,6 +46,9 @@ pub type Run {
   claim every method {
     old @first_tolerance is none or @first_tolerance == old @first_tolerance
   }
+
+  // Nothing alters or forgets a run's first fail, and no other fail is ever taken for it.
+  claim every method { @first_fail() == (old @first_fail() else @present_fail()) }
 
 pub Run is Json
 
@@ -168,6 +177,7 @@ pub fn Run.close(edit self, take ending: Ending) {
         ..old self,
         stage: :closed(ending),
         first_tolerance: old @first_tolerance else old @plan.tolerance,
+        kept_fail: @kept_fail,
       }
     } else {
       old self
@@ -177,10 +187,17 @@ pub fn Run.close(edit self, take ending: Ending) {
   if not @can_close() { return }
   @stage = :closed(ending)
   if @first_tolerance is none { @first_tolerance = @plan.tolerance }
+  @kept_fail = @first_fail()
 }
 
 pub fn Run.reopen(edit self) {
-  claim identical(self, Run { ..old self, stage: @stage, reopened: @reopened })
+  claim identical(self, Run {
+    ..old self,
+    stage: @stage,
+    reopened: @reopened,
+    kept_fail: @kept_fail,
+  })
+
   claim if old @stage is :closed(ending) {
     @stage == :backsight and @former_ending() == ending
   } else {
@@ -188,6 +205,7 @@ pub fn Run.reopen(edit self) {
   }
 
   :closed(ending) = @stage else return
+  @kept_fail = @first_fail()
   @reopened = (@setups.size, ending)
   @stage = :backsight
 }
@@ -200,9 +218,15 @@ pub fn Run.former_ending(self) -> Ending? {
 
 // The units stay, since the readings are in them.
 pub fn Run.revise(edit self, take plan: Plan) {
-  claim identical(self, Run { ..old self, plan: Plan { ..plan, units: old @plan.units } })
+  claim identical(self, Run {
+    ..old self,
+    plan: Plan { ..plan, units: old @plan.units },
+    kept_fail: @kept_fail,
+  })
 
+  @kept_fail = @first_fail()
   @plan = Plan { ..plan, units: @plan.units }
+  @kept_fail = @first_fail()
 }
 
 // Point 0 is the starting mark, and point 1 is the one ahead of the first setup.
@@ -233,6 +257,26 @@ pub fn Run.closure(self) -> Closure? {
   :closed(ending) = @stage else return none
   known_rise = @mark_at(ending).height - @plan.start.height
   closing.close(@setups, known_rise, @plan.tolerance, @plan.units, @plan.limits.wire_gap)
+}
+
+fn Run.present_fail(self) -> Fail? {
+  :closed(ending) = @stage else return none
+  closure = try @closure()
+  if closure.passes() { return none }
+  Fail {
+    start_height: @plan.start.height,
+    mark: @mark_at(ending),
+    error: closure.error,
+    allowance: closure.allowance,
+  }
+}
+
+// The first time that the run stood closed and outside tolerance. An older page saved such runs
+// with no record, so a method keeps this before it changes a closed run, as well as after.
+pub fn Run.first_fail(self) -> Fail? {
+  claim if @closure() is some(closure) and not closure.passes() { result is not none }
+
+  @kept_fail else @present_fail()
 }
 
 // The tolerance that the run was first judged by, if it has been changed since.

@@ -45,7 +45,7 @@ test "a tolerance that's changed after closing is applied, and the report says s
   close_at(tab, "101.006")
   expect verdict(tab) == "Within tolerance, −6 mm"
   expect tab.texts(css(".report .alert"))
-    == ["The tolerance was 12 mm × √km when this run was first closed."]
+    == [failed_by_6_mm, "The tolerance was 12 mm × √km when this run was first closed."]
 
   pick(tab, "Details and limits")
   tab.type("Closing tolerance", "5")
@@ -264,4 +264,13 @@ test "a run that an older page saved outside tolerance counts as having failed" 
   }
 
   expect verdict(tab) == "Within tolerance, −2 mm" and cautions(tab) == [failed_by_6_mm]
+}
+
+test "a saved run that passed only by a miskeyed wire has now failed" {
+  tab = open_tab("/")
+  tab.store(:unsent, "field-book", older_book.replace("1611", "6111"))
+  tab.reload()
+  expect verdict(tab) == "Outside tolerance, −6 mm" and error_allowed(tab) == "±5.3 mm"
+  revise(tab, "Wires agree within", "5000")
+  expect verdict(tab) == "Within tolerance, −6 mm" and cautions(tab)[0] == failed_by_6_mm
 }
