@@ -1,3 +1,4 @@
+import json
 import test_tabs { BrowserTab, css, open_tab }
 import ./crew { close_at, key_in, key_three_setups, pick, prompt, readings, verdict }
 
@@ -72,4 +73,54 @@ test "closing in one tab doesn't lose a sight that's on another's keypad" {
   expect verdict(tab) == "Within tolerance, 0 mm"
   tab.click("Reopen the run")
   expect prompt(tab) == "Backsight to TP 3" and readings(tab) == "1.742 1.523 1.304"
+}
+
+fn saved_text(tab: BrowserTab) -> Text {
+  tab.stored(:unsent, "field-book") else panic("it's saved")
+}
+
+fn reload_with(tab: BrowserTab, text: Str) {
+  tab.store(:unsent, "field-book", text)
+  tab.reload()
+}
+
+fn titles(tab: BrowserTab) -> List<Text> { tab.texts(css(".runs strong")) }
+fn notices(tab: BrowserTab) -> List<Text> { tab.texts(css(".home [role=alert] p")) }
+
+fn unread_file(tab: BrowserTab) -> Text {
+  tab.click("Download what couldn't be read")
+  tab.downloads().last()?.text() else panic("nothing was downloaded")
+}
+
+test "a damaged run doesn't hide another, and working on doesn't erase it" {
+  tab = key_three_setups()
+  tab.click("All runs")
+  add_run(tab, "Weir", "")
+  expect notices(tab) == [] and not tab.is_visible("Download what couldn't be read")
+  spoiled = saved_text(tab).replace("1611", "1411")
+  reload_with(tab, spoiled)
+  expect titles(tab) == ["Weir"] and notices(tab) == ["1 run couldn't be read."]
+  file = unread_file(tab)
+  expect file == json.parse(spoiled).at("sheets").item(1).json() and file.contains("1411")
+
+  open_run(tab, "Weir")
+  key_in(tab, "1742 1523 1304;")
+  tab.click("All runs")
+  add_run(tab, "Quay", "")
+  tab.reload()
+  expect titles(tab) == ["Quay", "Weir"] and notices(tab) == ["1 run couldn't be read."]
+  expect unread_file(tab) == file
+  open_run(tab, "Weir")
+  expect booked(tab) == ["1.523"]
+}
+
+const none_read = "The runs that were saved in this browser couldn't be read."
+
+test "saved text that isn't JSON can be downloaded, even after a new run" {
+  tab = open_tab("/")
+  reload_with(tab, "[")
+  expect notices(tab) == [none_read] and unread_file(tab) == "["
+  add_run(tab, "Weir", "")
+  tab.reload()
+  expect titles(tab) == ["Weir"] and notices(tab) == [none_read] and unread_file(tab) == "["
 }
