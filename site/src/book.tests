@@ -1,6 +1,7 @@
 import json
 import test_tabs { BrowserTab, css, open_tab }
 import ./crew { close_at, key_in, key_three_setups, pick, prompt, readings, verdict }
+import ./rules/helpers { is_well_formed, saved_sheet, spoil, stray_characters }
 
 with test_tabs
 
@@ -123,4 +124,30 @@ test "saved text that isn't JSON can be downloaded, even after a new run" {
   add_run(tab, "Weir", "")
   tab.reload()
   expect titles(tab) == ["Weir"] and notices(tab) == [none_read] and unread_file(tab) == "["
+}
+
+test "whichever character of a run is spoiled, no other run is lost, and nothing is erased" (
+  at: u16,
+  stray: u8,
+) {
+  set_time_limit(120s)  // Each case works on the page, and reloads it twice.
+  sound = saved_sheet(2, "Quay")
+  spoiled = spoil(sound, at % sound.size, stray_characters[stray % stray_characters.size])
+  text =
+    `{"sheets":[` + "{saved_sheet(3, "Ford")},{spoiled},{saved_sheet(1, "Weir")}" + `],"next_id":4}`
+  tab = open_tab("/")
+  reload_with(tab, text)
+  listed = titles(tab)
+  add_run(tab, "Lock", "")
+  tab.reload()
+  expect titles(tab)[1..] == listed
+
+  if not is_well_formed(text) {
+    expect listed == [] and notices(tab) == [none_read] and unread_file(tab) == text
+  } else if listed.size == 3 {
+    expect listed[0] == "Ford" and listed[2] == "Weir" and notices(tab) == []
+  } else {
+    expect listed == ["Ford", "Weir"] and notices(tab) == ["1 run couldn't be read."]
+    expect json.equals(unread_file(tab), spoiled)
+  }
 }

@@ -1,7 +1,9 @@
+import json
 import time
 import ./checks { Limits }
 import ./plan { Mark, Plan }
 import ./run { Run }
+import ./sheet { Sheet }
 import ./sight { Setup, Sight }
 import ./tolerance { Tolerance }
 
@@ -34,3 +36,18 @@ pub fn run_of(setups: [Setup]) -> Run {
 
   run
 }
+
+// The saved text of a sheet whose run has one setup, and has failed and been mended.
+pub fn saved_sheet(id: Int, title: Str) -> Text {
+  var run = run_of([setup_of(1500, 1000, 300)])
+  run.close(:at_mark(Mark { name: "BM 2", height: 100_506 }))
+  run.revise(Plan { ..run.plan, title, start: Mark { name: "BM 1", height: 100_004 } })
+  json.encode(Sheet { id, run })
+}
+
+// These make other numbers, other names, other types and broken JSON.
+pub const stray_characters: List<Text> = ["1", "9", "x", "-", "\"", " "]
+
+pub fn spoil(text: Str, at: Int, stray: Str) -> Text { "{text[..at]}{stray}{text[at + 1..]}" }
+
+pub fn is_well_formed(text: Str) -> Bool { json.RawJson.read_json(text) is not none }
