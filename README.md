@@ -26,7 +26,6 @@ The brief doesn't settle these. The first two can turn a run that should fail in
 4. **Should an earlier sight be correctable?** The only way to reach one is to take back and clear every later sight, which erases them without asking.
 5. **After a backsight that's too long, which limit should the advice keep?** After 90 m it says 70 m, the longest allowed, and then warns that the setup is uneven. It could say 90 m.
 6. **Should changing a new run's units keep the numbers that were typed?** The tolerance and the limits, even those that are folded away, go back to the suggested ones.
-7. **Should one damaged run hide the others?** They're saved as one text. If that can't be read, the page says so and starts an empty book. The browser keeps the old text, but the page has no way to get it back.
 
 ## The rules that it keeps
 
@@ -63,6 +62,7 @@ Every figure in the book is a whole number underneath. Readings are to 0.001, an
 - that the buttons and forms call the rules with what was entered, and reach only the open run, with one tab or two
 - that saving a run's details keeps what another tab has changed meanwhile
 - the order of the warnings and that none is repeated, the name that's shown for a point, the last digit of the error allowed, and the guesses at a slip
+- that a damaged run costs no other, and is never erased, with each character of a run spoiled in turn
 - reading and writing numbers, saving, and all that the page shows and draws
 - the CSV file, including its flags, runs in feet, and names that hold a comma, a quote or a formula
 
@@ -80,6 +80,7 @@ Opening offline was only tried by hand, in Chromium. So was printing, apart from
 - The page may ask whether a reading was a slip for another, but never changes one itself.
 - A mistake that shifts all three wires alike can only show at closing, and two that cancel never do.
 - In the CSV file, a `'` goes before a name or a title that a spreadsheet would run as a formula, or turn into a number or a date. It knows only the English months.
+- If the saved text is damaged but is still JSON, every run that can be read is listed, and the first screen says how many couldn't be. If no list of runs can be made out, it says that the runs couldn't be read. Either way it offers what it couldn't read as a file, along with any text that an older page set aside, and goes on keeping that. A run is damaged if it breaks a rule, lacks its setups or its stage, or has a field that the page doesn't know. A spoiled figure that's still a possible one can't be told from a sound one.
 - Every tab shows the same run and the same keypad. Saving a run's details changes only those that you changed in the form. The tolerance and how it's applied count as one.
 
 ## Stet's parts

@@ -1,22 +1,29 @@
 // The field book, which is saved in the browser at every change. This is the page's only lasting
 // state, and other files change it only through the functions here.
-import json { Json }
 import locale
 import storage
 import time
+import ./rules/field_book { Book }
 import ./rules/plan { Plan }
 import ./rules/practice
 import ./rules/run { Run }
 import ./rules/sheet { Sheet }
 
-data Book { sheets: List<Sheet> = [], open_id: Int? = none, next_id: Int = 1 }
-Book is Json
+fn read_book(text: Str) -> Book? { Book.from_saved(text) }
 
-live saved = storage.slot("field-book", Book {}, area: :unsent)
+live saved = storage.slot("field-book", Book(), from_text: read_book, area: :unsent)
+
+// When an older page couldn't read the book, it moved the text here and started an empty one.
+var set_aside: List<Text> = if Storage.get(:unsent, "field-book.unread") is some(text) {
+  [text]
+} else {
+  []
+}
 
 pub live sheets = @saved.value.sheets
 pub live open_sheet: Sheet? = @sheets.first_where(sheet => sheet.id == @saved.value.open_id)
-pub live is_unreadable = @saved.is_unreadable
+pub live damaged_runs: List<Text> = @saved.value.damaged_runs.map(run => run.text())
+pub live unread_texts: List<Text> = @saved.value.unread_texts + @set_aside
 
 pub fn today() -> time.Date {
   locale.local_date(Clock.now()) else panic("today has a date")

@@ -151,3 +151,21 @@ test "whichever character of a run is spoiled, no other run is lost, and nothing
     expect json.equals(unread_file(tab), spoiled)
   }
 }
+
+test "the text that an older page set aside can be downloaded too" {
+  tab = open_tab("/")
+  tab.store(:unsent, "field-book.unread", "[1")
+  reload_with(tab, `{"sheets":[7,8]}`)
+  expect notices(tab) == ["2 runs couldn't be read.", none_read] and unread_file(tab) == "7\n8\n[1"
+}
+
+test "two tabs that work on a damaged book keep each other's runs, and the damaged one" {
+  (first, second) = (open_tab("/"), open_tab("/"))
+  first.store(:unsent, "field-book", `{"sheets":[{"id":1,"run":1411}],"next_id":2}`)
+  add_run(first, "Weir", "")
+  add_run(second, "Quay", "")
+  open_run(first, "Weir")
+  pick(first, "Delete run")
+  first.click("Delete")
+  expect titles(second) == ["Quay"] and unread_file(second) == `{"id":1,"run":1411}`
+}

@@ -76,7 +76,9 @@ pub fn cautions(run: Run) -> List<(Text, Text)> {
   }
 
   flagged = points.flagged_setups(run)
-  if flagged > 0 { found.push(("Flags", "{flagged.with_noun("setup is", "setups are")} flagged.")) }
+  if flagged > 0 {
+    found.push(("Flags", "{flagged.with_noun("setup is", "setups are")} flagged."))
+  }
 
   if run.plan.tolerance.growth == :root_of_length and run.counted_length() < run.length() {
     counted = run.plan.units.distance().text(run.counted_length())

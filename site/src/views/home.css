@@ -7,6 +7,8 @@ header .row { justify-content: center }
 header button { min-height: 2.75rem; padding-inline: 1.1rem; font-size: 1rem }
 header button:not(.primary) { border: 1px solid var(--rule); background: var(--leaf) }
 
+.unread { display: grid; justify-items: start; gap: 0.6rem }
+
 .runs { margin: 0; padding: 0; list-style: none }
 .runs li { margin: 0; border-top: 1px solid var(--rule) }
 .runs button { display: grid; grid-template-columns: minmax(0, 1fr) auto; gap: 0.1rem 1rem; width: 100%; padding: 0.7rem 0.4rem; text-align: start }

@@ -1,4 +1,5 @@
 // The first screen, which lists the runs.
+import browser
 import icons { Icon }
 import locale
 import ../book
@@ -31,16 +32,30 @@ pub view Home() {
         </button>
       </div>
     </header>
-    if book.is_unreadable {
-      <p class="alert danger" role="alert">
-        "The runs that were saved in this browser couldn't be read."
-      </p>
-    }
+    <Unread runs={book.damaged_runs} texts={book.unread_texts}/>
     if not book.sheets.is_empty() { <RunList/> }
     <HowItWorks/>
   </div>
   if @is_starting {
     <PlanForm plan={none} on.save={book.start(value)} on.close={@is_starting = false}/>
+  }
+}
+
+view Unread(runs: List<Text>, texts: List<Text>) {
+  fn download() {
+    Files.download(File([(runs + texts).join("\n")], "Unread runs.txt"))
+  }
+
+  if not (runs.is_empty() and texts.is_empty()) {
+    <div class="alert danger unread" role="alert">
+      if not runs.is_empty() { <p>"{runs.size.with_noun("run")} couldn't be read."</p> }
+      if not texts.is_empty() {
+        <p>"The runs that were saved in this browser couldn't be read."</p>
+      }
+      <button on.click={download()}>
+        <Icon name={icons.download}/>"Download what couldn't be read"
+      </button>
+    </div>
   }
 }
 
