@@ -1,5 +1,5 @@
 import test_tabs { BrowserTab, css, open_tab }
-import ../crew { close_at, key_in, key_three_setups, prompt, revise, verdict }
+import ../crew { book_regardless, close_at, key_in, key_three_setups, prompt, revise, verdict }
 
 with test_tabs
 
@@ -26,4 +26,35 @@ test "a form doesn't close on a point that another tab has booked since it opene
   closing.click("Cancel")
   close_at(closing, "101")
   expect verdict(closing) == "Within tolerance, 0 mm"
+}
+
+type Deed = book_another | take_back | rebook_the_same | rebook_differently | retitle
+
+fn do_deed(tab: BrowserTab, deed: Deed) {
+  match deed {
+    :book_another => book_regardless(tab, ["1700 1500 1300"])
+    :take_back => for button in ["Take back", "Clear"] { tab.click(button) }
+    :rebook_the_same => for button in ["Take back", "Book"] { tab.click(button) }
+    :rebook_differently => {
+      tab.click("Take back")
+      book_regardless(tab, ["1636 1400 1165"])
+    }
+    :retitle => revise(tab, "Title", "Mill Road")
+  }
+}
+
+test "whatever another tab does, the form closes the run only if its sights are the same" {
+  set_time_limit(120s)  // Each pair of deeds takes two tabs.
+  (closing, other) = (about_to_close(), open_tab("/"))
+  before = other.texts(css(".wires > *"))
+  for _ in 0..2 { do_deed(other, Deed.all[each(0..Deed.all.size)]) }
+  after = other.texts(css(".wires > *"))
+
+  closing.click("Check the run")
+  expect other.texts(css(".wires > *")) == after
+  if after == before {
+    expect verdict(other) == "Within tolerance, 0 mm" and closing.count(css("form")) == 0
+  } else {
+    expect verdict(other) == "" and alerts(closing) == [has_changed]
+  }
 }
