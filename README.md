@@ -51,6 +51,7 @@ Every figure in the book is a whole number underneath. Readings are to 0.001, an
 - **Book** books a sight exactly when the run is open, and the keypad has three readings in order that draw no warning. **Book anyway** waives only the warnings. Both add those very readings as the next backsight or foresight, and change nothing else in the run. A sight that isn't booked stays on the keypad (sheet.stet, run.stet).
 - **Take back** is exactly the reverse, and does nothing unless the keypad is empty. A digit, the point, Backspace or Next changes no more than one wire (sheet.stet, entry.stet).
 - Closing, reopening, changing the details and naming a point change no reading. A closed run's readings can't change, nor can any run's units, or the record of its tolerance when it was first closed (run.stet).
+- **Check the run** closes an open run exactly when its sights are the ones that the form was opened on, and otherwise changes nothing (run.stet).
 - A run keeps the result of the first time that it stood closed and outside tolerance. No change to the run alters or drops that, and a run that never failed gains none (run.stet).
 - The page calls its function that deletes a run only after a yes (app.stet).
 
@@ -81,6 +82,7 @@ Opening offline was only tried by hand, in Chromium. So was printing, apart from
 - A mistake that shifts all three wires alike can only show at closing, and two that cancel never do.
 - In the CSV file, a `'` goes before a name or a title that a spreadsheet would run as a formula, or turn into a number or a date. It knows only the English months.
 - If the saved text is damaged but is still JSON, every run that can be read is listed, and the first screen says how many couldn't be. If no list of runs can be made out, it says that the runs couldn't be read. Either way it offers what it couldn't read as a file, along with any text that an older page set aside, and goes on keeping that. A run is damaged if it breaks a rule, lacks its setups or its stage, or has a field that the page doesn't know. A spoiled figure that's still a possible one can't be told from a sound one.
+- If a run's sights differ from when its closing form opened, **Check the run** closes nothing, and says that the run has changed.
 - Every tab shows the same run and the same keypad. Saving a run's details changes only those that you changed in the form. The tolerance and how it's applied count as one.
 
 ## Stet's parts

@@ -56,12 +56,11 @@ pub fn delete(id: Int) {
   @saved.change(book => book.sheets.retain(sheet => sheet.id != id))
 }
 
-// Changes the sheet that's on the screen.
-pub fn change(make_change: pure fn(edit Sheet)) {
+// Changes the sheet that's on the screen. The result is none if another tab has just deleted it.
+pub fn change<R: Owned>(make_change: pure fn(edit Sheet) -> R) -> ignorable R? {
   id = copy @saved.value.open_id
   @saved.change(book => {
-    for edit sheet in book.sheets {
-      if sheet.id == id { make_change(edit sheet) }
-    }
+    at = try book.sheets.find_where(sheet => sheet.id == id)
+    some(make_change(edit book.sheets[at]))
   })
 }

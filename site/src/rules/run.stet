@@ -190,6 +190,17 @@ pub fn Run.close(edit self, take ending: Ending) {
   @kept_fail = @first_fail()
 }
 
+// Closes the run only if its sights are still just these setups. Another tab may have changed them
+// since the crew was asked for the mark, which would then go to the wrong point.
+pub fn Run.close_if_unchanged(edit self, seen: [Setup], take ending: Ending) -> Bool {
+  claim result == (old @stage is :backsight and old @setups == seen and seen.size > 0)
+  claim if result { @stage == :closed(ending) and @setups == seen } else { identical(self, old self) }
+
+  if not @can_close() or @setups != seen { return false }
+  @close(ending)
+  true
+}
+
 pub fn Run.reopen(edit self) {
   claim identical(self, Run {
     ..old self,

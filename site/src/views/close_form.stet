@@ -14,6 +14,8 @@ pub view CloseForm(run: Run, on.close) {
   var name: Text = former_mark(run)?.name else (run.names.get(run.setups.size) else "BM 2")
   var height: Int? = former_mark(run)?.height
   var was_sent = false
+  var setups_when_opened = run.setups
+  var was_refused = false
 
   fn entered() -> Ending? {
     if @is_loop { return :at_start }
@@ -26,8 +28,9 @@ pub view CloseForm(run: Run, on.close) {
   fn send() {
     @was_sent = true
     ending = entered() else return
-    on.close()
-    book.change(sheet => sheet.run.close(ending))
+    seen = copy @setups_when_opened
+    @was_refused = book.change(sheet => sheet.run.close_if_unchanged(seen, ending)) != true
+    if not @was_refused { on.close() }
   }
 
   <dialog.AlertDialog aria-label="Close on a mark" on.close={on.close()}>
@@ -56,6 +59,11 @@ pub view CloseForm(run: Run, on.close) {
             amount={edit @height}
           />
         </div>
+      }
+      if @was_refused {
+        <p class="alert danger" role="alert">
+          "The run has changed since this form was opened, so it wasn't closed. Cancel, and check its last point."
+        </p>
       }
       <footer>
         <button type="button" on.click={on.close()}>"Cancel"</button>
