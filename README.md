@@ -18,15 +18,6 @@ With no level at hand, choose **Practice with a crew**. Its observer calls the r
 3. If the screen says **Hold the level**, tap a reading to key it again. To replace the wires below it too, go on keying, with no **Book** in between. **Book anyway** keeps the sight, and flags its setup. **Take back** returns the last sight to an empty keypad, where you can key over it.
 4. **Close on a mark,** which may be the one you began at. The **⋯** menu changes the limits, prints the book, or downloads it as CSV.
 
-## Questions for the owner
-
-The brief doesn't settle these. The first two can turn a run that should fail into a pass, so decide them before a release.
-
-3. **Should a run that's reopened and carried on keep the mark that it closed on?** That point goes back to being TP 3, say, and the mark's name, height and verdict are lost. They could stay in the book, as a check along the way.
-4. **Should an earlier sight be correctable?** The only way to reach one is to take back and clear every later sight, which erases them without asking.
-5. **After a backsight that's too long, which limit should the advice keep?** After 90 m it says 70 m, the longest allowed, and then warns that the setup is uneven. It could say 90 m.
-6. **Should changing a new run's units keep the numbers that were typed?** The tolerance and the limits, even those that are folded away, go back to the suggested ones.
-
 ## The rules that it keeps
 
 Every figure in the book is a whole number underneath. Readings are to 0.001, and corrections to one more place, which is 0.1 mm or 0.0001 ft. The rules are in site/src/rules.
@@ -51,7 +42,7 @@ Every figure in the book is a whole number underneath. Readings are to 0.001, an
 - **Book** books a sight exactly when the run is open, and the keypad has three readings in order that draw no warning. **Book anyway** waives only the warnings. Both add those very readings as the next backsight or foresight, and change nothing else in the run. A sight that isn't booked stays on the keypad (sheet.stet, run.stet).
 - **Take back** is exactly the reverse, and does nothing unless the keypad is empty. A digit, the point, Backspace or Next changes no more than one wire (sheet.stet, entry.stet).
 - Closing, reopening, changing the details and naming a point change no reading. A closed run's readings can't change, nor can any run's units, or the record of its tolerance when it was first closed (run.stet).
-- **Check the run** closes an open run exactly when its sights are the ones that the form was opened on, and otherwise changes nothing (run.stet).
+- **Check the run** closes an open run exactly when its sights are the ones that the form hands over, and otherwise changes nothing (run.stet). That those are the sights from when the form opened is only tested.
 - A run keeps the result of the first time that it stood closed and outside tolerance. No change to the run alters or drops that, and a run that never failed gains none (run.stet).
 - The page calls its function that deletes a run only after a yes (app.stet).
 
@@ -62,22 +53,27 @@ Every figure in the book is a whole number underneath. Readings are to 0.001, an
 - that the keys which were pressed spell the reading that was meant, and that the keypad shows it
 - that the buttons and forms call the rules with what was entered, and reach only the open run, with one tab or two
 - that saving a run's details keeps what another tab has changed meanwhile
+- that the report, its printout and the CSV file give an earlier fail with its figures, the number of flagged setups and the length that counted
 - the order of the warnings and that none is repeated, the name that's shown for a point, the last digit of the error allowed, and the guesses at a slip
 - that a damaged run costs no other, and is never erased, with each character of a run spoiled in turn
 - reading and writing numbers, saving, and all that the page shows and draws
 - the CSV file, including its flags, runs in feet, and names that hold a comma, a quote or a formula
 
-Opening offline was only tried by hand, in Chromium. So was printing, apart from its width. No test opens the CSV file in a real spreadsheet.
+Opening offline was only tried by hand, in Chromium. So was printing, apart from its width and the report's cautions. No test opens the CSV file in a real spreadsheet.
 
 ## Where the brief was silent
 
 - The middle wire carries the height, and not the mean of the three. Distance is 100 times the interval between the outer wires.
-- A tolerance is a fixed amount, or an amount times the root of the run's kilometers or miles. The limits that a new run suggests follow no particular standard, so enter your job's own.
+- A tolerance is a fixed amount, or an amount times the root of the run's kilometers or miles. The limits that a new run suggests follow no particular standard, so enter your job's own. Changing a new run's units resets its tolerance and its limits to those.
 - A sight whose wires disagree by more than the run's present limit counts toward the error allowed as 200 times the smaller of its two half intervals. Every other sight counts in full, flagged or not. **That protects only the error allowed.** The distances in the book, the advice and the shares of the correction still go by the outer wires, so a miskeyed one draws too much or too little of the correction to its setup.
 - A tolerance can be corrected later. If it differs from the one at the run's first closing, the report and the CSV file give both.
 - The first time that a run stands closed and outside tolerance, by closing or by a change of its details, it keeps the closing mark's name, both marks' heights, the error and the error allowed. It can still be mended, pass and be adjusted, but then the report, its printout and the CSV file give that earlier fail. A run that an older page saved counts as having failed if it's closed and outside tolerance. Any fail that it had before that was never recorded.
 - Wires that are out of order can't be booked. The crew may overrule any other check, and flags follow the run's current limits. A flag doesn't stop a run from passing.
 - Pass or fail, a closed run's report, printout and CSV file say how many setups are flagged, if any are. If wires that disagree have lowered the length behind a tolerance that grows with length, they give the length that counted, and why.
+- Enter between rekeyed wires books the sight, if it then passes.
+- An earlier sight is reached by **Take back**, which means taking back and clearing every later one.
+- A run that's reopened and carried on drops its former closing mark, so that point is a turning point again.
+- The advice never exceeds the longest sight, even after a backsight that did.
 - The page may ask whether a reading was a slip for another, but never changes one itself.
 - A mistake that shifts all three wires alike can only show at closing, and two that cancel never do.
 - In the CSV file, a `'` goes before a name or a title that a spreadsheet would run as a formula, or turn into a number or a date. It knows only the English months.
