@@ -43,7 +43,7 @@ Every figure in the book is a whole number underneath. Readings are to 0.001, an
 - **Take back** is exactly the reverse, and does nothing unless the keypad is empty. A digit, the point, Backspace or Next changes no more than one wire (sheet.stet, entry.stet).
 - Closing, reopening, changing the details and naming a point change no reading. A closed run's readings can't change, nor can any run's units, or the record of its tolerance when it was first closed (run.stet).
 - **Check the run** closes an open run exactly when its sights are the ones that the form hands over, and otherwise changes nothing (run.stet). That those are the sights from when the form opened is only tested.
-- A run keeps the result of the first time that it stood closed and outside tolerance. No change to the run alters or drops that, and a run that never failed gains none (run.stet).
+- A run keeps the result of the first time that it stood closed and outside tolerance. No change to the run alters or drops that, and a run that never failed gains none (run.stet). That the right figures go into it is only tested.
 - The page calls its function that deletes a run only after a yes (app.stet).
 
 **Where the proofs stop.** They're about calls that return. A sum that overflows is caught at run time, and it isn't proved that none can, though a test adjusts a thousand of the longest setups. Apart from the last, they're about the rules' functions. So they don't say that a button calls the right one, on the right run, or that a view shows what it's given.
@@ -77,7 +77,7 @@ Opening offline was only tried by hand, in Chromium. So was printing, apart from
 - The page may ask whether a reading was a slip for another, but never changes one itself.
 - A mistake that shifts all three wires alike can only show at closing, and two that cancel never do.
 - In the CSV file, a `'` goes before a name or a title that a spreadsheet would run as a formula, or turn into a number or a date. It knows only the English months.
-- If the saved text is damaged but is still JSON, every run that can be read is listed, and the first screen says how many couldn't be. If no list of runs can be made out, it says that the runs couldn't be read. Either way it offers what it couldn't read as a file, along with any text that an older page set aside, and goes on keeping that. A run is damaged if it breaks a rule, lacks its setups or its stage, or has a field that the page doesn't know. A spoiled figure that's still a possible one can't be told from a sound one.
+- If the saved text is damaged but is still JSON, every run that can be read is listed, and the first screen says how many couldn't be. If no list of runs can be made out, it says that the runs couldn't be read. Either way it offers what it couldn't read as a file, along with any text that an older page set aside, and goes on keeping that. A run is damaged if it breaks a rule, lacks its setups or its stage, or has a field that the page doesn't know. The page never guesses at its figures. A spoiled figure that's still a possible one can't be told from a sound one.
 - If a run's sights differ from when its closing form opened, **Check the run** closes nothing, and says that the run has changed.
 - Every tab shows the same run and the same keypad. Saving a run's details changes only those that you changed in the form. The tolerance and how it's applied count as one.
 

@@ -194,7 +194,11 @@ pub fn Run.close(edit self, take ending: Ending) {
 // since the crew was asked for the mark, which would then go to the wrong point.
 pub fn Run.close_if_unchanged(edit self, seen: [Setup], take ending: Ending) -> Bool {
   claim result == (old @stage is :backsight and old @setups == seen and seen.size > 0)
-  claim if result { @stage == :closed(ending) and @setups == seen } else { identical(self, old self) }
+  claim if result {
+    @stage == :closed(ending) and @setups == seen
+  } else {
+    identical(self, old self)
+  }
 
   if not @can_close() or @setups != seen { return false }
   @close(ending)
@@ -271,6 +275,8 @@ pub fn Run.closure(self) -> Closure? {
 }
 
 fn Run.present_fail(self) -> Fail? {
+  claim (result is not none) == (@closure() is some(judged) and not judged.passes())
+
   :closed(ending) = @stage else return none
   closure = try @closure()
   if closure.passes() { return none }
