@@ -18,6 +18,24 @@ With no level at hand, choose **Practice with a crew**. Its observer calls the r
 3. If the screen says **Hold the level**, tap a reading to key it again. To replace the wires below it too, go on keying, with no **Book** in between. **Book anyway** keeps the sight, and flags its setup. **Take back** returns the last sight to an empty keypad, where you can key over it.
 4. **Close on a mark,** which may be the one you began at. The **⋯** menu changes the limits, prints the book, or downloads it as CSV.
 
+## Side shots
+
+A side shot gives the height of something that isn't on the route. Between a setup's backsight and its foresight, switch the keypad to **Side shot**, book any number, and switch back to **Foresight**. Switching keeps what's keyed. Shots are SS 1, SS 2 and so on through the run, unless you name them, on the recorder or later in the book.
+
+- **Middle only** takes one reading, and gives no distance. It stays on for that setup's next shot.
+- **Inverted** is for a rod that's held upside down. Its wires are keyed as seen, so they rise from upper to lower. It goes off after each shot.
+- A shot's height is its setup's line of sight less the middle reading, or plus it if inverted.
+- A shot is held as any sight is, but never for balance, and an inverted one is never too near the ground. Its largest reading must be on the rod. A middle alone is checked only against the rod's length and the ground. **Book anyway** flags the shot, and not its setup.
+- When the run passes, a shot gets the correction that's due where its level stood: the whole correction, times the route's distance up to that setup plus its backsight's, over the run's distance. A half goes to the higher height.
+- **Take back** goes through sights and shots in reverse order of booking. A shot returns with its choices and its name.
+- The book and the CSV file give each shot a line between its setup's two points, and inverted readings a minus sign. The drawing leaves shots out. Pass or fail, the report and the CSV file say how many there are, that closing doesn't check them, and how many are flagged.
+
+These always hold:
+
+- Side shots never change the route's heights, distances, advice, flags, error allowed, verdict or corrections.
+- Shots from one setup all get the same correction, which lies between the total corrections at that setup's two points. A run that's open or failed has no adjusted shot.
+- A booked shot stays with its own setup, and leaves the book only by **Take back**.
+
 ## The rules that it keeps
 
 Every figure in the book is a whole number underneath. Readings are to 0.001, and corrections to one more place, which is 0.1 mm or 0.0001 ft. The rules are in site/src/rules.
@@ -78,7 +96,12 @@ Opening offline was only tried by hand, in Chromium. So was printing, apart from
 - A mistake that shifts all three wires alike can only show at closing, and two that cancel never do.
 - In the CSV file, a `'` goes before a name or a title that a spreadsheet would run as a formula, or turn into a number or a date. It knows only the English months.
 - If the saved text is damaged but is still JSON, every run that can be read is listed, and the first screen says how many couldn't be. If no list of runs can be made out, it says that the runs couldn't be read. Either way it offers what it couldn't read as a file, along with any text that an older page set aside, and goes on keeping that. A run is damaged if it breaks a rule, lacks its setups or its stage, or has a field that the page doesn't know. The page never guesses at its figures. A spoiled figure that's still a possible one can't be told from a sound one.
-- If a run's sights differ from when its closing form opened, **Check the run** closes nothing, and says that the run has changed.
+- If a run's sights or side shots differ from when its closing form opened, **Check the run** closes nothing, and says that the run has changed. A new name isn't such a change.
+- **Clear** clears the readings, and leaves a shot's choices and name. Those also outlast a switch to **Foresight** and back, but not the booking of the foresight, even if it's then taken back.
+- **Middle only** dims any outer wires that were keyed. They come back if it's turned off, and are dropped if the shot is booked.
+- A named shot still uses up its number. It can be renamed in a closed run, as a point can, but not by a form that was opened before another tab took it back.
+- The count of side shots is given once the run is closed, as the count of flagged setups is.
+- In practice, **Key it for me** only keys the readings, so they're a side shot if the keypad is switched to that.
 - Every tab shows the same run and the same keypad. Saving a run's details changes only those that you changed in the form. The tolerance and how it's applied count as one.
 
 ## Stet's parts
