@@ -1,5 +1,6 @@
 // What's checked while the level still stands, when a mistake costs only another look.
 import json { Json }
+import ./shot { Shot }
 import ./sight { Reading, Setup, Sight }
 import ./units { Units }
 
@@ -87,6 +88,31 @@ pub proof fn one_wrong_wire_is_caught(called: Sight, keyed: Sight, limits: Limit
   require (upper + middle + lower).abs() > 2 * limits.wire_gap
 
   claim not of_sight(keyed, limits).is_empty()
+}
+
+// Whether a side shot deserves this concern, with this figure. It's never one about balance.
+pub spec fn fits_shot(concern: Concern, shot: Shot, limits: Limits) -> Bool {
+  (upper, lower) = (shot.outer?.upper else shot.middle, shot.outer?.lower else shot.middle)
+  match concern {
+    :wires_disagree(gap) => gap == (upper + lower - 2 * shot.middle).abs() and gap > limits.wire_gap
+    :off_the_rod(largest) => largest == max(upper, lower) and largest > limits.rod_length
+    :too_low(lowest) => not shot.is_inverted and lowest == lower and lowest < limits.lowest_reading
+    :too_far(distance) => distance == (upper - lower).abs() and distance > limits.longest_sight
+    :setup_uneven(_) | :run_uneven(_) => false
+  }
+}
+
+pub fn of_shot(shot: Shot, limits: Limits) -> List<Concern> {
+  claim every concern: Concern { result.has(concern) == fits_shot(concern, shot, limits) }
+
+  // An inverted rod's small readings are at its top, far from the ground.
+  lowest_reading = if shot.is_inverted { 0 } else { limits.lowest_reading }
+  if shot.upright() is some(sight) { return of_sight(sight, Limits { ..limits, lowest_reading }) }
+
+  var found = List<Concern>()
+  if shot.middle > limits.rod_length { found.push(:off_the_rod(shot.middle)) }
+  if shot.middle < lowest_reading { found.push(:too_low(shot.middle)) }
+  found
 }
 
 // How much farther a setup looked back than ahead, from its wires.

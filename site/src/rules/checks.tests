@@ -1,4 +1,4 @@
-import ./helpers { sight_at }
+import ./helpers { middle_only, sight_at, three_wires }
 
 const usual = Limits.usual(:meters)
 
@@ -29,4 +29,23 @@ test "small imbalances that add up are caught" {
 
 test "a setup that begins to mend a lopsided run isn't blamed for it" {
   expect balance(300, 350, 400) == []
+}
+
+test "an upright shot with three wires is checked as a sight is" (sight: Sight, limits: Limits) {
+  shot = three_wires(sight.upper, sight.middle, sight.lower)
+  expect of_shot(shot, limits) == of_sight(sight, limits)
+}
+
+test "an inverted shot is never too near the ground, and its lower wire has to be on the rod" {
+  expect of_shot(three_wires(0, 50, 100), usual) == []
+  expect of_shot(three_wires(4900, 4950, 5000), usual) == []
+  expect of_shot(three_wires(4900, 4960, 5020), usual) == [:off_the_rod(5020)]
+  expect of_shot(three_wires(1140, 1502, 1860), usual) == [:wires_disagree(4), :too_far(720)]
+}
+
+test "a middle alone is checked only against the rod's length and the ground" {
+  expect of_shot(middle_only(each(300, 5000)), usual) == []
+  expect of_shot(middle_only(5001, each(true, false)), usual) == [:off_the_rod(5001)]
+  expect of_shot(middle_only(299), usual) == [:too_low(299)]
+  expect of_shot(middle_only(299, is_inverted: true), usual) == []
 }

@@ -4,6 +4,7 @@ import ./checks { Limits }
 import ./plan { Mark, Plan }
 import ./run { Run }
 import ./sheet { Sheet }
+import ./shot { Shot }
 import ./sight { Setup, Sight }
 import ./tolerance { Tolerance }
 
@@ -16,6 +17,15 @@ pub fn sight_at(middle: Int, distance: Int) -> Sight {
 // A balanced setup, whose two sights are each `distance` long.
 pub fn setup_of(back: Int, fore: Int, distance: Int) -> Setup {
   Setup { back: sight_at(back, distance), fore: sight_at(fore, distance) }
+}
+
+// It's inverted if its wires rise.
+pub fn three_wires(upper: Int, middle: Int, lower: Int) -> Shot {
+  Shot.from_wires(upper, middle, lower, upper < lower) else panic("the wires are in order")
+}
+
+pub fn middle_only(middle: Int, is_inverted: Bool = false) -> Shot {
+  Shot { middle, outer: none, is_inverted }
 }
 
 // An open run from BM 1, at 100 m, that may be out by 5 mm.
