@@ -6,6 +6,7 @@ import ./checks { Concern, fits_balance, fits_sight }
 import ./closing { Closure, length_that_counts }
 import ./plan { Height, Mark, Plan }
 import ./route { total_lean }
+import ./shot { BookedShot, Shot, readings }
 import ./sight { Setup, Sight }
 import ./tolerance { Tolerance }
 
@@ -34,13 +35,24 @@ pub type Run {
   reopened: (Int, Ending)? = none,
 
   kept_fail: Fail? = none,  // Read it through `first_fail`.
+
+  // The side shots are kept apart from the setups, so nothing about the route can depend on them.
+  pub readonly shots: List<BookedShot> = [],
 }
   claim if @stage is :closed(_) { @setups.size > 0 }
+
+  // Each shot is from a setup whose backsight is booked, and they're in the order of their setups.
+  claim every booked in @shots {
+    booked.setup < @setups.size or (booked.setup == @setups.size and @stage is :foresight(_))
+  }
+  claim every i in 1..@shots.size { @shots[i - 1].setup <= @shots[i].setup }
 
   // These hold for any method that's added later, too. A closed run's readings can't change, no
   // reading changes its unit, and the tolerance at the first closing is never forgotten.
   claim every method {
-    if old @stage is :closed(_) { @setups == old @setups }
+    if old @stage is :closed(_) {
+      @setups == old @setups and readings(@shots) == readings(old @shots)
+    }
   }
   claim every method { @plan.units == old @plan.units }
   claim every method {
@@ -49,6 +61,11 @@ pub type Run {
 
   // Nothing alters or forgets a run's first fail, and no other fail is ever taken for it.
   claim every method { @first_fail() == (old @first_fail() else @present_fail()) }
+
+  // A booked shot keeps its place, its setup and its readings, until it's taken back.
+  claim every method except [take_back_shot] {
+    every i, booked in old @shots { @shots.get(i)?.reading() == booked.reading() }
+  }
 
 pub Run is Json
 
@@ -142,10 +159,11 @@ pub fn Run.book(edit self, sight: Sight) {
 }
 
 pub spec fn has_sight_to_take(run: Run) -> Bool {
-  run.stage is :foresight(_) or (run.stage is :backsight and run.setups.size > 0)
+  (run.stage is :foresight(_) and not has_shot_to_take(run))
+    or (run.stage is :backsight and run.setups.size > 0)
 }
 
-// Removes the last sight of an open run, and returns it.
+// Removes the last sight of an open run, and returns it. A backsight stays while it has shots.
 pub fn Run.take_back(edit self) -> Sight? {
   claim (result is not none) == has_sight_to_take(old self)
   claim if result is some(sight) {
@@ -161,11 +179,57 @@ pub fn Run.take_back(edit self) -> Sight? {
       setup.fore
     }
     :foresight(back) => {
+      if @ends_with_shot() { return none }
       @stage = :backsight
       back
     }
     :closed(_) => none
   }
+}
+
+// `after` is `before` with one more shot, from the setup that's waiting for its foresight.
+pub spec fn adds_shot(before: Run, shot: Shot, name: Str, after: Run) -> Bool {
+  last = after.shots.last() else return false
+  before.stage is :foresight(_)
+    and identical(after, Run { ..before, shots: after.shots })
+    and after.shots == before.shots + [last]
+    and last.setup == before.setups.size
+    and last.shot == shot
+    and last.name == name
+}
+
+// Books a side shot, if the run is between a backsight and its foresight.
+pub fn Run.book_shot(edit self, shot: Shot, name: Str) {
+  claim if old @stage is :foresight(_) {
+    adds_shot(old self, shot, name, self)
+  } else {
+    identical(self, old self)
+  }
+
+  if @stage is :foresight(_) { @shots.push(BookedShot { setup: @setups.size, shot, name }) }
+}
+
+// Whether any shot has been booked since the last sight.
+pub spec fn has_shot_to_take(run: Run) -> Bool {
+  run.shots.any(booked => booked.setup == run.setups.size)
+}
+
+fn Run.ends_with_shot(self) -> Bool {
+  claim result == has_shot_to_take(self)
+
+  @shots.last()?.setup == @setups.size
+}
+
+// Removes the last shot and returns it, unless a sight has been booked since.
+pub fn Run.take_back_shot(edit self) -> BookedShot? {
+  claim (result is not none) == has_shot_to_take(old self)
+  claim if result is some(booked) {
+    adds_shot(self, booked.shot, booked.name, old self)
+  } else {
+    identical(self, old self)
+  }
+
+  if @ends_with_shot() { @shots.pop() } else { none }
 }
 
 pub fn Run.close(edit self, take ending: Ending) {
@@ -190,17 +254,27 @@ pub fn Run.close(edit self, take ending: Ending) {
   @kept_fail = @first_fail()
 }
 
-// Closes the run only if its sights are still just these setups. Another tab may have changed them
-// since the crew was asked for the mark, which would then go to the wrong point.
-pub fn Run.close_if_unchanged(edit self, seen: [Setup], take ending: Ending) -> Bool {
-  claim result == (old @stage is :backsight and old @setups == seen and seen.size > 0)
+// Closes the run only if its readings are still just these. Another tab may have changed them since
+// the crew was asked for the mark, which would then go to the wrong point.
+pub fn Run.close_if_unchanged(
+  edit self,
+  seen: [Setup],
+  seen_shots: [BookedShot],
+  take ending: Ending,
+) -> Bool {
+  spec has_same_shots = readings(old @shots) == readings(seen_shots)
+  claim result
+    == (old @stage is :backsight and old @setups == seen and seen.size > 0 and has_same_shots)
   claim if result {
     @stage == :closed(ending) and @setups == seen
   } else {
     identical(self, old self)
   }
 
-  if not @can_close() or @setups != seen { return false }
+  if not @can_close() or @setups != seen or readings(@shots) != readings(seen_shots) {
+    return false
+  }
+
   @close(ending)
   true
 }
@@ -259,6 +333,20 @@ pub fn Run.point_name(self, point: Int) -> Text {
   if point == 0 { return @plan.start.name }
   if point == @setups.size and @stage is :closed(ending) { return @mark_at(ending).name }
   @names.get(point) else "TP {point}"
+}
+
+// Names the shot at this position, if it's still the one that was `seen` there. Another tab may
+// have taken that one back, and booked another.
+pub fn Run.name_shot(edit self, at: Int, seen: BookedShot, name: Str) -> Bool {
+  claim result == ((old @shots).get(at)?.reading() == seen.reading())
+  claim identical(self, Run { ..old self, shots: @shots }) and @shots.size == old @shots.size
+  claim every i, booked in old @shots {
+    @shots[i].name == if result and i == at { name } else { booked.name[..] }
+  }
+
+  if @shots.get(at)?.reading() != seen.reading() { return false }
+  @shots[at].name = name
+  true
 }
 
 pub fn Run.mark_at(self, ending: Ending) -> Mark {

@@ -44,3 +44,17 @@ pub fn Shot.distance(self) -> Int? {
 pub fn Shot.height(self, line_of_sight: Int) -> Int {
   if @is_inverted { line_of_sight + @middle } else { line_of_sight - @middle }
 }
+
+// A shot in the book. `setup` counts from 0, and `name` is blank unless the crew gave it one.
+pub data BookedShot { setup: Size, shot: Shot, name: Text }
+pub BookedShot is Json
+
+// What was read, and from where, whatever it's called.
+pub fn BookedShot.reading(self) -> (Size, Shot) { (@setup, @shot) }
+
+pub fn readings(shots: [BookedShot]) -> List<(Size, Shot)> { shots.map(booked => booked.reading()) }
+
+// What the shot at this position in its run is called, given the crew's name for it.
+pub fn title(at: Int, name: Str) -> Text {
+  if name.is_blank() { "SS {at + 1}" } else { name.trim() }
+}

@@ -15,6 +15,7 @@ pub view CloseForm(run: Run, on.close) {
   var height: Int? = former_mark(run)?.height
   var was_sent = false
   var setups_when_opened = run.setups
+  var shots_when_opened = run.shots
   var was_refused = false
 
   fn entered() -> Ending? {
@@ -28,8 +29,8 @@ pub view CloseForm(run: Run, on.close) {
   fn send() {
     @was_sent = true
     ending = entered() else return
-    seen = copy @setups_when_opened
-    @was_refused = book.change(sheet => sheet.run.close_if_unchanged(seen, ending)) != true
+    (setups, shots) = (copy @setups_when_opened, copy @shots_when_opened)
+    @was_refused = book.change(sheet => sheet.run.close_if_unchanged(setups, shots, ending)) != true
     if not @was_refused { on.close() }
   }
 
