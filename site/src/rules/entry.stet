@@ -1,6 +1,7 @@
 // What has been keyed for one sight. A reading always has three decimals, so the point can be left
 // out: 1432 is 1.432. The entry moves on to the next wire as soon as a reading is complete.
 import json { Json }
+import ./shot { Shot }
 import ./sight { Reading, Sight }
 
 const decimals = 3
@@ -35,6 +36,18 @@ pub fn Entry.of(sight: Sight) -> Entry {
     wire: :upper,
     is_replacing: true,
   }
+}
+
+// A shot's wires go back as they were seen, and any that weren't read stay empty.
+pub fn Entry.of_shot(shot: Shot) -> Entry {
+  claim result.shot(shot.outer is none, shot.is_inverted) == shot
+
+  var typed: [Text; 3] = ["", keys_for(shot.middle), ""]
+  if shot.outer is some(outer) {
+    (typed[0], typed[2]) = (keys_for(outer.upper), keys_for(outer.lower))
+  }
+
+  Entry { typed, wire: :upper, is_replacing: true }
 }
 
 spec fn digit_at(reading: Int, place: Int) -> u8 {
@@ -115,6 +128,41 @@ pub fn Entry.sight(self) -> Sight? {
 
   (upper, middle, lower) = try @readings()
   Sight.from_wires(upper, middle, lower)
+}
+
+// It's none until the wires that the shot needs are complete and in order.
+pub fn Entry.shot(self, is_middle_only: Bool, is_inverted: Bool) -> Shot? {
+  claim every shot: Shot {
+    (result == shot)
+      == (shot.is_inverted == is_inverted
+        and @reading(:middle) == shot.middle
+        and match shot.outer {
+          some(outer) => not is_middle_only
+            and @reading(:upper) == outer.upper
+            and @reading(:lower) == outer.lower
+          none => is_middle_only
+        })
+  }
+
+  if is_middle_only {
+    return Shot { middle: try @reading(:middle), outer: none, is_inverted }
+  }
+
+  (upper, middle, lower) = try @readings()
+  Shot.from_wires(upper, middle, lower, is_inverted)
+}
+
+// Presses a key as if there were no wire but the middle.
+pub fn Entry.press_middle(edit self, key: Key) {
+  claim @typed[0] == old @typed[0] and @typed[2] == old @typed[2]
+  claim if key is :select(_) or (key is :next and is_complete(old @typed[1])) {
+    @typed == old @typed
+  }
+
+  var alone = Entry { ..self, wire: :middle }
+  alone.press(key)
+  @typed[1] = alone.typed[1]
+  @is_replacing = alone.is_replacing
 }
 
 pub fn Entry.press(edit self, key: Key) {

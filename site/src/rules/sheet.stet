@@ -1,63 +1,155 @@
 // A run together with what's on its keypad. They're saved as one, so a sight that's half keyed, or
 // that was taken back, outlasts a reload.
 import json { Json }
-import ./entry { Entry }
-import ./run { Run, adds_sight, has_sight_to_take }
+import ./checks { fits_shot }
+import ./entry { Entry, Key }
+import ./run { Run, adds_shot, adds_sight, has_shot_to_take, has_sight_to_take }
+import ./shot { BookedShot, Shot }
 
-pub data Sheet { key id: Int, run: Run, entry: Entry = Entry(), is_practice: Bool = false }
+// What the crew has chosen for this setup's next shot. It counts only while `is_side_shot` is on.
+pub data Choices {
+  is_side_shot: Bool = false,
+  is_middle_only: Bool = false,
+  is_inverted: Bool = false,
+  name: Text = "",
+}
+
+pub data Sheet {
+  key id: Int,
+  run: Run,
+  entry: Entry = Entry(),
+  is_practice: Bool = false,
+  choices: Choices = Choices {},
+}
+
 pub Sheet is Json
 
-// The sight on the keypad has moved to the end of the book, and nothing else has changed.
+pub fn Sheet.is_side_shot(self) -> Bool { @choices.is_side_shot and @run.stage is :foresight(_) }
+pub fn Sheet.is_middle_only(self) -> Bool { @is_side_shot() and @choices.is_middle_only }
+
+// The side shot that's on the keypad.
+pub fn Sheet.shot(self) -> Shot? {
+  if @is_side_shot() { @entry.shot(@choices.is_middle_only, @choices.is_inverted) } else { none }
+}
+
+// Whether every wire that's needed has a reading, in order or not.
+pub fn Sheet.is_complete(self) -> Bool {
+  if @is_middle_only() {
+    @entry.reading(:middle) is not none
+  } else {
+    @entry.readings() is not none
+  }
+}
+
+// Whether what's on the keypad can be booked, and draws no warning.
+pub fn Sheet.is_sound(self) -> Bool {
+  claim result
+    == if @choices.is_side_shot and @run.stage is :foresight(_) {
+      @entry.shot(@choices.is_middle_only, @choices.is_inverted) is some(shot)
+        and every concern: checks.Concern { not fits_shot(concern, shot, @run.plan.limits) }
+    } else {
+      @entry.sight() is some(sight) and @run.concerns(sight).is_empty()
+    }
+
+  if @is_side_shot() {
+    @shot() is some(shot) and checks.of_shot(shot, @run.plan.limits).is_empty()
+  } else {
+    @entry.sight() is some(sight) and @run.concerns(sight).is_empty()
+  }
+}
+
+pub fn Sheet.press(edit self, key: Key) {
+  claim identical(self, Sheet { ..old self, entry: @entry })
+
+  if @is_middle_only() { @entry.press_middle(key) } else { @entry.press(key) }
+}
+
+// What's on the keypad has moved to the end of the book, as a shot with its choices and its name or
+// else as a sight, and the run is the same in every other way.
 spec fn has_booked(before: Sheet, after: Sheet) -> Bool {
-  sight = before.entry.sight() else return false
-  adds_sight(before.run, sight, after.run)
+  choices = before.choices
+  is_in_book = if choices.is_side_shot and before.run.stage is :foresight(_) {
+    before.entry.shot(choices.is_middle_only, choices.is_inverted) is some(shot)
+      and adds_shot(before.run, shot, choices.name, after.run)
+  } else {
+    before.entry.sight() is some(sight) and adds_sight(before.run, sight, after.run)
+  }
+
+  is_in_book
     and after.entry.is_empty()
     and (after.id, after.is_practice) == (before.id, before.is_practice)
 }
 
-// The big key. It finishes a short reading, or else books the sight if there's nothing wrong with
-// it.
+// Side shot and Middle only outlast a shot, and no choice outlasts a sight.
+spec fn has_next_choices(before: Sheet, after: Sheet) -> Bool {
+  after.choices.is_side_shot == before.is_side_shot()
+    and after.choices.is_middle_only == before.is_middle_only()
+    and not after.choices.is_inverted
+    and after.choices.name == ""
+}
+
+spec fn has_keyed(sheet: Sheet) -> Bool {
+  if sheet.is_side_shot() { sheet.shot() is not none } else { sheet.entry.sight() is not none }
+}
+
+// The big key. It finishes a short reading, or else books the sight or the shot if there's nothing
+// wrong with it.
 pub fn Sheet.enter(edit self) {
-  spec is_sound = (old @entry).sight() is some(sight) and (old @run).concerns(sight).is_empty()
-  claim if is_sound and old @run.stage is not :closed(_) {
-    has_booked(old self, self)
+  claim if (old self).is_sound() and old @run.stage is not :closed(_) {
+    has_booked(old self, self) and has_next_choices(old self, self)
   } else {
     identical(self, Sheet { ..old self, entry: @entry })
       and ((old @entry).sight() is none or @entry.sight() == (old @entry).sight())
+      and ((old self).shot() is none or @shot() == (old self).shot())
   }
 
-  if @entry.sight() is some(sight) and @run.concerns(sight).is_empty() {
-    @book_anyway()
-  } else {
-    @entry.press(:next)
-  }
+  if @is_sound() { @book_anyway() } else { @press(:next) }
 }
 
 // The ground doesn't always allow a perfect sight, so the crew has the last word.
 pub fn Sheet.book_anyway(edit self) {
-  // A sight never leaves the keypad without reaching the book.
-  claim if (old @entry).sight() is not none and old @run.stage is not :closed(_) {
-    has_booked(old self, self)
+  // A sight or a shot never leaves the keypad without reaching the book.
+  claim if has_keyed(old self) and old @run.stage is not :closed(_) {
+    has_booked(old self, self) and has_next_choices(old self, self)
   } else {
     identical(self, old self)
   }
 
   if @run.is_closed() { return }  // Another tab may have just closed it.
-  @run.book(@entry.sight() else return)
+  if @is_side_shot() {
+    @run.book_shot(@shot() else return, @choices.name)
+    @choices = Choices { ..@choices, is_inverted: false, name: "" }
+  } else {
+    @run.book(@entry.sight() else return)
+    @choices = Choices {}
+  }
+
   @entry = Entry()
 }
 
 // The keypad has to be empty, so that a second press can't lose the sight that the first took back.
 pub fn Sheet.can_take_back(self) -> Bool { @entry.is_empty() and @run.sight_count() > 0 }
 
-// Moves the last sight from the book back to the keypad.
+// Moves the last sight or shot from the book back to the keypad.
 pub fn Sheet.take_back(edit self) {
   // It's booking in reverse, so the keypad reads just what the book did.
-  claim if (old @entry).is_empty() and has_sight_to_take(old @run) {
+  claim if (old @entry).is_empty() and (has_sight_to_take(old @run) or has_shot_to_take(old @run)) {
     has_booked(self, old self)
   } else {
     identical(self, old self)
   }
 
-  if @can_take_back() { @entry = Entry.of(@run.take_back() else return) }
+  if not @can_take_back() { return }
+  if @run.take_back_shot() is some(BookedShot { shot, name, .. }) {
+    @entry = Entry.of_shot(shot)
+    @choices = Choices {
+      is_side_shot: true,
+      is_middle_only: shot.outer is none,
+      is_inverted: shot.is_inverted,
+      name,
+    }
+  } else {
+    @entry = Entry.of(@run.take_back() else return)
+    @choices = Choices {}
+  }
 }

@@ -1,4 +1,5 @@
 import ./helpers { run_of, setup_of, sight_at }
+import ./sight { Sight }
 
 test "a sight stays on the keypad if the run was closed before it could be booked" {
   var sheet = Sheet {
@@ -10,4 +11,81 @@ test "a sight stays on the keypad if the run was closed before it could be booke
   sheet.run.close(:at_start)
   if each(true, false) { sheet.enter() } else { sheet.book_anyway() }
   expect sheet.entry.sight() == sight_at(1500, 300) and sheet.run.sight_count() == 2
+}
+
+fn after_backsight(choices: Choices) -> Sheet {
+  var sheet = Sheet { id: 1, run: run_of([]), choices }
+  sheet.run.book(sight_at(1500, 300))
+  sheet
+}
+
+fn key_digits(edit sheet: Sheet, digits: Str) {
+  for digit in digits.bytes { sheet.press(:digit(digit - '0')) }
+}
+
+test "Middle only stays on for the setup's next shot, and Inverted and the name don't" {
+  var sheet = after_backsight(Choices {
+    is_side_shot: true,
+    is_middle_only: true,
+    is_inverted: true,
+    name: "Beam",
+  })
+
+  for _ in 0..2 {
+    key_digits(edit sheet, "2150")
+    sheet.enter()
+  }
+
+  expect sheet.run.shots.map(booked => (booked.shot.height(0), booked.name[..]))
+    == [(2150, "Beam"), (-2150, "")]
+
+  sheet.choices.is_side_shot = false
+  key_digits(edit sheet, "165015001350")
+  sheet.enter()
+  expect sheet.run.setups.size == 1 and sheet.choices == Choices {}
+}
+
+test "with the middle only, no key reaches an outer wire" (keyed: Sight, keys: List<Key>) {
+  var sheet = after_backsight(Choices { is_side_shot: true, is_middle_only: true })
+  sheet.entry = Entry.of(keyed)
+  for key in keys { sheet.press(key) }
+  expect sheet.entry.reading(:upper) == keyed.upper and sheet.entry.reading(:lower) == keyed.lower
+  sheet.press(:select(:middle))
+  key_digits(edit sheet, "04209")
+  expect sheet.shot()?.middle == 420
+}
+
+type Called = sight(Sight) | shot(Shot, name: Text)
+
+test "Take back returns sights and shots in reverse order, just as they were keyed" (
+  calls: List<Called>,
+) {
+  var sheet = Sheet { id: 1, run: run_of([]) }, keyed = List<Sheet>()
+  for call in calls {
+    match call {
+      :sight(sight) => (sheet.entry, sheet.choices) = (Entry.of(sight), Choices {})
+      :shot(shot, name) => {
+        if sheet.run.stage is :backsight { continue }
+        sheet.entry = Entry.of_shot(shot)
+        sheet.choices = Choices {
+          is_side_shot: true,
+          is_middle_only: shot.outer is none,
+          is_inverted: shot.is_inverted,
+          name,
+        }
+      }
+    }
+
+    keyed.push(sheet)
+    sheet.book_anyway()
+  }
+
+  for before in keyed.reversed() {
+    sheet = json.decode<Sheet>(json.encode(sheet))
+    sheet.take_back()
+    expect sheet == before
+    sheet.entry = Entry()
+  }
+
+  expect sheet.run == run_of([])
 }
