@@ -21,7 +21,7 @@ pub fn heights(run: Run) -> List<Int> {
   route.heights(run.plan.start.height, run.setups)
 }
 
-spec fn known_end(run: Run) -> Int? {
+pub spec fn known_end(run: Run) -> Int? {
   match run.stage {
     :closed(:at_start) => run.plan.start.height
     :closed(:at_mark(mark)) => mark.height
@@ -29,7 +29,7 @@ spec fn known_end(run: Run) -> Int? {
   }
 }
 
-spec fn is_acceptable(run: Run) -> Bool {
+pub spec fn is_acceptable(run: Run) -> Bool {
   known = known_end(run) else return false
   error = run.plan.start.height + back_minus_fore(run.setups) - known
   length = length_that_counts(run.setups, run.plan.limits.wire_gap)
