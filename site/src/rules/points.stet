@@ -121,6 +121,10 @@ pub fn of(run: Run) -> List<Point> {
   // The points carry those figures unchanged.
   claim result.map(point => point.height) == heights(run)
   claim every i, point in result { point.adjusted == (adjusted(run) else []).get(i) }
+  claim result.size == run.setups.size + 1 and every i, point in result {
+    point.height == run.plan.start.height + back_minus_fore(run.setups[..i])
+      and (point.adjusted is not none) == is_acceptable(run)
+  }
 
   // Beside them are the point's own name, setup, distance and flags.
   claim every i, point in result {

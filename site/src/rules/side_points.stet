@@ -1,7 +1,7 @@
 // A run's side shots, as the book and the spreadsheet show them.
 import ./checks { Concern, fits_shot }
 import ./closing { distance_along }
-import ./points { is_acceptable, known_end }
+import ./points { Point, is_acceptable, known_end }
 import ./route { back_minus_fore }
 import ./run { Run }
 import ./shot { Shot, title }
@@ -22,6 +22,8 @@ pub data SidePoint {
 // The backsight of a setup, which may still be waiting for its foresight.
 fn backsight(run: Run, setup: Size) -> Sight {
   require setup < run.setups.size or (setup == run.setups.size and run.stage is :foresight(_))
+  claim run.setups.get(setup)?.back == result
+    or (setup == run.setups.size and run.stage == :foresight(result))
 
   if setup < run.setups.size { return run.setups[setup].back }
   :foresight(back) = run.stage else panic("the setup has begun")
@@ -113,4 +115,78 @@ pub fn of(run: Run) -> List<SidePoint> {
   }
 
   found
+}
+
+// Rounding never pulls two shots from one setup apart, so the difference between them is kept.
+pub proof fn shots_from_one_setup_move_together(run: Run) {
+  claim every one in of(run) {
+    every other in of(run) {
+      if one.setup == other.setup and (one.adjusted, other.adjusted) is (some(a), some(b)) {
+        a - one.height * 10 == b - other.height * 10
+      }
+    }
+  }
+}
+
+// A shot is never corrected by more, or by less, than both of its setup's points.
+pub proof fn a_shot_moves_between_its_points(
+  run: Run,
+  point: SidePoint,
+  behind: Point,
+  ahead: Point,
+) {
+  require of(run).has(point) and point.adjusted is not none
+  require points.of(run).get(point.setup) == behind and points.of(run).get(point.setup + 1) == ahead
+  claim (behind.adjusted, point.adjusted, ahead.adjusted) is (some(from), some(own), some(to))
+    and is_between(
+      own - point.height * 10,
+      from.height - behind.height * 10,
+      to.height - ahead.height * 10,
+    )
+
+  if (behind.adjusted, point.adjusted, ahead.adjusted) is (some(from), some(own), some(to))
+      and known_end(run) is some(known) {
+    total = -(run.plan.start.height + back_minus_fore(run.setups) - known) * 10
+    (at, whole) = (point.setup, distance_along(run.setups))
+    (start, end) = (distance_along(run.setups[..at]), distance_along(run.setups[..at + 1]))
+    level = start + run.setups[at].back.upper - run.setups[at].back.lower
+    correction = own - point.height * 10
+    rounding_keeps_order(from.height - behind.height * 10, correction, start, level, total, whole)
+    rounding_keeps_order(correction, to.height - ahead.height * 10, level, end, total, whole)
+  }
+}
+
+spec fn is_between(amount: Int, one: Int, other: Int) -> Bool {
+  min(one, other) <= amount <= max(one, other)
+}
+
+// Of two shares that are rounded to the nearest, the one for farther along is never the smaller.
+proof fn rounding_keeps_order(
+  first: Int,
+  second: Int,
+  near: Int,
+  far: Int,
+  total: Int,
+  whole: Int,
+) {
+  require whole > 0 and near < far
+  require -whole <= 2 * (first * whole - total * near) <= whole
+  require -whole <= 2 * (second * whole - total * far) <= whole
+  claim if total < 0 { first >= second } else { first <= second }
+}
+
+// Two runs that differ only in their side shots have the same route. The advice is worked out from
+// the backsight, the imbalance and the limits.
+pub proof fn shots_never_change_the_route(one: Run, other: Run, next: Sight) {
+  require (one.plan, one.setups, one.stage) == (other.plan, other.setups, other.stage)
+
+  claim one.closure() == other.closure() and one.allowance() == other.allowance()
+  claim one.imbalance() == other.imbalance() and one.concerns(next) == other.concerns(next)
+  claim one.backsight_concerns() == other.backsight_concerns()
+  claim points.of(one).size == points.of(other).size
+  claim every i, point in points.of(one) {
+    twin = points.of(other)[i]
+    (point.height, point.distance, point.adjusted) == (twin.height, twin.distance, twin.adjusted)
+      and every concern: Concern { point.concerns.has(concern) == twin.concerns.has(concern) }
+  }
 }
