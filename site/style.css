@@ -13,6 +13,7 @@
   --bad: light-dark(#b3261e, #ff9288);
   --back: light-dark(#1d62b0, #82b9f7);
   --fore: light-dark(#b83c0a, #ffa271);
+  --side: light-dark(#6b3fa8, #c9a8f7);
   --sky: light-dark(#d9ebf7, #18242f);
   --earth: light-dark(#e1e6c0, #2c3322);
   --yellow: light-dark(#f6b81e, #cf9a16);

@@ -47,6 +47,25 @@ pub fn key_three_setups() -> BrowserTab {
   tab
 }
 
+// The first two of those setups, with SS 1 and SS 2 from one, and Soffit from the other.
+pub fn key_two_setups_with_shots() -> BrowserTab {
+  tab = start_run()
+  key_in(tab, "1611 1500 1391;")
+  tab.click("Side shot")
+  key_in(tab, "1890 1850 1810;")
+  tab.click("Middle only")
+  key_in(tab, "0420;")
+  tab.click("Foresight")
+  key_in(tab, "1100 1000 0900; 2145 2000 1855;")
+  tab.click("Side shot")
+  tab.type("Name of this shot", "Soffit")
+  tab.click("Inverted")
+  key_in(tab, "2090 2150 2210;")
+  tab.click("Foresight")
+  key_in(tab, "1355 1200 1045;")
+  tab
+}
+
 pub fn close_at(tab: BrowserTab, height: Str) {
   tab.click("Close on a mark")
   tab.type("Known height", height)

@@ -26,6 +26,7 @@ pub Sheet is Json
 
 pub fn Sheet.is_side_shot(self) -> Bool { @choices.is_side_shot and @run.stage is :foresight(_) }
 pub fn Sheet.is_middle_only(self) -> Bool { @is_side_shot() and @choices.is_middle_only }
+pub fn Sheet.is_inverted(self) -> Bool { @is_side_shot() and @choices.is_inverted }
 
 // The side shot that's on the keypad.
 pub fn Sheet.shot(self) -> Shot? {

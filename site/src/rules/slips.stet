@@ -2,19 +2,26 @@
 // belongs in the book because it was seen, and not because it fits.
 import ./entry { Wire }
 import ./run { Run }
-import ./sight { Reading, Sight }
+import ./shot { Shot }
+import ./sight { Reading }
 import ./units { fine_per_thousandth }
 
 pub data Slip { wire: Wire, meant: Reading }
 
 // Each common slip that would, by itself, explain why three readings don't agree.
-pub fn in_sight(upper: Reading, middle: Reading, lower: Reading, max_gap: Int) -> List<Slip> {
+pub fn in_sight(
+  upper: Reading,
+  middle: Reading,
+  lower: Reading,
+  max_gap: Int,
+  is_inverted: Bool = false,
+) -> List<Slip> {
   var found = List<Slip>()
   for wire in Wire.all {
     var wires = [upper, middle, lower]
     for meant in near_misses(wires[Int(wire)]) {
       wires[Int(wire)] = meant
-      sight = Sight.from_wires(wires[0], wires[1], wires[2]) else continue
+      sight = Shot.from_wires(wires[0], wires[1], wires[2], is_inverted)?.upright() else continue
       if sight.wire_gap() <= max_gap { found.push(Slip { wire, meant }) }
     }
   }

@@ -13,11 +13,13 @@
 
 .wire small { font-size: 0.8rem; color: var(--muted-foreground) }
 .wire b { font: 400 1.5rem var(--figures); white-space: nowrap }
+.wire:disabled { opacity: 0.25 }
 .wire-middle b { font-weight: 700 }
 .wire[aria-pressed="true"] { border-color: var(--direction); background: color-mix(in srgb, var(--direction) 8%, transparent) }
 .wire.replacing[aria-pressed="true"] b { background: var(--direction); color: var(--leaf) }
 
-.keys { display: grid; grid-template: repeat(4, clamp(2.75rem, 7dvh, 3.9rem)) / repeat(4, 1fr); gap: 0.5rem }
+/* The keys give up height so that the whole recorder fits on a phone. */
+.keys { display: grid; grid-template: repeat(4, clamp(2.75rem, (100dvh - var(--beside-keys, 37.5rem)) / 4, 3.9rem)) / repeat(4, 1fr); gap: 0.5rem }
 
 .keys button {
   display: grid;

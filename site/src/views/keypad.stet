@@ -4,7 +4,7 @@ import ../book
 import ../rules/entry { Entry, Key, Wire }
 import ../rules/sheet { Sheet }
 
-fn press(key: Key) { book.change(sheet => sheet.entry.press(key)) }
+fn press(key: Key) { book.change(sheet => sheet.press(key)) }
 
 // The digits have this handler too, or Enter would press whichever of them was last clicked.
 fn hear_enter(event: KeyEvent) {
@@ -37,7 +37,7 @@ pub fn hear(event: KeyEvent) {
 }
 
 // The three wires' readings. Picking one lets it be keyed again.
-pub view Readings(keyed: Entry) {
+pub view Readings(keyed: Entry, is_middle_only: Bool) {
   fn step(by: Int) {
     press(:select(Wire.all.get(Int(keyed.wire) + by) else return))
   }
@@ -56,7 +56,8 @@ pub view Readings(keyed: Entry) {
       <button
         class="plain wire wire-{wire.name}"
         class.replacing={keyed.is_replacing}
-        aria-pressed={wire == keyed.wire}
+        aria-pressed={wire == if is_middle_only { Wire.middle } else { keyed.wire }}
+        disabled={is_middle_only and wire != :middle}
         on.click={press(:select(wire))}
       >
         <small>{wire.label}</small>
@@ -67,8 +68,8 @@ pub view Readings(keyed: Entry) {
 }
 
 pub view Keypad(sheet: Sheet) {
-  live is_complete = sheet.entry.readings() is not none
-  live is_sound = sheet.entry.sight() is some(sight) and sheet.run.concerns(sight).is_empty()
+  live is_complete = sheet.is_complete()
+  live is_sound = sheet.is_sound()
 
   <div class="keys" role="group" aria-label="Keypad">
     for digit in [7, 8, 9, 4, 5, 6, 1, 2, 3, 0] {

@@ -7,24 +7,25 @@ import ../rules/checks { Concern }
 import ../rules/points
 import ../rules/run { Run }
 import ../rules/sheet { Sheet }
+import ../rules/shot { Shot }
+import ../rules/side_points
 import ../rules/sight { Setup, Sight }
+import ../rules/units { Units }
 import ../wording
 
 pub view Message(sheet: Sheet) {
   <div class="message" role="status">
-    if sheet.entry.sight() is some(sight) {
+    if sheet.is_side_shot() and side_points.present_line_of_sight(sheet.run) is some(line_of_sight) {
+      <AboutShot sheet={sheet} line_of_sight={line_of_sight}/>
+    } else if sheet.entry.sight() is some(sight) {
       concerns = sheet.run.concerns(sight)
       if concerns.is_empty() {
         <Sound run={sheet.run} sight={sight}/>
       } else {
-        <Doubtful run={sheet.run} sight={sight} concerns={concerns}/>
+        <Doubtful sheet={sheet} concerns={concerns}/>
       }
-    } else if sheet.entry.readings() is some(readings) {
-      <div class="bad">
-        <h3><Icon name={icons.octagon_alert}/>"Wires out of order"</h3>
-        <p>"They should fall from upper to lower."</p>
-        <p>{wording.what_to_ask(readings, sheet.run.plan)}</p>
-      </div>
+    } else if sheet.is_complete() {
+      <OutOfOrder sheet={sheet} rule="They should fall from upper to lower."/>
     } else if sheet.run.stage is :foresight(back) {
       <PlaceRod run={sheet.run} back={back}/>
     } else {
@@ -94,19 +95,72 @@ view Sound(run: Run, sight: Sight) {
   </div>
 }
 
-view Doubtful(run: Run, sight: Sight, concerns: List<Concern>) {
+view AboutShot(sheet: Sheet, line_of_sight: Int) {
+  plan = sheet.run.plan
+
+  if sheet.shot() is some(shot) {
+    concerns = checks.of_shot(shot, plan.limits)
+    height = "Its height is {plan.units.height().text(shot.height(line_of_sight))}."
+    if concerns.is_empty() {
+      <SoundShot shot={shot} height={height} units={plan.units}/>
+    } else {
+      <Doubtful sheet={sheet} concerns={concerns} height={height}/>
+    }
+  } else if sheet.is_complete() {
+    rule = if sheet.is_inverted() {
+      "They should rise from upper to lower, since the rod is inverted."
+    } else {
+      "They should fall from upper to lower, unless the rod is inverted."
+    }
+    <OutOfOrder sheet={sheet} rule={rule}/>
+  } else {
+    <div>
+      <h3><Icon name={icons.crosshair}/>"Read the rod for the shot"</h3>
+      <p>"Leave the level where it is. Its line of sight is {plan.units.height().text(line_of_sight)}."</p>
+      <p>"Switch to Foresight after the last shot."</p>
+    </div>
+  }
+}
+
+view SoundShot(shot: Shot, height: Str, units: Units) {
+  <div class="good">
+    <h3>
+      <Icon name={icons.circle_check}/>"Good shot"
+      if shot.distance() is some(distance) { ", {units.distance().text(distance)}" }
+    </h3>
+    <p>{height}</p>
+    <p>
+      "That's {units.height().text(shot.middle)} {if shot.is_inverted { "above" } else { "below" }} the line of sight."
+    </p>
+  </div>
+}
+
+view WhatToAsk(sheet: Sheet) {
+  if sheet.entry.readings() is some(readings) {
+    <p>{wording.what_to_ask(readings, sheet.run.plan, sheet.is_inverted())}</p>
+  }
+}
+
+view OutOfOrder(sheet: Sheet, rule: Str) {
+  <div class="bad">
+    <h3><Icon name={icons.octagon_alert}/>"Wires out of order"</h3>
+    <p>{rule}</p>
+    <WhatToAsk sheet={sheet}/>
+  </div>
+}
+
+view Doubtful(sheet: Sheet, concerns: List<Concern>, height: Text? = none) {
   <div class="bad">
     <h3><Icon name={icons.hand}/>"Hold the level"</h3>
-    <button class="small" on.click={book.change(sheet => sheet.book_anyway())}>
+    <button class="small" on.click={book.change(it => it.book_anyway())}>
       "Book anyway"
     </button>
+    if height is some(sentence) { <p>{sentence}</p> }
     for i, concern in concerns key i {
-      <p>{wording.concern(concern, run.plan)}</p>
+      <p>{wording.concern(concern, sheet.run.plan)}</p>
 
       // This comes before the other concerns, since a wrong wire may be the cause of them all.
-      if concern is :wires_disagree(_) {
-        <p>{wording.what_to_ask((sight.upper, sight.middle, sight.lower), run.plan)}</p>
-      }
+      if concern is :wires_disagree(_) { <WhatToAsk sheet={sheet}/> }
     }
   </div>
 }

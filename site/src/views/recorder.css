@@ -1,7 +1,7 @@
 .recorder {
   display: grid;
   grid-template-columns: minmax(0, 1fr);
-  gap: 0.75rem;
+  gap: 0.5rem;
   padding: 0.75rem;
   border-radius: 20px;
   background: var(--yellow);
@@ -10,12 +10,13 @@
 }
 
 .looking-ahead { --direction: var(--fore) }
+.looking-aside { --direction: var(--side) }
 
 .screen { display: grid; grid-template-columns: minmax(0, 1fr); gap: 0.5rem; padding: 0.6rem; border: 3px solid #262a2e; border-radius: 12px; background: var(--leaf) }
 
 header { display: flex; align-items: center; justify-content: space-between; gap: 0.5rem; white-space: nowrap }
 h2 { display: flex; align-items: center; gap: 0.35rem; min-width: 0; margin: 0; color: var(--direction); font: 700 1.15rem var(--font-sans) }
-h2 span { overflow: hidden; text-overflow: ellipsis }
+h2 span { overflow: hidden; text-overflow: ellipsis; white-space: nowrap }
 
 footer { display: flex; gap: 0.5rem }
 

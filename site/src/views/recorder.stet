@@ -1,8 +1,9 @@
 // The handheld recorder: its screen, its keypad, and the buttons below them.
 import icons { Icon }
 import ../book
-import ../rules/run { Run }
 import ../rules/sheet { Sheet }
+import ../rules/shot { title }
+import ./choices { ShotChoices, Switch }
 import ./close_form { CloseForm }
 import ./keypad { Keypad, Readings }
 import ./message { Message }
@@ -20,16 +21,22 @@ pub view Recorder(sheet: Sheet) {
   <section
     class="recorder"
     class.looking-ahead={sheet.run.stage is :foresight(_)}
+    class.looking-aside={sheet.is_side_shot()}
     aria-label="Recorder"
   >
     <div class="screen">
-      <Prompt run={sheet.run}/>
+      <Prompt sheet={sheet}/>
       <div class="sighting">
-        <Scope keyed={sheet.entry} max_gap={sheet.run.plan.limits.wire_gap}/>
-        <Readings keyed={sheet.entry}/>
+        if sheet.is_side_shot() {
+          <ShotChoices choices={sheet.choices} at={sheet.run.shots.size}/>
+        } else {
+          <Scope keyed={sheet.entry} max_gap={sheet.run.plan.limits.wire_gap}/>
+        }
+        <Readings keyed={sheet.entry} is_middle_only={sheet.is_middle_only()}/>
       </div>
       <Message sheet={sheet}/>
     </div>
+    <Switch sheet={sheet}/>
     <Keypad sheet={sheet}/>
     <footer>
       <button class="plain" disabled={not sheet.can_take_back()} on.click={take_back()}>
@@ -45,11 +52,17 @@ pub view Recorder(sheet: Sheet) {
   }
 }
 
-view Prompt(run: Run) {
+view Prompt(sheet: Sheet) {
+  run = sheet.run
   done = run.setups.size
 
   <header>
-    if run.stage is :foresight(_) {
+    if sheet.is_side_shot() {
+      <h2>
+        <Icon name={icons.corner_down_right}/>
+        <span>"Side shot to {title(run.shots.size, sheet.choices.name)}"</span>
+      </h2>
+    } else if run.stage is :foresight(_) {
       <h2>
         <Icon name={icons.arrow_right}/><span>"Foresight to {run.point_name(done + 1)}"</span>
       </h2>

@@ -5,6 +5,12 @@ hgroup p { margin: 0; font-size: 0.85rem }
 
 .desk, .in-hand, .pages { display: grid; grid-template-columns: minmax(0, 1fr); gap: 1rem; align-items: start }
 
+/* On a phone, the observer's call and the recorder have to share the screen. */
+@media (width < 56rem) {
+  .desk:has(:global(.observer)) { --beside-keys: 42rem }
+  .desk > :global(.observer) { margin-bottom: -0.65rem; padding-block: 0.25rem }
+}
+
 @media screen and (min-width: 56rem) {
   .desk { grid-template-columns: 23rem minmax(0, 1fr); grid-template-rows: auto 1fr }
   .in-hand { grid-area: 1 / 1 / 3 }
