@@ -66,6 +66,24 @@ pub fn key_two_setups_with_shots() -> BrowserTab {
   tab
 }
 
+// All three setups, with SS 4 from the last, and then any shot with these three wires.
+pub fn key_job(last_shot: Str = "") -> BrowserTab {
+  tab = key_two_setups_with_shots()
+  key_in(tab, "1355 1100 0845;")
+  for choice in ["Side shot", "Middle only"] { tab.click(choice) }
+  key_in(tab, "3275;")
+  tab.click("Middle only")
+  key_in(tab, "{last_shot};")
+  tab.click("Foresight")
+  key_in(tab, "1635 1400 1165;")
+  tab
+}
+
+// A figure from each side shot's line in the book.
+pub fn of_shots(tab: BrowserTab, class: Str) -> List<Text> {
+  tab.texts(css(".ledger tr:has(.shot) .{class}"))
+}
+
 pub fn close_at(tab: BrowserTab, height: Str) {
   tab.click("Close on a mark")
   tab.type("Known height", height)

@@ -4,6 +4,7 @@ import ./rules/closing { Closure }
 import ./rules/plan { Plan }
 import ./rules/points
 import ./rules/run { Fail, Run }
+import ./rules/shot { Shot }
 import ./rules/sight { Reading, Sight }
 import ./rules/slips { Blunder }
 import ./rules/units { Units }
@@ -11,6 +12,11 @@ import ./rules/units { Units }
 pub fn halves(sight: Sight, units: Units) -> Text {
   scale = units.error()
   "The wires are {scale.number(sight.upper_half())} and {scale.text(sight.lower_half())} apart."
+}
+
+// One of a shot's readings. An inverted one has its minus sign even if it's zero.
+pub fn shot_reading(reading: Reading, shot: Shot, units: Units) -> Text {
+  "{if shot.is_inverted { "−" } else { "" }}{units.height().number(reading)}"
 }
 
 pub fn imbalance(amount: Int, units: Units) -> Text {

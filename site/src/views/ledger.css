@@ -7,7 +7,7 @@
 /* A name breaks where it has to, so that it never crowds out the figures. */
 .name { display: inline-block; overflow-wrap: anywhere; font-weight: 600 }
 
-.wires, .rise, .height, .correction, .adjusted, dd { font-family: var(--figures) }
+.wires, .line-of-sight, .rise, .height, .correction, .adjusted, dd { font-family: var(--figures) }
 .adjusted { color: var(--good) }
 .flag { color: var(--bad) }
 span.flag { margin-inline-start: 0.4rem }
@@ -15,6 +15,11 @@ span.flag { margin-inline-start: 0.4rem }
 .wires { display: inline-grid; align-items: center; justify-items: end; column-gap: 0.7rem; line-height: 1.15 }
 .wires small { color: var(--muted-foreground); font-size: 0.72rem }
 .wires .distance { grid-area: 1 / 2 / 4; font-family: var(--font-sans) }
+
+/* A shot is off the route. Paper drops the tint, so its line is also indented and in italics. */
+.ledger :global(tr):has(.shot) { --row-background: color-mix(in srgb, var(--side) 9%, var(--leaf)); font-style: italic }
+.name.shot { margin-inline-start: 0.9rem; color: var(--side); font-style: italic; font-weight: 400 }
+.label { display: block; color: var(--side); font-size: 0.72rem; white-space: normal }
 
 .page-check { display: grid; grid-template-columns: auto 1fr; gap: 0.2rem 1rem; margin: 0; padding-top: 0.75rem; border-top: 3px double var(--rule) }
 .page-check dd { margin: 0; text-align: end }
@@ -26,6 +31,7 @@ span.flag { margin-inline-start: 0.4rem }
   .ledger :global(:is(td, th):last-child) { padding-inline-end: 0.6rem }
   .ledger :global(:is(td, th):nth-child(4)) { display: none }
   .name { max-width: 3.5rem; overflow-wrap: break-word }
+  .name.shot { max-width: 3.1rem; margin-inline-start: 0.4rem }
   .wires > span { font-weight: 700 }
   .wires .distance { grid-area: auto }
   .page-check { grid-template-columns: 1fr }
@@ -33,4 +39,7 @@ span.flag { margin-inline-start: 0.4rem }
 
 @media print {
   .ledger :global(:is(td, th):first-child) { min-width: 5rem }
+
+  /* A minus sign mustn't widen the table, since paper can't scroll. */
+  .ledger :global(tr):has(.shot) .distance { grid-area: auto }
 }

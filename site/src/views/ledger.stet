@@ -1,20 +1,18 @@
-// The page of the book: a line for each setup, and below them the surveyor's check of the sums.
-import fields
+// The page of the book: a line for each setup and each side shot, and below them the surveyor's
+// check of the sums.
 import icons { Icon }
 import extra/data_table { Column, column }
-import widgets/dialog
-import ../book
 import ../rules/checks { Concern }
+import ../rules/lines { Line }
 import ../rules/points { Point }
 import ../rules/route
 import ../rules/run { Run }
+import ../rules/shot { BookedShot, Shot }
+import ../rules/side_points { SidePoint }
 import ../rules/sight { Sight }
 import ../rules/units { Units }
 import ../wording
-
-// A line is for the point with this number. A setup that's half done has a line, but no point yet.
-data Line { number: Int }
-pub Line is fields.Fields
+import ./rename { RenamePoint, RenameShot }
 
 fn columns(is_adjusted: Bool) -> List<Column> {
   var labels: List<Text> = ["Backsight", "Foresight", "Rise", "Height"]
@@ -29,9 +27,11 @@ fn flags(run: Run, points: [Point], number: Int) -> List<Concern> {
 
 pub view Ledger(run: Run, points: List<Point>) {
   var renaming: Int? = none
-  live lines = List.filled_by(1 + run.sight_count().ceil_div(2), number => Line { number })
+  var renaming_shot: (Int, BookedShot)? = none
+  live shots = side_points.of(run)
+  live shown_lines = lines.of(run)
   live shown_columns = columns(points.any(point => point.adjusted is not none))
-  live table = data_table.table(@lines, line => "{line.number}", @shown_columns, is_paged: false)
+  live table = data_table.table(@shown_lines, line => line.id(), @shown_columns, is_paged: false)
 
   <section class="leaf ledger">
     <h2>"The book"</h2>
@@ -43,13 +43,22 @@ pub view Ledger(run: Run, points: List<Point>) {
           row = @table.row_at(position) else continue
           <data_table.TableRow table={@table} index={position} row={row}>
             view cell(line, field) {
-              <Cell
-                run={run}
-                number={line.number}
-                points={points}
-                field={field}
-                on.rename={@renaming = line.number}
-              />
+              if not line.is_shot {
+                <Cell
+                  run={run}
+                  number={line.number}
+                  points={points}
+                  field={field}
+                  on.rename={@renaming = line.number}
+                />
+              } else if @shots.get(line.number) is some(point) {
+                <ShotCell
+                  point={point}
+                  field={field}
+                  units={run.plan.units}
+                  on.rename={@renaming_shot = (line.number, run.shots[line.number])}
+                />
+              }
             }
           </data_table.TableRow>
         }
@@ -62,18 +71,31 @@ pub view Ledger(run: Run, points: List<Point>) {
     } else {
       <PageCheck run={run} last={points[run.setups.size]}/>
     }
-    for line in @lines key line.number {
-      for i, concern in flags(run, points, line.number) key i {
-        <p class="flag">
-          <Icon name={icons.flag}/>
-          " Setup {line.number}, to {run.point_name(line.number)}: {wording.concern(concern, run.plan)}"
-        </p>
+    for line in @shown_lines key line.id() {
+      if line.is_shot {
+        point = @shots.get(line.number) else continue
+        for i, concern in point.concerns key i {
+          <Flag>"Side shot to {point.name}: {wording.concern(concern, run.plan)}"</Flag>
+        }
+      } else {
+        for i, concern in flags(run, points, line.number) key i {
+          <Flag>
+            "Setup {line.number}, to {run.point_name(line.number)}: {wording.concern(concern, run.plan)}"
+          </Flag>
+        }
       }
     }
   </section>
   if @renaming is some(number) {
-    <Rename run={run} number={number} on.close={@renaming = none}/>
+    <RenamePoint run={run} number={number} on.close={@renaming = none}/>
   }
+  if @renaming_shot is some((at, seen)) {
+    <RenameShot at={at} seen={seen} on.close={@renaming_shot = none}/>
+  }
+}
+
+view Flag(children: view()) {
+  <p class="flag"><Icon name={icons.flag}/>" " children()</p>
 }
 
 view Cell(run: Run, number: Int, points: [Point], field: Str, on.rename) {
@@ -131,6 +153,46 @@ view Wires(sight: Sight, units: Units) {
   </span>
 }
 
+// A shot's figures have their own labels, since they're no part of their columns' sums.
+view ShotCell(point: SidePoint, field: Str, units: Units, on.rename) {
+  scale = units.height()
+
+  match (field, point.adjusted) {
+    ("number", _) => {
+      <button class="link name shot" aria-label="Rename {point.name}" on.click={on.rename()}>
+        {point.name}
+      </button>
+      if not point.concerns.is_empty() { <span class="flag"><Icon name={icons.flag}/></span> }
+    }
+    ("Backsight", _) => {
+      <small class="label">"Line of sight"</small>
+      <span class="line-of-sight">{scale.number(point.line_of_sight)}</span>
+    }
+    ("Foresight", _) => {
+      <small class="label">"Side shot"</small>
+      <ShotWires shot={point.shot} units={units}/>
+    }
+    ("Height", _) => <span class="height">{scale.number(point.height)}</span>
+    ("Adjusted", some(adjusted)) => <span class="adjusted">{scale.fine().number(adjusted)}</span>
+    else => {}
+  }
+}
+
+view ShotWires(shot: Shot, units: Units) {
+  <span class="wires">
+    if shot.outer is some(outer) {
+      <small>{wording.shot_reading(outer.upper, shot, units)}</small>
+    }
+    <span>{wording.shot_reading(shot.middle, shot, units)}</span>
+    if shot.outer is some(outer) {
+      <small>{wording.shot_reading(outer.lower, shot, units)}</small>
+    }
+    if shot.distance() is some(distance) {
+      <small class="distance">{units.distance().text(distance)}</small>
+    }
+  </span>
+}
+
 // The two lines are worked out separately, as they would be on paper.
 view PageCheck(run: Run, last: Point) {
   scale = run.plan.units.height()
@@ -145,24 +207,4 @@ view PageCheck(run: Run, last: Point) {
       "{scale.number(last.height)} − {scale.number(first)} = {scale.signed_text(last.height - first)}"
     </dd>
   </dl>
-}
-
-view Rename(run: Run, number: Int, on.close) {
-  var name: Text = run.names.get(number) else ""
-
-  fn save() {
-    (point, typed) = (number, copy @name)
-    book.change(sheet => sheet.run.name_point(point, typed))
-    on.close()
-  }
-
-  <dialog.Dialog aria-label="Rename point" on.close={on.close()}>
-    <form on.submit={save()}>
-      <label>"Name of this point" <input placeholder="TP {number}" value={edit @name}/></label>
-      <footer>
-        <button type="button" on.click={on.close()}>"Cancel"</button>
-        <button class="primary">"Save"</button>
-      </footer>
-    </form>
-  </dialog.Dialog>
 }

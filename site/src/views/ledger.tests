@@ -1,5 +1,8 @@
 import test_tabs { css, open_tab }
-import ../crew { key_in, key_three_setups, pick, prompt, readings, start_run }
+import ../crew {
+  close_at, key_in, key_job, key_three_setups, key_two_setups_with_shots, of_shots, pick, prompt,
+  readings, revise, start_run,
+}
 
 with test_tabs
 
@@ -131,4 +134,105 @@ test "with long names everywhere, the figures show on a phone, a desk and a shee
       expect not tab.overflows_horizontally(css(".pin-first"))
     }
   }
+}
+
+test "each shot has a line between its setup's points, and the route is as it is without them" {
+  tab = key_job()
+  expect tab.texts(css(".ledger .name"))
+    == ["BM 1", "SS 1", "SS 2", "TP 1", "Soffit", "TP 2", "SS 4", "TP 3"]
+  expect tab.texts(css(".height")).join(" ")
+    == "100.000 99.650 101.080 100.500 104.650 101.300 99.125 101.000"
+  expect of_shots(tab, "wires > *").join(" ")
+    == "1.890 1.850 1.810 8.0 m 0.420 −2.090 −2.150 −2.210 12.0 m 3.275"
+  expect of_shots(tab, "line-of-sight") == ["101.500", "101.500", "102.500", "102.400"]
+  expect tab.texts(css(".rise")) == ["+0.500", "+0.800", "−0.300"]
+  expect tab.texts(css(".tally dt + dd")) == ["101.000 m", "200.0 m", "4.0 m", "±5.3 mm"]
+  expect tab.texts(css(".page-check dd"))[0] == "4.600 − 3.600 = +1.000 m"
+  expect tab.count(css(".flag, .adjusted")) == 0
+}
+
+test "shots are adjusted with the run, and follow its marks' heights" {
+  tab = key_job()
+  close_at(tab, "100.995")
+  expect tab.texts(css(".adjusted")).join(" ")
+    == "100.0000 99.6495 101.0795 100.4990 104.6482 101.2975 99.1212 100.9950"
+  expect tab.texts(css(".correction")) == ["−1.0 mm", "−1.5 mm", "−2.5 mm"]
+  tab.click("Reopen the run")
+  expect of_shots(tab, "adjusted") == []
+  close_at(tab, "101.005")
+  expect of_shots(tab, "adjusted") == ["99.6506", "101.0806", "104.6518", "99.1288"]
+  revise(tab, "Known height", "100.003")
+  expect (of_shots(tab, "height")[2], of_shots(tab, "adjusted")[2]) == ("104.653", "104.6537")
+}
+
+test "a shot in feet may be below the datum" {
+  tab = open_tab("/")
+  tab.click("Start a run")
+  tab.type("Units", "Feet")
+  tab.type("Known height", "10")
+  tab.type("Applied as", "A fixed limit")
+  tab.type("Closing tolerance", "0.010")
+  tab.click("Start")
+  key_in(tab, "5500 5000 4500;")
+  for choice in ["Side shot", "Middle only"] { tab.click(choice) }
+  key_in(tab, "15.250;")
+  tab.click("Foresight")
+  key_in(tab, "4500 4000 3500;")
+  close_at(tab, "10.997")
+  expect of_shots(tab, "height") == ["−0.250"] and of_shots(tab, "adjusted") == ["−0.2515"]
+}
+
+test "a shot that's taken back leaves the book, and those of earlier setups stay" {
+  tab = key_two_setups_with_shots()
+  for button in ["Take back", "Clear", "Take back", "Book"] { tab.click(button) }
+  expect of_shots(tab, "name") == ["SS 1", "SS 2", "Soffit"]
+    and of_shots(tab, "height")[2] == "104.650"
+  for button in ["Take back", "Clear", "Take back"] { tab.click(button) }
+  expect tab.texts(css(".ledger .name")) == ["BM 1", "SS 1", "SS 2", "TP 1"]
+}
+
+test "a shot can be renamed in the book, open or closed, and a blank name brings back its number" {
+  tab = key_job()
+  if each(true, false) { close_at(tab, "101") }
+  tab.click("Rename SS 2")
+  tab.type("Name of this side shot", "Manhole")
+  tab.click("Save")
+  tab.click("Rename Soffit")
+  expect tab.value("Name of this side shot") == "Soffit"
+  tab.type("Name of this side shot", " ")
+  tab.click("Save")
+  expect tab.texts(css(".ledger .name"))[1..7]
+    == ["SS 1", "Manhole", "TP 1", "SS 3", "TP 2", "SS 4"]
+}
+
+test "a name doesn't go to a shot that another tab has booked in the place of the one that was meant" {
+  (naming, other) = (key_job(), open_tab("/"))
+  naming.click("Rename SS 4")
+  naming.type("Name of this side shot", "Floor")
+  for button in ["Take back", "Clear", "Take back"] { other.click(button) }
+  key_in(other, "2000;")
+  naming.click("Save")
+  expect naming.has_text(css("form [role=alert]"), "has been taken back")
+  expect of_shots(other, "name") == ["SS 1", "SS 2", "Soffit", "SS 4"]
+}
+
+test "a book with shots fits a phone, and a sheet of paper even with a long name" {
+  set_time_limit(120s)  // Layout needs Chromium, which is slow to start.
+  tab = key_job()
+  close_at(tab, "100.995")
+  tab.resize(390, 800)
+  expect not tab.overflows_horizontally(css(".pin-first"))
+
+  // As with a point's name, a phone's figures may then scroll sideways.
+  tab.click("Rename SS 1")
+  tab.type("Name of this side shot", "Abutment_".repeat(10))
+  tab.click("Save")
+  expect not tab.overflows_horizontally(css("html"))
+  expect tab.bounding_box(css(".ledger th:first-child")).width <= 390.0 / 5.0
+
+  tab.resize(718, 1000)
+  tab.set_printing(true)
+  expect not tab.overflows_horizontally(css("html"))
+    and not tab.overflows_horizontally(css(".pin-first"))
+  expect ["Soffit", "−2.150", "102.500", "104.6482"].all(text => tab.is_visible(text))
 }

@@ -1,0 +1,47 @@
+// The forms that name a turning point or a side shot.
+import widgets/dialog
+import ../book
+import ../rules/run { Run }
+import ../rules/shot { BookedShot, title }
+
+pub view RenamePoint(run: Run, number: Int, on.close) {
+  fn save(name: Text) {
+    point = number
+    book.change(sheet => sheet.run.name_point(point, name))
+    on.close()
+  }
+
+  <NameForm noun="point" given={run.names.get(number) else ""} unnamed="TP {number}" on.save={save(value)} on.close={on.close()}/>
+}
+
+// `seen` is the shot that was at this position when the form opened.
+pub view RenameShot(at: Int, seen: BookedShot, on.close) {
+  var was_refused = false
+
+  fn save(name: Text) {
+    (position, booked) = (at, copy seen)
+    @was_refused = book.change(sheet => sheet.run.name_shot(position, booked, name)) != true
+    if not @was_refused { on.close() }
+  }
+
+  <NameForm noun="side shot" given={seen.name} unnamed={title(at, "")} is_gone={@was_refused} on.save={save(value)} on.close={on.close()}/>
+}
+
+view NameForm(noun: Str, given: Str, unnamed: Str, is_gone: Bool = false, on.save: Text, on.close) {
+  var name: Text = given
+
+  <dialog.Dialog aria-label="Rename {noun}" on.close={on.close()}>
+    <form on.submit={on.save(@name)}>
+      <label>"Name of this {noun}" <input placeholder={unnamed} value={edit @name}/></label>
+      if is_gone {
+        <p class="alert danger" role="alert">
+          "This {noun} has been taken back since the form was opened, so nothing was renamed."
+        </p>
+      }
+      <footer>
+        <button type="button" on.click={on.close()}>"Cancel"</button>
+        <button class="primary">"Save"</button>
+      </footer>
+    </form>
+  </dialog.Dialog>
+}
