@@ -1,8 +1,11 @@
-// A run as a CSV file: a row for each point, and then the run's details and its verdict.
+// A run as a CSV file: a row for each point and each side shot, and then the run's details and its
+// verdict.
 import csv
 import ./rules/checks { Concern }
+import ./rules/lines
 import ./rules/points { Point }
 import ./rules/run { Run }
+import ./rules/side_points { SidePoint }
 import ./rules/sight { Sight }
 import ./rules/units { Scale, Units }
 import ./wording
@@ -10,14 +13,28 @@ import ./wording
 const headings = "Point,Back upper,Backsight,Back lower,Back distance,"
   + "Fore upper,Foresight,Fore lower,Fore distance,Rise,Height,Correction,Adjusted height,Flags"
 
+// Only a run with side shots has these.
+const shot_headings: List<Text> = [
+  "Side upper", "Side shot", "Side lower", "Side distance", "Line of sight",
+]
+
 const months =
   "january february march april may june july august september october november december"
 
 pub fn of(run: Run) -> Text {
   var writer = csv.Writer.for_people(',')
-  writer.write_row(headings.split(',').map(heading => Text(heading)))
-  for point in points.of(run) { write_named(edit writer, point_row(point, run)) }
-  if run.stage is :foresight(back) { write_named(edit writer, backsight_row(back, run)) }
+  (route, shots) = (points.of(run), side_points.of(run))
+  more_headings: List<Text> = if shots.is_empty() { [] } else { shot_headings }
+  writer.write_row(headings.split(',').map(heading => Text(heading)) + more_headings)
+  for line in lines.of(run) {
+    if line.is_shot {
+      write_named(edit writer, shot_row(shots[line.number], run))
+    } else if route.get(line.number) is some(point) {
+      write_named(edit writer, point_row(point, run) + blanks(more_headings.size))
+    } else if run.stage is :foresight(back) {
+      write_named(edit writer, backsight_row(back, run) + blanks(more_headings.size))
+    }
+  }
 
   writer.write_row(["", ""])
   write_named(edit writer, ["Run", run.plan.title], name_at: 1)
@@ -52,6 +69,8 @@ fn cell(amount: Int?, scale: Scale) -> Text {
   scale.number(amount else return "").replace("−", "-")
 }
 
+fn blanks(count: Size) -> List<Text> { List.filled(count, Text("")) }
+
 fn sight_cells(sight: Sight?, units: Units) -> List<Text> {
   [sight?.upper, sight?.middle, sight?.lower].map(reading => cell(reading, units.height()))
     + [cell(sight?.distance(), units.distance())]
@@ -83,6 +102,29 @@ fn backsight_row(back: Sight, run: Run) -> List<Text> {
     + sight_cells(back, run.plan.units)
     + sight_cells(none, run.plan.units)
     + ["", "", "", "", flags_cell(run.backsight_concerns(), run)]
+}
+
+// A shot has no rise or correction, so that those columns add up to the route's.
+fn shot_row(point: SidePoint, run: Run) -> List<Text> {
+  (shot, units) = (point.shot, run.plan.units)
+  results: List<Text> = [
+    "",
+    cell(point.height, units.height()),
+    "",
+    cell(point.adjusted, units.height().fine()),
+    flags_cell(point.concerns, run),
+  ]
+
+  wires = [shot.outer?.upper, some(shot.middle), shot.outer?.lower].map(
+    wire => wording.shot_reading(wire else return "", shot, units).replace("−", "-")
+  )
+
+  [point.name]
+    + sight_cells(none, units)
+    + sight_cells(none, units)
+    + results
+    + wires
+    + [cell(shot.distance(), units.distance()), cell(point.line_of_sight, units.height())]
 }
 
 fn details(run: Run) -> List<(Text, Text)> {

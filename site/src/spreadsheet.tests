@@ -1,7 +1,7 @@
 import json
 import test_tabs { BrowserTab, css, open_tab }
-import ./crew { close_at, key_in, key_three_setups, message, pick, start_run }
-import ./rules/helpers { run_of, setup_of }
+import ./crew { close_at, key_in, key_job, key_three_setups, message, pick, start_run }
+import ./rules/helpers { middle_only, run_of, setup_of, sight_at }
 import ./rules/plan { Mark, Plan }
 import ./rules/tolerance { Tolerance }
 
@@ -266,4 +266,36 @@ test "whatever is done to a run, a pass gives its first fail, if it had one" (st
     said = csv.rows(of(run), ',').map(row => row[1]).filter(cell => cell.contains("failed"))
     expect said == if closure.passes() { first_fail } else { [] }
   }
+}
+
+test "the file has a row for each shot, and five more columns" {
+  tab = key_job()
+  close_at(tab, "100.995")
+  expect download(tab)[..9] == [
+    "Point,Back upper,Backsight,Back lower,Back distance,Fore upper,Foresight,Fore lower,"
+      + "Fore distance,Rise,Height,Correction,Adjusted height,Flags,"
+      + "Side upper,Side shot,Side lower,Side distance,Line of sight",
+    "BM 1,,,,,,,,,,100.000,0.0000,100.0000,,,,,,",
+    "SS 1,,,,,,,,,,99.650,,99.6495,,1.890,1.850,1.810,8.0,101.500",
+    "SS 2,,,,,,,,,,101.080,,101.0795,,,0.420,,,101.500",
+    "TP 1,1.611,1.500,1.391,22.0,1.100,1.000,0.900,20.0,0.500,100.500,-0.0010,100.4990,,,,,,",
+    "Soffit,,,,,,,,,,104.650,,104.6482,,-2.090,-2.150,-2.210,12.0,102.500",
+    "TP 2,2.145,2.000,1.855,29.0,1.355,1.200,1.045,31.0,0.800,101.300,-0.0015,101.2975,,,,,,",
+    "SS 4,,,,,,,,,,99.125,,99.1212,,,3.275,,,102.400",
+    "BM 2,1.355,1.100,0.845,51.0,1.635,1.400,1.165,47.0,-0.300,101.000,-0.0025,100.9950,,,,,,",
+  ]
+}
+
+test "a half-done setup's shots have their own flags and signs, and names that are guarded" {
+  var run = run_of([])
+  run.book(sight_at(1500, 300))
+  run.book_shot(middle_only(299), "=1+1")
+  run.book_shot(middle_only(0, is_inverted: true), "DEC 5")
+  run.book_shot(middle_only(1500), "007")
+  expect csv.rows(of(run), ',')[2..6].map(cells => cells.join(",")) == [
+    "'=1+1,,,,,,,,,,101.201,,,0.299 is too near the ground (limit 0.300).,,0.299,,,101.500",
+    "'DEC 5,,,,,,,,,,101.500,,,,,-0.000,,,101.500",
+    "'007,,,,,,,,,,100.000,,,,,1.500,,,101.500",
+    "TP 1,1.650,1.500,1.350,30.0,,,,,,,,,,,,,,",
+  ]
 }

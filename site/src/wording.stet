@@ -5,6 +5,7 @@ import ./rules/plan { Plan }
 import ./rules/points
 import ./rules/run { Fail, Run }
 import ./rules/shot { Shot }
+import ./rules/side_points
 import ./rules/sight { Reading, Sight }
 import ./rules/slips { Blunder }
 import ./rules/units { Units }
@@ -90,6 +91,18 @@ pub fn cautions(run: Run) -> List<(Text, Text)> {
     counted = run.plan.units.distance().text(run.counted_length())
     why = "a sight whose wires disagree counts as 200 times its smaller half interval"
     found.push(("Length", "Only {counted} counted toward the error allowed, because {why}."))
+  }
+
+  shots = side_points.of(run)
+  if not shots.is_empty() {
+    count = "{if shots.size == 1 { "is" } else { "are" }} {shots.size.with_noun("side shot")}"
+    found.push(("Side shots", "There {count}, which closing doesn't check."))
+  }
+
+  flagged_shots = shots.count(point => not point.concerns.is_empty())
+  if flagged_shots > 0 {
+    count = flagged_shots.with_noun("side shot is", "side shots are")
+    found.push(("Side shot flags", "{count} flagged."))
   }
 
   found

@@ -1,7 +1,7 @@
 import test_tabs { css, open_tab }
 import ../crew {
-  book_regardless, cautions, close_at, error_allowed, key_in, key_three_setups, pick, readings,
-  revise, start_run, verdict,
+  book_regardless, cautions, close_at, error_allowed, key_in, key_job, key_three_setups, message,
+  of_shots, pick, readings, revise, start_run, verdict,
 }
 
 with test_tabs
@@ -273,4 +273,48 @@ test "a saved run that passed only by a miskeyed wire has now failed" {
   expect verdict(tab) == "Outside tolerance, −6 mm" and error_allowed(tab) == "±5.3 mm"
   revise(tab, "Wires agree within", "5000")
   expect verdict(tab) == "Within tolerance, −6 mm" and cautions(tab)[0] == failed_by_6_mm
+}
+
+test "a pass says how many side shots it doesn't check, on paper too" {
+  set_time_limit(120s)  // Print styles need Chromium, which is slow to start.
+  tab = key_job()
+  close_at(tab, "100.995")
+  expect verdict(tab) == "Within tolerance, +5 mm"
+  expect cautions(tab) == ["There are 4 side shots, which closing doesn't check."]
+  tab.set_printing(true)
+  expect tab.is_visible("There are 4 side shots, which closing doesn't check.")
+}
+
+// If these 60 m counted, 6.1 mm would be allowed.
+test "a long side shot doesn't earn a pass, and no shot of a failed run is adjusted" {
+  tab = key_job(last_shot: "1800 1500 1200")
+  expect of_shots(tab, "distance").last() == "60.0 m"
+    and of_shots(tab, "height").last() == "100.900"
+  close_at(tab, "100.994")
+  expect verdict(tab) == "Outside tolerance, +6 mm" and error_allowed(tab) == "±5.3 mm"
+  expect tab.count(css(".adjusted")) == 0
+  expect cautions(tab) == ["There are 5 side shots, which closing doesn't check."]
+}
+
+test "Book anyway flags the shot and not its setup, for as long as the limits call for it" {
+  tab = start_run()
+  key_in(tab, "1611 1500 1391; 1890 1860 1810")
+  tab.click("Side shot")
+  expect readings(tab) == "1.890 1.860 1.810"
+  expect message(tab) == [
+    "Hold the level",
+    "Its height is 99.640 m.",
+    "The wires disagree by 20 mm (limit 3).",
+    "Ask for all three again, and tap one to rekey it.",
+  ]
+
+  for button in ["Book anyway", "Foresight"] { tab.click(button) }
+  key_in(tab, "1100 1000 0900; 2145 2000 1855; 1355 1200 1045; 1355 1100 0845; 1635 1400 1165;")
+  close_at(tab, "101")
+  unchecked = "There is 1 side shot, which closing doesn't check."
+  expect error_allowed(tab) == "±5.3 mm" and cautions(tab) == [unchecked, "1 side shot is flagged."]
+  expect tab.texts(css("p.flag")) == ["Side shot to SS 1: The wires disagree by 20 mm (limit 3)."]
+  expect tab.texts(css(".ledger tr:has(.flag) .name")) == ["SS 1"]
+  revise(tab, "Wires agree within", "20")
+  expect cautions(tab) == [unchecked] and tab.count(css(".flag")) == 0
 }
