@@ -1,4 +1,4 @@
-import ./helpers { is_well_formed, saved_sheet, spoil, stray_characters }
+import ./helpers { is_well_formed, saved_sheet, saved_sheet_with_shots, spoil, stray_characters }
 
 fn book_text(middle_run: Str) -> Text {
   runs = "{saved_sheet(3, "Ford")},{middle_run},{saved_sheet(1, "Weir")}"
@@ -21,7 +21,7 @@ fn read_back(text: Str) -> Book {
 
 test "with any one character spoiled, each run is read just as it's written, or else kept" {
   set_time_limit(120s)  // Every character is tried with each stray one.
-  sound = saved_sheet(2, "Quay")
+  sound = each(saved_sheet(2, "Quay"), saved_sheet_with_shots(2))
   stray = stray_characters[each(0..stray_characters.size)]
   runs = [saved_sheet(3, "Ford"), saved_sheet(1, "Weir")].map(it => json.decode<Sheet>(it).run)
   for at in 0..sound.size {

@@ -55,6 +55,16 @@ pub fn saved_sheet(id: Int, title: Str) -> Text {
   json.encode(Sheet { id, run })
 }
 
+// The saved text of a sheet with a shot from a whole setup, and one from a setup that's half done.
+pub fn saved_sheet_with_shots(id: Int) -> Text {
+  var run = run_of([])
+  run.book(sight_at(1500, 300))
+  run.book_shot(three_wires(2090, 2150, 2210), "Soffit")
+  for _ in 0..2 { run.book(sight_at(1500, 300)) }
+  run.book_shot(middle_only(420), "")
+  json.encode(Sheet { id, run })
+}
+
 // These make other numbers, other names, other types and broken JSON.
 pub const stray_characters: List<Text> = ["1", "9", "x", "-", "\"", " "]
 
