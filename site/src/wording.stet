@@ -49,7 +49,11 @@ pub fn longer_side(amount: Int) -> Text {
 }
 
 // What to ask the observer when three readings don't agree. A long list of guesses wouldn't help.
-pub fn what_to_ask(readings: (Reading, Reading, Reading), plan: Plan, is_inverted: Bool = false) -> Text {
+pub fn what_to_ask(
+  readings: (Reading, Reading, Reading),
+  plan: Plan,
+  is_inverted: Bool = false,
+) -> Text {
   (upper, middle, lower) = readings
   guesses = slips.in_sight(upper, middle, lower, plan.limits.wire_gap, is_inverted)
     .map(slip => "the {slip.wire.name} {plan.units.height().number(slip.meant)}")

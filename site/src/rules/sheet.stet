@@ -42,10 +42,15 @@ pub fn Sheet.is_complete(self) -> Bool {
   }
 }
 
+// The claims use this, so that a slip in one of the methods above isn't in them too.
+spec fn is_for_shot(sheet: Sheet) -> Bool {
+  sheet.choices.is_side_shot and sheet.run.stage is :foresight(_)
+}
+
 // Whether what's on the keypad can be booked, and draws no warning.
 pub fn Sheet.is_sound(self) -> Bool {
   claim result
-    == if @choices.is_side_shot and @run.stage is :foresight(_) {
+    == if is_for_shot(self) {
       @entry.shot(@choices.is_middle_only, @choices.is_inverted) is some(shot)
         and every concern: checks.Concern { not fits_shot(concern, shot, @run.plan.limits) }
     } else {
@@ -69,7 +74,7 @@ pub fn Sheet.press(edit self, key: Key) {
 // else as a sight, and the run is the same in every other way.
 spec fn has_booked(before: Sheet, after: Sheet) -> Bool {
   choices = before.choices
-  is_in_book = if choices.is_side_shot and before.run.stage is :foresight(_) {
+  is_in_book = if is_for_shot(before) {
     before.entry.shot(choices.is_middle_only, choices.is_inverted) is some(shot)
       and adds_shot(before.run, shot, choices.name, after.run)
   } else {
@@ -83,14 +88,18 @@ spec fn has_booked(before: Sheet, after: Sheet) -> Bool {
 
 // Side shot and Middle only outlast a shot, and no choice outlasts a sight.
 spec fn has_next_choices(before: Sheet, after: Sheet) -> Bool {
-  after.choices.is_side_shot == before.is_side_shot()
-    and after.choices.is_middle_only == before.is_middle_only()
+  after.choices.is_side_shot == is_for_shot(before)
+    and after.choices.is_middle_only == (is_for_shot(before) and before.choices.is_middle_only)
     and not after.choices.is_inverted
     and after.choices.name == ""
 }
 
 spec fn has_keyed(sheet: Sheet) -> Bool {
-  if sheet.is_side_shot() { sheet.shot() is not none } else { sheet.entry.sight() is not none }
+  if is_for_shot(sheet) {
+    sheet.entry.shot(sheet.choices.is_middle_only, sheet.choices.is_inverted) is not none
+  } else {
+    sheet.entry.sight() is not none
+  }
 }
 
 // The big key. It finishes a short reading, or else books the sight or the shot if there's nothing

@@ -15,7 +15,8 @@ import ../wording
 
 pub view Message(sheet: Sheet) {
   <div class="message" role="status">
-    if sheet.is_side_shot() and side_points.present_line_of_sight(sheet.run) is some(line_of_sight) {
+    if sheet.is_side_shot()
+        and side_points.present_line_of_sight(sheet.run) is some(line_of_sight) {
       <AboutShot sheet={sheet} line_of_sight={line_of_sight}/>
     } else if sheet.entry.sight() is some(sight) {
       concerns = sheet.run.concerns(sight)
@@ -116,7 +117,9 @@ view AboutShot(sheet: Sheet, line_of_sight: Int) {
   } else {
     <div>
       <h3><Icon name={icons.crosshair}/>"Read the rod for the shot"</h3>
-      <p>"Leave the level where it is. Its line of sight is {plan.units.height().text(line_of_sight)}."</p>
+      <p>
+        "Leave the level where it is. Its line of sight is {plan.units.height().text(line_of_sight)}."
+      </p>
       <p>"Switch to Foresight after the last shot."</p>
     </div>
   }
@@ -152,9 +155,7 @@ view OutOfOrder(sheet: Sheet, rule: Str) {
 view Doubtful(sheet: Sheet, concerns: List<Concern>, height: Text? = none) {
   <div class="bad">
     <h3><Icon name={icons.hand}/>"Hold the level"</h3>
-    <button class="small" on.click={book.change(it => it.book_anyway())}>
-      "Book anyway"
-    </button>
+    <button class="small" on.click={book.change(it => it.book_anyway())}>"Book anyway"</button>
     if height is some(sentence) { <p>{sentence}</p> }
     for i, concern in concerns key i {
       <p>{wording.concern(concern, sheet.run.plan)}</p>

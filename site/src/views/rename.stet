@@ -11,7 +11,13 @@ pub view RenamePoint(run: Run, number: Int, on.close) {
     on.close()
   }
 
-  <NameForm noun="point" given={run.names.get(number) else ""} unnamed="TP {number}" on.save={save(value)} on.close={on.close()}/>
+  <NameForm
+    noun="point"
+    given={run.names.get(number) else ""}
+    unnamed="TP {number}"
+    on.save={save(value)}
+    on.close={on.close()}
+  />
 }
 
 // `seen` is the shot that was at this position when the form opened.
@@ -24,7 +30,14 @@ pub view RenameShot(at: Int, seen: BookedShot, on.close) {
     if not @was_refused { on.close() }
   }
 
-  <NameForm noun="side shot" given={seen.name} unnamed={title(at, "")} is_gone={@was_refused} on.save={save(value)} on.close={on.close()}/>
+  <NameForm
+    noun="side shot"
+    given={seen.name}
+    unnamed={title(at, "")}
+    is_gone={@was_refused}
+    on.save={save(value)}
+    on.close={on.close()}
+  />
 }
 
 view NameForm(noun: Str, given: Str, unnamed: Str, is_gone: Bool = false, on.save: Text, on.close) {
