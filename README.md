@@ -15,7 +15,7 @@ With no level at hand, choose **Practice with a crew**. Its observer calls the r
 
 1. **Start a run** from a mark, with its height and your closing tolerance.
 2. **Key the upper, middle and lower wires,** on the screen or the keyboard. `1742` is 1.742, and from 10 up you type the point. **Next** fills a short reading with zeros, and **Book** books the sight. Enter does both.
-3. If the screen says **Hold the level**, tap a reading to key it again. To replace the wires below it too, go on keying, with no **Book** in between. **Book anyway** keeps the sight, and flags its setup. **Take back** returns the last sight to an empty keypad, where you can key over it.
+3. If the screen says **Hold the level**, tap a reading to key it again. To replace the wires below it too, go on keying, with no **Book** in between. **Book anyway** keeps the sight, and flags its setup. **Take back** returns the last sight or side shot to an empty keypad, where you can key over it.
 4. **Close on a mark,** which may be the one you began at. The **⋯** menu changes the limits, prints the book, or downloads it as CSV.
 
 ## Side shots
@@ -55,12 +55,20 @@ Every figure in the book is a whole number underneath. Readings are to 0.001, an
 - A foresight is also warned about exactly when its setup is too uneven, or leaves the whole run both over its limit and worse than it was. Every warning carries the figure that broke its limit (checks.stet, run.stet).
 - The advice on where to set up the level evens the run as much as one setup may. After a backsight that isn't too long, the advised distance leaves the run no more uneven than it was, and as even as it can be within the limits, and draws no warning about balance. The rod is never called in to less than half that backsight (balance.stet).
 
+**Proved about side shots:**
+
+- Two runs that differ only in their shots have the same heights, distances, balance, warnings, flags, error allowed, verdict and corrections (side_points.stet). That the screen's advice is then the same is only tested.
+- Each shot has its own setup's line of sight, and its height is that less the middle reading, or plus it if inverted. It has just the flags that the present limits call for (side_points.stet, checks.stet).
+- A shot is adjusted if and only if its run is closed and passes, by the correction that's due where its level stood, with a half going to the higher height. Shots from one setup get the same correction, which lies between the total corrections at that setup's two points (side_points.stet).
+- A shot is booked only between a backsight and its foresight, and to that setup. Nothing but **Take back** removes it, or changes its readings or its setup. Naming a shot changes only that one's name (run.stet).
+- After a shot, **Side shot** and **Middle only** stay as they were, and **Inverted** and the name go. No choice outlasts the booking of a sight (sheet.stet).
+
 **Proved about changes to the book:**
 
-- **Book** books a sight exactly when the run is open, and the keypad has three readings in order that draw no warning. **Book anyway** waives only the warnings. Both add those very readings as the next backsight or foresight, and change nothing else in the run. A sight that isn't booked stays on the keypad (sheet.stet, run.stet).
-- **Take back** is exactly the reverse, and does nothing unless the keypad is empty. A digit, the point, Backspace or Next changes no more than one wire (sheet.stet, entry.stet).
+- **Book** books a sight exactly when the run is open, and the keypad has three readings in order that draw no warning. **Book anyway** waives only the warnings. Both add those very readings as the next backsight or foresight, and change nothing else in the run. Switched to **Side shot**, they do the same for a shot, with its choices and its name, and need just the middle if that's chosen. A sight or a shot that isn't booked stays on the keypad (sheet.stet, run.stet).
+- **Take back** is exactly the reverse, for the sight or the shot that was booked last, and does nothing unless the keypad is empty. A digit, the point, Backspace or Next changes no more than one wire (sheet.stet, entry.stet).
 - Closing, reopening, changing the details and naming a point change no reading. A closed run's readings can't change, nor can any run's units, or the record of its tolerance when it was first closed (run.stet).
-- **Check the run** closes an open run exactly when its sights are the ones that the form hands over, and otherwise changes nothing (run.stet). That those are the sights from when the form opened is only tested.
+- **Check the run** closes an open run exactly when its sights and its shots' readings are the ones that the form hands over, and otherwise changes nothing (run.stet). That those are from when the form opened is only tested.
 - A run keeps the result of the first time that it stood closed and outside tolerance. No change to the run alters or drops that, and a run that never failed gains none (run.stet). That the right figures go into it is only tested.
 - The page calls its function that deletes a run only after a yes (app.stet).
 
@@ -72,12 +80,14 @@ Every figure in the book is a whole number underneath. Readings are to 0.001, an
 - that the buttons and forms call the rules with what was entered, and reach only the open run, with one tab or two
 - that saving a run's details keeps what another tab has changed meanwhile
 - that the report, its printout and the CSV file give an earlier fail with its figures, the number of flagged setups and the length that counted
-- the order of the warnings and that none is repeated, the name that's shown for a point, the last digit of the error allowed, and the guesses at a slip
+- the order of the lines in the book and the CSV file, a shot's minus signs, and the counts of shots and of flagged ones
+- that switching keeps what's keyed, that the screen gives a shot's height, and that the recorder fits a 390 by 800 phone
+- the order of the warnings and that none is repeated, the name that's shown for a point or a shot, the last digit of the error allowed, and the guesses at a slip
 - that a damaged run costs no other, and is never erased, with each character of a run spoiled in turn
 - reading and writing numbers, saving, and all that the page shows and draws
 - the CSV file, including its flags, runs in feet, and names that hold a comma, a quote or a formula
 
-Opening offline was only tried by hand, in Chromium. So was printing, apart from its width and the report's cautions. No test opens the CSV file in a real spreadsheet.
+Opening offline was only tried by hand, in Chromium. So was printing, apart from its width, the shots' figures and the report's cautions. No test opens the CSV file in a real spreadsheet.
 
 ## Where the brief was silent
 
@@ -97,13 +107,15 @@ Opening offline was only tried by hand, in Chromium. So was printing, apart from
 - In the CSV file, a `'` goes before a name or a title that a spreadsheet would run as a formula, or turn into a number or a date. It knows only the English months.
 - If the saved text is damaged but is still JSON, every run that can be read is listed, and the first screen says how many couldn't be. If no list of runs can be made out, it says that the runs couldn't be read. Either way it offers what it couldn't read as a file, along with any text that an older page set aside, and goes on keeping that. A run is damaged if it breaks a rule, lacks its setups or its stage, or has a field that the page doesn't know. The page never guesses at its figures. A spoiled figure that's still a possible one can't be told from a sound one.
 - If a run's sights or side shots differ from when its closing form opened, **Check the run** closes nothing, and says that the run has changed. A new name isn't such a change.
-- **Clear** clears the readings, and leaves a shot's choices and name. Those also outlast a switch to **Foresight** and back, but not the booking of the foresight, even if it's then taken back.
+- **Clear** clears the readings, and leaves a shot's choices and name, which **Take back** then replaces. They also outlast a switch to **Foresight** and back, but not the booking of the foresight, even if it's then taken back.
 - **Middle only** dims any outer wires that were keyed. They come back if it's turned off, and are dropped if the shot is booked.
 - A named shot still uses up its number. It can be renamed in a closed run, as a point can, but not by a form that was opened before another tab took it back.
+- In the book, a shot's line of sight is in the Backsight column and its readings are in the Foresight column, each with its own label, so that the page is no wider. They're no part of those columns' sums.
+- While a shot is keyed, its choices take the place of the telescope's picture.
 - The count of side shots is given once the run is closed, as the count of flagged setups is.
 - In practice, **Key it for me** only keys the readings, so they're a side shot if the keypad is switched to that.
 - Every tab shows the same run and the same keypad. Saving a run's details changes only those that you changed in the form. The tolerance and how it's applied count as one.
 
 ## Stet's parts
 
-The page uses the look, icons, dialog, menus and extra/data_table. It leaves out widgets/shortcuts, since its keys type a number and aren't commands for a palette. It leaves out extra/zoomable, since a long run's profile drops its detail to fit, and the book below it has every point. It has no toasts, which would cover the keypad on a phone.
+The page uses the look, icons, dialog, menus and extra/data_table. It leaves out widgets/shortcuts, since its keys type a number and aren't commands for a palette. It leaves out extra/zoomable, since a long run's profile drops its detail to fit, and the book below it has every point. It leaves out widgets/tabs, since **Foresight** and **Side shot** share one keypad, and aren't two panels. It has no toasts, which would cover the keypad on a phone.
