@@ -13,7 +13,7 @@ It's a web page with no server, written in Stet, whose pages are experimental. R
 
 With no level at hand, choose **Practice with a crew**. Its observer calls the readings, and gets two of them wrong.
 
-1. **Start a run** from a mark, with its height and your closing tolerance.
+1. **Start a run** from a mark, with its height, your closing tolerance, and how finely to adjust it.
 2. **Key the upper, middle and lower wires,** on the screen or the keyboard. `1742` is 1.742, and from 10 up you type the point. **Next** fills a short reading with zeros, and **Book** books the sight. Enter does both.
 3. If the screen says **Hold the level**, tap a reading to key it again. To replace the wires below it too, go on keying, with no **Book** in between. **Book anyway** keeps the sight, and flags its setup. **Take back** returns the last sight or side shot to an empty keypad, where you can key over it.
 4. **Close on a mark,** which may be the one you began at. The **⋯** menu changes the limits, prints the book, or downloads it as CSV.
@@ -36,9 +36,22 @@ These always hold:
 - Shots from one setup all get the same correction, which lies between the total corrections at that setup's two points. A run that's open or failed has no adjusted shot.
 - A booked shot stays with its own setup, and leaves the book only by **Take back**.
 
+## Adjusting to whole millimeters
+
+**Adjust to,** in the forms for a new run and for a run's details, offers 0.1 mm and 1 mm, or 0.0001 ft and 0.001 ft. New runs start on the finer one, and so do those that an older page saved. Changing a new run's units keeps the choice of finer or coarser.
+
+- On the coarser one, each setup's correction is its share by distance in whole millimeters, or thousandths of a foot. A side shot is corrected to that last digit too.
+- Adjusted heights then have three decimals in the book, the drawing, the printout and the CSV file, and so do the file's corrections. The file gains no column or line, and the error allowed keeps its extra digit everywhere.
+- The choice can be changed at any time, on a closed run too, and the figures follow at once. That isn't a change of tolerance. It's saved with the run, and is one of its details.
+
+These always hold:
+
+- The choice never changes a reading, an unadjusted height, a flag, the error allowed or the verdict.
+- A run on the finer choice has the book, report and CSV file that it had before there was a choice, even if it was once on the coarser.
+
 ## The rules that it keeps
 
-Every figure in the book is a whole number underneath. Readings are to 0.001, and corrections to one more place, which is 0.1 mm or 0.0001 ft. The rules are in site/src/rules.
+Every figure in the book is a whole number underneath. Readings are to 0.001, and corrections to the last digit that **Adjust to** gives. The rules are in site/src/rules.
 
 **Proved about the figures,** for any readings:
 
@@ -94,6 +107,7 @@ Opening offline was only tried by hand, in Chromium. So was printing, apart from
 - The middle wire carries the height, and not the mean of the three. Distance is 100 times the interval between the outer wires.
 - A tolerance is a fixed amount, or an amount times the root of the run's kilometers or miles. The limits that a new run suggests follow no particular standard, so enter your job's own. Changing a new run's units resets its tolerance and its limits to those.
 - A sight whose wires disagree by more than the run's present limit counts toward the error allowed as 200 times the smaller of its two half intervals. Every other sight counts in full, flagged or not. **That protects only the error allowed.** The distances in the book, the advice and the shares of the correction still go by the outer wires, so a miskeyed one draws too much or too little of the correction to its setup.
+- On either choice of **Adjust to,** it's each point's total correction that's rounded, once, with a half going to the higher height. A setup's correction is the difference between its two points' totals, so setups of the same length may differ by one last digit.
 - A tolerance can be corrected later. If it differs from the one at the run's first closing, the report and the CSV file give both.
 - The first time that a run stands closed and outside tolerance, by closing or by a change of its details, it keeps the closing mark's name, both marks' heights, the error and the error allowed. It can still be mended, pass and be adjusted, but then the report, its printout and the CSV file give that earlier fail. A run that an older page saved counts as having failed if it's closed and outside tolerance. Any fail that it had before that was never recorded.
 - Wires that are out of order can't be booked. The crew may overrule any other check, and flags follow the run's current limits. A flag doesn't stop a run from passing.
