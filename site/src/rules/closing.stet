@@ -2,17 +2,21 @@
 import ./route { back_minus_fore }
 import ./sight { Reading, Setup, Sight }
 import ./tolerance { Tolerance, is_within }
-import ./units { Units, fine_per_thousandth }
+import ./units { Precision, Units, fine_per_thousandth, in_steps }
 
-// `error` is the measured height less the known one, in thousandths. `allowance` and the
-// corrections, one for each setup, are fine numbers. A run that fails has no corrections at all.
+// `error` is the measured height less the known one, in thousandths, and `allowance` is a fine
+// number. The corrections, one for each setup, count steps of `precision`. A run that fails has no
+// corrections at all.
 pub type Closure {
   pub readonly error: Int,
   pub readonly allowance: Int,
+  pub readonly precision: Precision,
   pub readonly corrections: List<Int>?,
 }
   claim (@corrections is not none) == (-@allowance <= @error * 10 <= @allowance)
-  claim if @corrections is some(corrections) { corrections.sum() + @error * 10 == 0 }
+  claim if @corrections is some(corrections) {
+    corrections.sum() + in_steps(@error, @precision) == 0
+  }
 
 pub fn Closure.passes(self) -> Bool { @corrections is not none }
 
@@ -79,27 +83,30 @@ pub fn close(
   tolerance: Tolerance,
   units: Units,
   max_gap: Int,
+  precision: Precision,
 ) -> Closure {
   require setups.size > 0
-  claim result.error == back_minus_fore(setups) - known_rise
+  claim result.error == back_minus_fore(setups) - known_rise and result.precision == precision
   claim result.passes()
     == is_within(result.error, tolerance, units, length_that_counts(setups, max_gap))
   claim if result.corrections is some(shares) {
-    is_in_proportion(shares, -result.error * 10, setups)
+    is_in_proportion(shares, in_steps(-result.error, precision), setups)
   }
 
   claim if result.corrections is some(shares) {
     every i in 0..=setups.size {
-      is_nearest_at(i, shares[..i].sum(), -result.error * 10, setups)
+      is_nearest_at(i, shares[..i].sum(), in_steps(-result.error, precision), setups)
     }
   }
 
   error = route.back_total(setups) - route.fore_total(setups) - known_rise
   allowance = tolerance.allowance(units, route.counted_length(setups, max_gap))
-  fine_error = error * fine_per_thousandth
-  if fine_error.abs() > allowance { return Closure { error, allowance, corrections: none } }
+  if error.abs() * fine_per_thousandth > allowance {
+    return Closure { error, allowance, precision, corrections: none }
+  }
 
-  Closure { error, allowance, corrections: spread(-fine_error, setups) }
+  corrections = spread(-error * precision.per_thousandth, setups)
+  Closure { error, allowance, precision, corrections }
 }
 
 // Shares out `total` by distance. What's rounded off one share is carried into the next, so

@@ -2,7 +2,7 @@
 import json { Json }
 import ./checks { Limits }
 import ./tolerance { Tolerance }
-import ./units { Units }
+import ./units { Precision, Units }
 
 // Five digits before the point cover any place on Earth, in feet too.
 pub const max_height = 99_999_999
@@ -13,7 +13,15 @@ pub type Height = Int where -max_height <= it <= max_height
 pub data Mark { name: Text, height: Height }
 pub Mark is Json
 
-pub data Plan { title: Text, units: Units, start: Mark, tolerance: Tolerance, limits: Limits }
+pub data Plan {
+  title: Text,
+  units: Units,
+  start: Mark,
+  tolerance: Tolerance,
+  limits: Limits,
+  precision: Precision = :fine,
+}
+
 pub Plan is Json
 
 // Makes just the changes that turned `shown` into `entered`. Another tab may have revised this plan
@@ -42,6 +50,7 @@ pub fn Plan.with_changes(self, shown: Plan, entered: Plan) -> Plan {
       setup_imbalance: latest(now.setup_imbalance, before.setup_imbalance, after.setup_imbalance),
       run_imbalance: latest(now.run_imbalance, before.run_imbalance, after.run_imbalance),
     },
+    precision: latest(@precision, shown.precision, entered.precision),
   }
 }
 

@@ -6,10 +6,10 @@ import ./route { back_minus_fore, total_lean }
 import ./run { Run }
 import ./sight { Setup }
 import ./tolerance { is_within }
-import ./units { fine_per_thousandth }
+import ./units { in_steps }
 
-// Both are fine numbers. `correction` is for the one setup that led to the point, and `height` has
-// all the corrections so far.
+// Both count steps of the run's precision. `correction` is for the one setup that led to the point,
+// and `height` has all the corrections so far.
 pub data Adjusted { correction: Int, height: Int }
 
 pub fn heights(run: Run) -> List<Int> {
@@ -46,15 +46,17 @@ pub proof fn closure_matches_the_readings(run: Run) {
 }
 
 pub fn adjusted(run: Run) -> List<Adjusted>? {
+  spec precision = run.plan.precision
+
   // A run is adjusted exactly when it's closed, and within the tolerance that was entered.
   claim (result is not none) == is_acceptable(run)
 
   // Both marks keep their known heights.
   claim if result is some(points) and known_end(run) is some(known) {
     points.size == run.setups.size + 1
-      and points[0].height == run.plan.start.height * 10
+      and points[0].height == in_steps(run.plan.start.height, precision)
       and points[0].correction == 0
-      and points[run.setups.size].height == known * 10
+      and points[run.setups.size].height == in_steps(known, precision)
   }
 
   // From one point to the next, the height changes by the measured rise plus a correction, which
@@ -63,8 +65,11 @@ pub fn adjusted(run: Run) -> List<Adjusted>? {
     error = run.plan.start.height + back_minus_fore(run.setups) - known
     whole = distance_along(run.setups)
     every i, setup in run.setups {
-      points[i + 1].height - points[i].height == setup.rise() * 10 + points[i + 1].correction
-        and -whole < points[i + 1].correction * whole + error * 10 * setup.length() < whole
+      points[i + 1].height - points[i].height
+          == in_steps(setup.rise(), precision) + points[i + 1].correction
+        and -whole
+          < points[i + 1].correction * whole + in_steps(error, precision) * setup.length()
+          < whole
     }
   }
 
@@ -74,24 +79,28 @@ pub fn adjusted(run: Run) -> List<Adjusted>? {
     error = run.plan.start.height + back_minus_fore(run.setups) - known
     every i in 0..=run.setups.size {
       measured = run.plan.start.height + back_minus_fore(run.setups[..i])
-      is_nearest_at(i, points[i].height - measured * 10, -error * 10, run.setups)
+      moved = points[i].height - in_steps(measured, precision)
+      is_nearest_at(i, moved, in_steps(-error, precision), run.setups)
     }
   }
 
   corrections = try (try run.closure()).corrections
-  start = run.plan.start.height * fine_per_thousandth
+  per_thousandth = run.plan.precision.per_thousandth
+  start = run.plan.start.height * per_thousandth
   var points: List<Adjusted> = [Adjusted { correction: 0, height: start }]
   for at, setup in run.setups {
     invariant every i in 0..=at {
-      points[i].height == start + back_minus_fore(run.setups[..i]) * 10 + corrections[..i].sum()
+      points[i].height
+        == start + in_steps(back_minus_fore(run.setups[..i]), precision) + corrections[..i].sum()
     }
 
     invariant every i in 0..at {
       points[i + 1].correction == corrections[i]
-        and points[i + 1].height - points[i].height == run.setups[i].rise() * 10 + corrections[i]
+        and points[i + 1].height - points[i].height
+          == in_steps(run.setups[i].rise(), precision) + corrections[i]
     }
 
-    height = points[at].height + setup.rise() * fine_per_thousandth + corrections[at]
+    height = points[at].height + setup.rise() * per_thousandth + corrections[at]
     points.push(Adjusted { correction: corrections[at], height })
   }
 

@@ -22,6 +22,15 @@ test "an acceptable run is adjusted onto its mark, and keeps its measured height
     == [1_000_000, 1_004_996, 1_012_984, 1_009_960]
 }
 
+// TP 1 is due 0.4 mm, and TP 2 is due 1.6 mm.
+test "on the coarser choice, points are adjusted by whole millimeters" {
+  var run = climb_to(100_996)
+  run.revise(Plan { ..run.plan, precision: :coarse })
+  points = of(run).filter_map(point => point.adjusted)
+  expect points.map(point => point.correction) == [0, 0, -2, -2]
+  expect points.map(point => point.height) == [100_000, 100_500, 101_298, 100_996]
+}
+
 test "no point of an open run or a failed one is adjusted" {
   expect of(each(climb(), climb_to(100_994))).all(point => point.adjusted is none)
 }
@@ -46,4 +55,6 @@ test "a thousand of the longest setups are adjusted, at the greatest height and 
   run.close(:at_mark(Mark { name: "BM 2", height: max_height - 141_279 }))
   expect run.closure()?.allowance == 1_412_792
   expect of(run)[500].adjusted?.height == 999_999_990 - 706_395
+  run.revise(Plan { ..run.plan, precision: :coarse })
+  expect of(run)[500].adjusted?.height == 99_999_999 - 70_639
 }

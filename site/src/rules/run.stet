@@ -359,7 +359,8 @@ pub fn Run.mark_at(self, ending: Ending) -> Mark {
 pub fn Run.closure(self) -> Closure? {
   :closed(ending) = @stage else return none
   known_rise = @mark_at(ending).height - @plan.start.height
-  closing.close(@setups, known_rise, @plan.tolerance, @plan.units, @plan.limits.wire_gap)
+  max_gap = @plan.limits.wire_gap
+  closing.close(@setups, known_rise, @plan.tolerance, @plan.units, max_gap, @plan.precision)
 }
 
 fn Run.present_fail(self) -> Fail? {

@@ -6,9 +6,9 @@ import ./route { back_minus_fore }
 import ./run { Run }
 import ./shot { Shot, title }
 import ./sight { Sight }
-import ./units { fine_per_thousandth }
+import ./units { in_steps }
 
-// `adjusted` is the height with its correction, as a fine number.
+// `adjusted` is the height with its correction, in steps of the run's precision.
 pub data SidePoint {
   name: Text,
   setup: Size,
@@ -54,6 +54,11 @@ fn share(total: Int, along: Int, whole: Int) -> Int {
   (2 * total * along + whole).floor_div(2 * whole)
 }
 
+// The correction that turned a measured height into an adjusted one.
+spec fn moved_by(height: Int, adjusted: Int, run: Run) -> Int {
+  adjusted - in_steps(height, run.plan.precision)
+}
+
 pub fn of(run: Run) -> List<SidePoint> {
   // Every shot is there, with its own name, setup and readings, and just the flags that it
   // deserves.
@@ -85,14 +90,16 @@ pub fn of(run: Run) -> List<SidePoint> {
       error = run.plan.start.height + back_minus_fore(run.setups) - known
       back = run.setups[point.setup].back
       along = distance_along(run.setups[..point.setup]) + back.upper - back.lower
-      is_rounded_share(adjusted - point.height * 10, -error * 10, along, distance_along(run.setups))
+      (moved, due) = (moved_by(point.height, adjusted, run), in_steps(-error, run.plan.precision))
+      is_rounded_share(moved, due, along, distance_along(run.setups))
     }
   }
 
   if run.shots.is_empty() { return [] }
   (route_points, whole) = (points.of(run), run.length())
+  per_thousandth = run.plan.precision.per_thousandth
   total: Int? = if run.closure() is some(closure) and closure.passes() {
-    -closure.error * fine_per_thousandth
+    -closure.error * per_thousandth
   } else {
     none
   }
@@ -109,7 +116,7 @@ pub fn of(run: Run) -> List<SidePoint> {
       shot: booked.shot,
       line_of_sight,
       height,
-      adjusted: correction.map(it => height * fine_per_thousandth + it),
+      adjusted: correction.map(it => height * per_thousandth + it),
       concerns: checks.of_shot(booked.shot, run.plan.limits),
     })
   }
@@ -122,7 +129,7 @@ pub proof fn shots_from_one_setup_move_together(run: Run) {
   claim every one in of(run) {
     every other in of(run) {
       if one.setup == other.setup and (one.adjusted, other.adjusted) is (some(a), some(b)) {
-        a - one.height * 10 == b - other.height * 10
+        moved_by(one.height, a, run) == moved_by(other.height, b, run)
       }
     }
   }
@@ -139,20 +146,23 @@ pub proof fn a_shot_moves_between_its_points(
   require points.of(run).get(point.setup) == behind and points.of(run).get(point.setup + 1) == ahead
   claim (behind.adjusted, point.adjusted, ahead.adjusted) is (some(from), some(own), some(to))
     and is_between(
-      own - point.height * 10,
-      from.height - behind.height * 10,
-      to.height - ahead.height * 10,
+      moved_by(point.height, own, run),
+      moved_by(behind.height, from.height, run),
+      moved_by(ahead.height, to.height, run),
     )
 
   if (behind.adjusted, point.adjusted, ahead.adjusted) is (some(from), some(own), some(to))
       and known_end(run) is some(known) {
-    total = -(run.plan.start.height + back_minus_fore(run.setups) - known) * 10
+    error = run.plan.start.height + back_minus_fore(run.setups) - known
+    total = in_steps(-error, run.plan.precision)
     (at, whole) = (point.setup, distance_along(run.setups))
     (start, end) = (distance_along(run.setups[..at]), distance_along(run.setups[..at + 1]))
     level = start + run.setups[at].back.upper - run.setups[at].back.lower
-    correction = own - point.height * 10
-    rounding_keeps_order(from.height - behind.height * 10, correction, start, level, total, whole)
-    rounding_keeps_order(correction, to.height - ahead.height * 10, level, end, total, whole)
+    correction = moved_by(point.height, own, run)
+    before = moved_by(behind.height, from.height, run)
+    after = moved_by(ahead.height, to.height, run)
+    rounding_keeps_order(before, correction, start, level, total, whole)
+    rounding_keeps_order(correction, after, level, end, total, whole)
   }
 }
 

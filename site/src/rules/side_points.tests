@@ -37,6 +37,25 @@ test "half a last digit goes to the higher height, whichever way the error is" {
   expect adjusted_at(101_005) == [996_506, 1_010_806, 1_046_518, 991_288]
 }
 
+fn adjusted_to_millimeters_at(height: Int) -> List<Int> {
+  var run = job()
+  tolerance = Tolerance { amount: 50, growth: :fixed }
+  run.revise(Plan { ..run.plan, tolerance, precision: :coarse })
+  run.close(:at_mark(Mark { name: "BM 2", height }))
+  of(run).filter_map(point => point.adjusted)
+}
+
+// The first setup's share of 50 mm is 5.5 mm.
+test "on the coarser choice, half a millimeter goes to the higher height" {
+  expect adjusted_to_millimeters_at(100_950) == [99_645, 101_075, 104_632, 99_087]
+  expect adjusted_to_millimeters_at(101_050) == [99_656, 101_086, 104_668, 99_163]
+}
+
+// Soffit's share of 7 mm is 2.485 mm, which would become 3 by way of 2.5.
+test "a shot's correction is rounded only once" {
+  expect adjusted_to_millimeters_at(101_007)[2] == 104_652
+}
+
 test "no shot of an open run or a failed one is adjusted" {
   expect of(job()).all(point => point.adjusted is none) and adjusted_at(100_994) == []
 }
@@ -59,4 +78,6 @@ test "shots from a thousand of the longest setups are adjusted, at the greatest 
 
   run.close(:at_mark(Mark { name: "BM 2", height: max_height - 141_279 }))
   expect of(run)[999].adjusted == 999_999_990 + 1_499_990 - 1_412_084
+  run.revise(Plan { ..run.plan, precision: :coarse })
+  expect of(run)[999].adjusted == 99_999_999 + 149_999 - 141_208
 }

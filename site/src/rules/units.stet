@@ -1,9 +1,23 @@
 // The units that a run is measured in, and how its whole numbers are written and read.
 import json { Json }
 
-// Corrections are worked to one more place than the rod is read to, so that an error of a few
-// millimeters can still be shared among many setups. A "fine" number counts those smaller steps.
+// A "fine" number has one more place than the rod is read to.
 pub const fine_per_thousandth = 10
+
+// How finely a run is adjusted. Its corrections and adjusted heights count "steps" of that size.
+// Fine ones let an error of a few millimeters be shared among many setups, and coarse ones are the
+// rod's own.
+pub table Precision | per_thousandth: Int {
+  fine              | fine_per_thousandth
+  coarse            | 1
+}
+
+pub Precision is Json
+
+// The claims have their own word for a step's size, so that a slip in the table would show.
+pub spec fn in_steps(thousandths: Int, precision: Precision) -> Int {
+  if precision == :fine { thousandths * 10 } else { thousandths }
+}
 
 // A tolerance grows by the kilometer or the mile, and `long_tenths` is that as a distance.
 pub table Units | symbol: Literal | long_symbol: Literal | long_tenths: Int {
