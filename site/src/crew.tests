@@ -3,11 +3,12 @@ import csv
 import test_tabs { BrowserTab, css, open_tab }
 
 // Starts Mill Lane from BM 1 at 100 m, with the usual limits and a tolerance of 12 mm × √km.
-pub fn start_run() -> BrowserTab {
+pub fn start_run(adjust_to: Str? = none) -> BrowserTab {
   tab = open_tab("/")
   tab.click("Start a run")
   tab.type("Title", "Mill Lane")
   tab.type("Known height", "100")
+  if adjust_to is some(choice) { tab.type("Adjust to", choice) }
   tab.click("Start")
   tab
 }
@@ -48,8 +49,8 @@ pub fn key_three_setups() -> BrowserTab {
 }
 
 // The first two of those setups, with SS 1 and SS 2 from one, and Soffit from the other.
-pub fn key_two_setups_with_shots() -> BrowserTab {
-  tab = start_run()
+pub fn key_two_setups_with_shots(adjust_to: Str? = none) -> BrowserTab {
+  tab = start_run(adjust_to: adjust_to)
   key_in(tab, "1611 1500 1391;")
   tab.click("Side shot")
   key_in(tab, "1890 1850 1810;")
@@ -67,8 +68,8 @@ pub fn key_two_setups_with_shots() -> BrowserTab {
 }
 
 // All three setups, with SS 4 from the last, and then any shot with these three wires.
-pub fn key_job(last_shot: Str = "") -> BrowserTab {
-  tab = key_two_setups_with_shots()
+pub fn key_job(last_shot: Str = "", adjust_to: Str? = none) -> BrowserTab {
+  tab = key_two_setups_with_shots(adjust_to: adjust_to)
   key_in(tab, "1355 1100 0845;")
   for choice in ["Side shot", "Middle only"] { tab.click(choice) }
   key_in(tab, "3275;")

@@ -85,8 +85,8 @@ fn point_row(point: Point, run: Run) -> List<Text> {
   results: List<Text> = [
     cell(point.setup?.rise(), units.height()),
     cell(point.height, units.height()),
-    cell(point.adjusted?.correction, units.height().fine()),
-    cell(point.adjusted?.height, units.height().fine()),
+    cell(point.adjusted?.correction, units.height().at(run.plan.precision)),
+    cell(point.adjusted?.height, units.height().at(run.plan.precision)),
     flags_cell(point.concerns, run),
   ]
 
@@ -111,7 +111,7 @@ fn shot_row(point: SidePoint, run: Run) -> List<Text> {
     "",
     cell(point.height, units.height()),
     "",
-    cell(point.adjusted, units.height().fine()),
+    cell(point.adjusted, units.height().at(run.plan.precision)),
     flags_cell(point.concerns, run),
   ]
 

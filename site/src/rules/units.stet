@@ -43,6 +43,14 @@ pub fn Units.error(self) -> Scale {
 
 pub fn Scale.fine(self) -> Scale { Scale { ..self, places: @places + 1 } }
 
+// How to write a number that counts steps of this precision.
+pub fn Scale.at(self, precision: Precision) -> Scale {
+  match precision {
+    :fine => @fine()
+    :coarse => self
+  }
+}
+
 pub fn Scale.number(self, amount: Int) -> Text {
   sign = if amount < 0 { "−" } else { "" }
   if @places == 0 { return "{sign}{amount.abs()}" }

@@ -10,7 +10,7 @@ import ../rules/run { Run }
 import ../rules/shot { BookedShot, Shot }
 import ../rules/side_points { SidePoint }
 import ../rules/sight { Sight }
-import ../rules/units { Units }
+import ../rules/units { Precision, Units }
 import ../wording
 import ./rename { RenamePoint, RenameShot }
 
@@ -56,6 +56,7 @@ pub view Ledger(run: Run, points: List<Point>) {
                   point={point}
                   field={field}
                   units={run.plan.units}
+                  precision={run.plan.precision}
                   on.rename={@renaming_shot = (line.number, run.shots[line.number])}
                 />
               }
@@ -107,7 +108,7 @@ view Cell(run: Run, number: Int, points: [Point], field: Str, on.rename) {
       <span class="flag"><Icon name={icons.flag}/></span>
     }
   } else if point is some(it) {
-    <Figure point={it} field={field} units={run.plan.units}/>
+    <Figure point={it} field={field} units={run.plan.units} precision={run.plan.precision}/>
   } else if field == "Backsight" and run.stage is :foresight(back) {
     <Wires sight={back} units={run.plan.units}/>
   }
@@ -124,7 +125,7 @@ view Name(run: Run, number: Int, on.rename) {
   }
 }
 
-view Figure(point: Point, field: Str, units: Units) {
+view Figure(point: Point, field: Str, units: Units, precision: Precision) {
   scale = units.height()
 
   match (field, point.setup, point.adjusted) {
@@ -133,10 +134,10 @@ view Figure(point: Point, field: Str, units: Units) {
     ("Rise", some(setup), _) => <span class="rise">{scale.signed_number(setup.rise())}</span>
     ("Height", _, _) => <span class="height">{scale.number(point.height)}</span>
     ("Correction", some(_), some(adjusted)) => <span class="correction">
-      {units.error().fine().signed_text(adjusted.correction)}
+      {units.error().at(precision).signed_text(adjusted.correction)}
     </span>
     ("Adjusted", _, some(adjusted)) => <b class="adjusted">
-      {scale.fine().number(adjusted.height)}
+      {scale.at(precision).number(adjusted.height)}
     </b>
     else => {}
   }
@@ -154,7 +155,7 @@ view Wires(sight: Sight, units: Units) {
 }
 
 // A shot's figures have their own labels, since they're no part of their columns' sums.
-view ShotCell(point: SidePoint, field: Str, units: Units, on.rename) {
+view ShotCell(point: SidePoint, field: Str, units: Units, precision: Precision, on.rename) {
   scale = units.height()
 
   match (field, point.adjusted) {
@@ -173,7 +174,9 @@ view ShotCell(point: SidePoint, field: Str, units: Units, on.rename) {
       <ShotWires shot={point.shot} units={units}/>
     }
     ("Height", _) => <span class="height">{scale.number(point.height)}</span>
-    ("Adjusted", some(adjusted)) => <span class="adjusted">{scale.fine().number(adjusted)}</span>
+    ("Adjusted", some(adjusted)) => <span class="adjusted">
+      {scale.at(precision).number(adjusted)}
+    </span>
     else => {}
   }
 }

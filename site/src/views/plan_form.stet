@@ -3,7 +3,7 @@ import widgets/dialog
 import ../rules/checks { Limits }
 import ../rules/plan { Mark, Plan, max_height }
 import ../rules/tolerance { Growth, Tolerance, max_tolerance }
-import ../rules/units { Scale, Units }
+import ../rules/units { Precision, Scale, Units }
 import ./number_field { NumberField }
 
 // The form's numbers, each of which is none while its field doesn't hold one.
@@ -54,6 +54,7 @@ pub view PlanForm(plan: Plan?, on.save: Plan, on.close) {
   var mark_name: Text = plan?.start.name else "BM 1"
   var units: Units = plan?.units else :meters
   var growth: Growth = plan?.tolerance.growth else :root_of_length
+  var precision: Precision = plan?.precision else :fine
   var numbers = plan.map(p => Numbers.of(p.start.height, p.tolerance.amount, p.limits))
     else Numbers.usual(none, :meters)
   var was_sent = false
@@ -70,6 +71,7 @@ pub view PlanForm(plan: Plan?, on.save: Plan, on.close) {
       },
       tolerance: Tolerance { amount: try @numbers.tolerance, growth: @growth },
       limits: try @numbers.limits(),
+      precision: @precision,
     }
   }
 
@@ -117,6 +119,14 @@ pub view PlanForm(plan: Plan?, on.save: Plan, on.close) {
           <select value={edit @growth}>
             <option value="root_of_length">"× √{@units.long_symbol} of the run"</option>
             <option value="fixed">"A fixed limit"</option>
+          </select>
+        </label>
+        <label>
+          "Adjust to"
+          <select value={edit @precision}>
+            for choice in Precision.all {
+              <option value={choice.name}>{@units.error().at(choice).text(1)}</option>
+            }
           </select>
         </label>
       </div>

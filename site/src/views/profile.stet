@@ -2,7 +2,7 @@
 import ../rules/drawing { Spot, Stand, Station }
 import ../rules/points { Point }
 import ../rules/run { Run }
-import ../rules/units { Units }
+import ../rules/units { Precision, Units }
 
 // A small window gets a narrower drawing, and not a shrunken one, so that its labels can be read.
 // From 896 pixels, run_screen.css puts the recorder beside it.
@@ -39,7 +39,12 @@ pub view Profile(run: Run, points: List<Point>) {
     for i, stand in @drawn.stands key i { <Level stand={stand}/> }
     for station in @drawn.stations {
       if station.has_label {
-        <Label at={station.at} point={points[station.number]} units={run.plan.units}/>
+        <Label
+          at={station.at}
+          point={points[station.number]}
+          units={run.plan.units}
+          precision={run.plan.precision}
+        />
       }
     }
   </svg>
@@ -82,13 +87,15 @@ view Rod(foot: Spot, sight_y: F64) {
   <line class="rod-bands" x1={foot.x} x2={foot.x} y1={foot.y} y2={sight_y - 13.0}/>
 }
 
-view Label(at: Spot, point: Point, units: Units) {
+view Label(at: Spot, point: Point, units: Units, precision: Precision) {
   <g class="station" transform="translate({at.x} {drawing.bottom})">
     <line y1={at.y - drawing.bottom} y2="10"/>
     <path d="M0 {at.y - drawing.bottom}l5 8h-10z"/>
     <text y="23">{shortened(point.name)}</text>
     if point.adjusted is some(adjusted) {
-      <text class="figure final" y="37">{units.height().fine().number(adjusted.height)}</text>
+      <text class="figure final" y="37">
+        {units.height().at(precision).number(adjusted.height)}
+      </text>
     } else {
       <text class="figure" y="37">{units.height().number(point.height)}</text>
     }
