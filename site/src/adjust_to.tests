@@ -139,3 +139,121 @@ test "the printout has whole millimeters too" {
   tab.set_printing(true)
   expect ["−2 mm", "100.499", "101.298", "104.649", "±5.3 mm"].all(text => tab.is_visible(text))
 }
+
+// The page saved this book, and gave this file, before it had the choice.
+const older_book = `{"sheets":[{"id":1,"run":{"plan":{"title":"Mill Lane","units":"meters",`
+  + `"start":{"name":"BM 1","height":100000},"tolerance":{"amount":12,"growth":"root_of_length"},`
+  + `"limits":{"wire_gap":3,"rod_length":5000,"lowest_reading":300,"longest_sight":700,`
+  + `"setup_imbalance":100,"run_imbalance":100}},"date":"2027-03-01","setups":[`
+  + `{"back":{"upper":1611,"middle":1500,"lower":1391},`
+  + `"fore":{"upper":1100,"middle":1000,"lower":900}},`
+  + `{"back":{"upper":2145,"middle":2000,"lower":1855},`
+  + `"fore":{"upper":1355,"middle":1200,"lower":1045}},`
+  + `{"back":{"upper":1355,"middle":1100,"lower":845},`
+  + `"fore":{"upper":1635,"middle":1400,"lower":1165}}],`
+  + `"stage":{"closed":{"at_mark":{"name":"BM 2","height":100996}}},"names":[],`
+  + `"first_tolerance":{"amount":12,"growth":"root_of_length"},"shots":[`
+  + `{"setup":0,"shot":{"middle":1850,"outer":{"upper":1890,"lower":1810},"is_inverted":false},`
+  + `"name":""},{"setup":0,"shot":{"middle":420,"is_inverted":false},"name":""},`
+  + `{"setup":1,"shot":{"middle":2150,"outer":{"upper":2090,"lower":2210},"is_inverted":true},`
+  + `"name":"Soffit"},{"setup":2,"shot":{"middle":3275,"is_inverted":false},"name":""}]},`
+  + `"entry":{"typed":["","",""],"wire":"upper","is_replacing":false},"is_practice":false,`
+  + `"choices":{"is_side_shot":false,"is_middle_only":false,"is_inverted":false,"name":""}}],`
+  + `"open_id":1,"next_id":2,"damaged_runs":[],"unread_texts":[]}`
+
+const older_file: List<Text> = [
+  "\u{feff}Point,Back upper,Backsight,Back lower,Back distance,Fore upper,Foresight,Fore lower,"
+    + "Fore distance,Rise,Height,Correction,Adjusted height,Flags,"
+    + "Side upper,Side shot,Side lower,Side distance,Line of sight",
+  "BM 1,,,,,,,,,,100.000,0.0000,100.0000,,,,,,",
+  "SS 1,,,,,,,,,,99.650,,99.6496,,1.890,1.850,1.810,8.0,101.500",
+  "SS 2,,,,,,,,,,101.080,,101.0796,,,0.420,,,101.500",
+  `"TP 1","1.611","1.500","1.391","22.0","1.100","1.000","0.900","20.0",`
+    + `"0.500","100.500","-0.0008","100.4992","","","","","",""`,
+  `"Soffit","","","","","","","","","","104.650","","104.6486","",`
+    + `"-2.090","-2.150","-2.210","12.0","102.500"`,
+  `"TP 2","2.145","2.000","1.855","29.0","1.355","1.200","1.045","31.0",`
+    + `"0.800","101.300","-0.0012","101.2980","","","","","",""`,
+  "SS 4,,,,,,,,,,99.125,,99.1219,,,3.275,,,102.400",
+  `"BM 2","1.355","1.100","0.845","51.0","1.635","1.400","1.165","47.0",`
+    + `"-0.300","101.000","-0.0020","100.9960","","","","","",""`,
+  ",",
+  "Run,Mill Lane",
+  "Date,2027-03-01",
+  "Units,meters",
+  "Tolerance,12 mm × √km",
+  "Known closing height,100.996",
+  "Closing error,0.004",
+  "Error allowed,0.0053",
+  `Side shots,"There are 4 side shots, which closing doesn't check."`,
+  "Result,Within tolerance",
+  "",
+]
+
+const older_report = "Within tolerance +4 mm closing error at BM 2 too low allowed too high "
+  + "Measured height 101.000 m Known height 100.996 m Error allowed ±5.3 mm "
+  + "Corrections of −4 mm in all are spread along the route by distance, and shown in the book. "
+  + "There are 4 side shots, which closing doesn't check. Reopen the run"
+
+const older_ledger = "The book Point Backsight Foresight Rise Height Correction Adjusted "
+  + "BM 1 100.000 100.0000 "
+  + "SS 1 Line of sight 101.500 Side shot 1.890 1.850 1.810 8.0 m 99.650 99.6496 "
+  + "SS 2 Line of sight 101.500 Side shot 0.420 101.080 101.0796 "
+  + "TP 1 1.611 1.500 1.391 22.0 m 1.100 1.000 0.900 20.0 m +0.500 100.500 −0.8 mm 100.4992 "
+  + "Soffit Line of sight 102.500 Side shot −2.090 −2.150 −2.210 12.0 m 104.650 104.6486 "
+  + "TP 2 2.145 2.000 1.855 29.0 m 1.355 1.200 1.045 31.0 m +0.800 101.300 −1.2 mm 101.2980 "
+  + "SS 4 Line of sight 102.400 Side shot 3.275 99.125 99.1219 "
+  + "BM 2 1.355 1.100 0.845 51.0 m 1.635 1.400 1.165 47.0 m −0.300 101.000 −2.0 mm 100.9960 "
+  + "Backsights − foresights 4.600 − 3.600 = +1.000 m "
+  + "Last height − first 101.000 − 100.000 = +1.000 m"
+
+fn open_older_book() -> BrowserTab {
+  tab = open_tab("/")
+  tab.store(:unsent, "field-book", older_book)
+  tab.reload()
+  tab
+}
+
+test "an older book has the report, book and file that it had, even after a spell on 1 mm" {
+  tab = open_older_book()
+  expect papers(tab) == [older_report, older_ledger, older_file.join("\r\n")]
+  revise(tab, "Adjust to", "1 mm")
+  expect_whole_millimeters(tab)
+  tab.reload()
+  revise(tab, "Adjust to", "0.1 mm")
+  expect papers(tab) == [older_report, older_ledger, older_file.join("\r\n")]
+}
+
+test "retitling an older run doesn't undo the choice that another tab has made" {
+  retitling = open_older_book()
+  pick(retitling, "Details and limits")
+  expect retitling.value("Adjust to") == "fine"
+  other = open_tab("/")
+  revise(other, "Adjust to", "1 mm")
+  retitling.type("Title", "Mill Road")
+  retitling.click("Save")
+  for tab in [retitling, other] {
+    expect tab.texts(css("h1")) == ["Mill Road"]
+    expect_whole_millimeters(tab)
+  }
+}
+
+test "the form opens on the run's own choice, and changing that doesn't undo another tab's title" {
+  choosing = key_job(adjust_to: "1 mm")
+  close_at(choosing, "100.996")
+  pick(choosing, "Details and limits")
+  expect choosing.value("Adjust to") == "coarse"
+  other = open_tab("/")
+  revise(other, "Title", "Mill Road")
+  expect corrections(other) == ["−1 mm", "−1 mm", "−2 mm"]
+  choosing.type("Adjust to", "0.1 mm")
+  choosing.click("Save")
+  expect other.texts(css("h1")) == ["Mill Road"]
+  expect corrections(other) == ["−0.8 mm", "−1.2 mm", "−2.0 mm"]
+}
+
+test "the choice belongs to one run, and the next still starts on the finer" {
+  tab = key_job(adjust_to: "1 mm")
+  for button in ["All runs", "Start a run"] { tab.click(button) }
+  expect tab.value("Adjust to") == "fine"
+}

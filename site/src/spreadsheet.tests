@@ -4,6 +4,7 @@ import ./crew { close_at, key_in, key_job, key_three_setups, message, pick, star
 import ./rules/helpers { middle_only, run_of, setup_of, sight_at }
 import ./rules/plan { Mark, Plan }
 import ./rules/tolerance { Tolerance }
+import ./rules/units { Precision }
 
 with test_tabs
 
@@ -223,6 +224,7 @@ type Step =
   | move_start(Shift)
   | set_tolerance(Shift)
   | set_wire_limit(Shift)
+  | set_precision(Precision)
   | reload
 
 fn take_step(edit run: Run, step: Step, number: Int) {
@@ -240,6 +242,7 @@ fn take_step(edit run: Run, step: Step, number: Int) {
     :move_start(shift) => plan.start = Mark { name: "S{number}", height: 100_000 + shift }
     :set_tolerance(amount) => plan.tolerance.amount = 2 * amount
     :set_wire_limit(limit) => plan.limits.wire_gap = 100 * limit
+    :set_precision(precision) => plan.precision = precision
     :reload => run = json.decode<Run>(json.encode(run))
   }
 
@@ -265,6 +268,27 @@ test "whatever is done to a run, a pass gives its first fail, if it had one" (st
 
     said = csv.rows(of(run), ',').map(row => row[1]).filter(cell => cell.contains("failed"))
     expect said == if closure.passes() { first_fail } else { [] }
+  }
+}
+
+// Every cell but the corrections and the adjusted heights.
+fn unadjusted_cells(run: Run) -> List<List<Text>> {
+  csv.rows(of(run), ',').map(row => if row.size > 13 { row[..11] + row[13..] } else { row })
+}
+
+test "the precision changes no other cell, and leaves no trace once it's the finer again" (
+  steps: List<Step>,
+) {
+  var run = run_of([])
+  run.book(sight_at(1500, 800))
+  run.book_shot(middle_only(299), "")
+  run.book(sight_at(1500, 800))
+  var always_fine = copy run
+  for number, step in steps {
+    take_step(edit run, step, number)
+    if step is not :set_precision(_) { take_step(edit always_fine, step, number) }
+    expect unadjusted_cells(run) == unadjusted_cells(always_fine)
+    if run.plan.precision == :fine { expect of(run) == of(always_fine) }
   }
 }
 
