@@ -68,12 +68,12 @@ pub spec fn is_in_proportion(shares: [Int], total: Int, setups: [Setup]) -> Bool
 }
 
 // The corrections so far, at the point after `count` setups, are within half a step of that point's
-// exact part of the total.
+// exact part of the total. A half goes up.
 pub spec fn is_nearest_at(count: Int, so_far: Int, total: Int, setups: [Setup]) -> Bool {
   require 0 <= count <= setups.size
 
   whole = distance_along(setups)
-  -whole <= 2 * (so_far * whole - total * distance_along(setups[..count])) <= whole
+  -whole < 2 * (so_far * whole - total * distance_along(setups[..count])) <= whole
 }
 
 // Judges a route that should have risen by `known_rise`. `max_gap` is the wires' limit.

@@ -33,6 +33,10 @@ pub fn Plan.with_changes(self, shown: Plan, entered: Plan) -> Plan {
   // A run is never judged by one form's amount, applied in another form's way.
   claim result.tolerance == entered.tolerance or result.tolerance == @tolerance
 
+  // A form that left the precision alone keeps whatever another tab has chosen.
+  claim result.precision
+    == if entered.precision == shown.precision { @precision } else { entered.precision }
+
   (now, before, after) = (@limits, shown.limits, entered.limits)
   Plan {
     title: latest(@title, shown.title, entered.title),

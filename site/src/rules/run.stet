@@ -313,6 +313,11 @@ pub fn Run.revise(edit self, take plan: Plan) {
     kept_fail: @kept_fail,
   })
 
+  // Changing only the precision leaves no mark on the report.
+  claim if plan == Plan { ..old @plan, precision: plan.precision } {
+    @first_fail() == old @first_fail() and @replaced_tolerance() == old @replaced_tolerance()
+  }
+
   @kept_fail = @first_fail()
   @plan = Plan { ..plan, units: @plan.units }
   @kept_fail = @first_fail()

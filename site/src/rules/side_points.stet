@@ -1,6 +1,7 @@
 // A run's side shots, as the book and the spreadsheet show them.
 import ./checks { Concern, fits_shot }
 import ./closing { distance_along }
+import ./plan { Plan }
 import ./points { Point, is_acceptable, known_end }
 import ./route { back_minus_fore }
 import ./run { Run }
@@ -197,6 +198,31 @@ pub proof fn shots_never_change_the_route(one: Run, other: Run, next: Sight) {
   claim every i, point in points.of(one) {
     twin = points.of(other)[i]
     (point.height, point.distance, point.adjusted) == (twin.height, twin.distance, twin.adjusted)
+      and every concern: Concern { point.concerns.has(concern) == twin.concerns.has(concern) }
+  }
+}
+
+// Two runs that differ only in how finely they're adjusted have the same verdict, and the same
+// figures and flags apart from the adjusted ones.
+pub proof fn precision_changes_only_the_adjustment(one: Run, other: Run, next: Sight) {
+  require other.plan == Plan { ..one.plan, precision: other.plan.precision }
+  require (one.setups, one.stage, one.shots) == (other.setups, other.stage, other.shots)
+
+  claim one.allowance() == other.allowance()
+  claim one.closure()?.error == other.closure()?.error
+  claim one.closure()?.passes() == other.closure()?.passes()
+  claim one.concerns(next) == other.concerns(next)
+  claim one.backsight_concerns() == other.backsight_concerns()
+  claim points.of(one).size == points.of(other).size and of(one).size == of(other).size
+  claim every i, point in points.of(one) {
+    twin = points.of(other)[i]
+    (point.height, point.distance, point.setup) == (twin.height, twin.distance, twin.setup)
+      and every concern: Concern { point.concerns.has(concern) == twin.concerns.has(concern) }
+  }
+
+  claim every i, point in of(one) {
+    twin = of(other)[i]
+    (point.height, point.line_of_sight, point.shot) == (twin.height, twin.line_of_sight, twin.shot)
       and every concern: Concern { point.concerns.has(concern) == twin.concerns.has(concern) }
   }
 }
