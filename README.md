@@ -53,11 +53,11 @@ These always hold:
 
 Every figure in the book is a whole number underneath. Readings are to 0.001, and corrections to the last digit that **Adjust to** gives. The rules are in site/src/rules.
 
-**Proved about the figures,** for any readings:
+**Proved about the figures,** for any readings and either choice of **Adjust to**:
 
 - At every point, the backsights so far less the foresights so far are exactly the unadjusted rise (points.stet).
 - The corrections add up to cancel the closing error exactly, so both marks keep their known heights. Each is less than one last digit from its setup's share by distance, and none goes the wrong way (closing.stet, points.stet).
-- Rounding never builds up. However long the run, each adjusted height is within half a last digit of its exact value (points.stet).
+- Rounding never builds up. However long the run, each adjusted height is within half a last digit of its exact value, and a half goes to the higher height (points.stet).
 - A closed run's error is its measured height less the known one. It passes, and has adjusted heights, if and only if that's within the entered tolerance. That goes by the tolerance, heights, sights and wires' limit as they now stand, and by the length that counts. Rounding can't tip that either way, and an open run isn't adjusted (points.stet, tolerance.stet).
 - However far one wire of a good sight is miskeyed, the length that counts grows by at most 200 times the wires' limit, which is 0.6 m for 3 mm (closing.stet).
 - Each point has the setup that led to it, its distance from the start, and just the flags that the run's present limits call for. A backsight has its flags as soon as it's booked (points.stet, run.stet).
@@ -76,6 +76,12 @@ Every figure in the book is a whole number underneath. Readings are to 0.001, an
 - A shot is booked only between a backsight and its foresight, and to that setup. Nothing but **Take back** removes it, or changes its readings or its setup. Naming a shot changes only that one's name (run.stet).
 - After a shot, **Side shot** and **Middle only** stay as they were, and **Inverted** and the name go. No choice outlasts the booking of a sight (sheet.stet).
 
+**Proved about Adjust to:**
+
+- Two runs that differ only in that choice have the same readings, unadjusted heights, distances, warnings, flags, error, error allowed and verdict, for their shots too (side_points.stet).
+- Changing only the choice changes no reading, and neither the run's first fail nor the record of a changed tolerance (run.stet).
+- When a form's changes are merged with another tab's, a choice that the form left alone stays as that tab saved it (plan.stet).
+
 **Proved about changes to the book:**
 
 - **Book** books a sight exactly when the run is open, and the keypad has three readings in order that draw no warning. **Book anyway** waives only the warnings. Both add those very readings as the next backsight or foresight, and change nothing else in the run. Switched to **Side shot**, they do the same for a shot, with its choices and its name, and need just the middle if that's chosen. A sight or a shot that isn't booked stays on the keypad (sheet.stet, run.stet).
@@ -93,6 +99,7 @@ Every figure in the book is a whole number underneath. Readings are to 0.001, an
 - that the buttons and forms call the rules with what was entered, and reach only the open run, with one tab or two
 - that saving a run's details keeps what another tab has changed meanwhile
 - that the report, its printout and the CSV file give an earlier fail with its figures, the number of flagged setups and the length that counted
+- that the forms offer and keep the choice of **Adjust to**, that each figure is shown with the right number of decimals, and that a run on the finer choice has the book, report and CSV file that an older page gave
 - the order of the lines in the book and the CSV file, a shot's minus signs, and the counts of shots and of flagged ones
 - that switching keeps what's keyed, that the screen gives a shot's height, and that the recorder fits a 390 by 800 phone
 - the order of the warnings and that none is repeated, the name that's shown for a point or a shot, the last digit of the error allowed, and the guesses at a slip
@@ -100,7 +107,7 @@ Every figure in the book is a whole number underneath. Readings are to 0.001, an
 - reading and writing numbers, saving, and all that the page shows and draws
 - the CSV file, including its flags, runs in feet, and names that hold a comma, a quote or a formula
 
-Opening offline was only tried by hand, in Chromium. So was printing, apart from its width, the shots' figures and the report's cautions. No test opens the CSV file in a real spreadsheet.
+Opening offline was only tried by hand, in Chromium. So was printing, apart from its width, the shots' figures, whole millimeters and the report's cautions. No test opens the CSV file in a real spreadsheet.
 
 ## Where the brief was silent
 
