@@ -58,15 +58,16 @@ Every figure in the book is a whole number underneath. Readings are to 0.001, an
 - At every point, the backsights so far less the foresights so far are exactly the unadjusted rise (points.stet).
 - The corrections add up to cancel the closing error exactly, so both marks keep their known heights. Each is less than one last digit from its setup's share by distance, and none goes the wrong way (closing.stet, points.stet).
 - Rounding never builds up. However long the run, each adjusted height is within half a last digit of its exact value, and a half goes to the higher height (points.stet).
-- A closed run's error is its measured height less the known one. It passes, and has adjusted heights, if and only if that's within the entered tolerance. That goes by the tolerance, heights, sights and wires' limit as they now stand, and by the length that counts. Rounding can't tip that either way, and an open run isn't adjusted (points.stet, tolerance.stet).
-- However far one wire of a good sight is miskeyed, the length that counts grows by at most 200 times the wires' limit, which is 0.6 m for 3 mm (closing.stet).
+- A closed run's error is its measured height less the known one. It passes, and is adjusted, exactly when that's within tolerance, going by the run's details as they now stand. Rounding can't tip the verdict, and an open run isn't adjusted (points.stet, tolerance.stet).
+- A sight whose wires disagree counts toward the error allowed as only 200 times its smaller half interval. So however far one wire of a good sight is miskeyed, the length that counts grows by at most 200 times the wires' limit, which is 0.6 m for 3 mm (closing.stet).
 - Each point has the setup that led to it, its distance from the start, and just the flags that the run's present limits call for. A backsight has its flags as soon as it's booked (points.stet, run.stet).
 
 **Proved about the checks and the advice:**
 
-- A sight is warned about exactly when its wires disagree, or it's off the rod, too near the ground or too long. If one wire of a good sight is keyed wrongly by more than twice the wires' limit, it doesn't pass (checks.stet).
-- A foresight is also warned about exactly when its setup is too uneven, or leaves the whole run both over its limit and worse than it was. Every warning carries the figure that broke its limit (checks.stet, run.stet).
-- The advice on where to set up the level evens the run as much as one setup may. After a backsight that isn't too long, the advised distance leaves the run no more uneven than it was, and as even as it can be within the limits, and draws no warning about balance. The rod is never called in to less than half that backsight (balance.stet).
+- A sight is warned about exactly when its wires disagree, or it's off the rod, too near the ground or too long. If one wire of a good sight is keyed wrongly by more than twice the wires' limit, it draws a warning. A **Middle only** shot has no other wires to check it (checks.stet).
+- A foresight is also warned about exactly when its setup is too uneven, or leaves the whole run too uneven and worse than it was. Every warning carries the figure that broke its limit (checks.stet, run.stet).
+- The advice on where to set up the level evens the run as much as one setup may (balance.stet).
+- After a backsight that isn't too long, the distance advised for the rod never makes the run more uneven, and draws no warning about balance. It's the one that best evens the run while keeping to the limits, and to at least half the backsight's distance (balance.stet).
 
 **Proved about side shots:**
 
@@ -74,7 +75,7 @@ Every figure in the book is a whole number underneath. Readings are to 0.001, an
 - Each shot has its own setup's line of sight, and its height is that less the middle reading, or plus it if inverted. It has just the flags that the present limits call for (side_points.stet, checks.stet).
 - A shot is adjusted if and only if its run is closed and passes, by the correction that's due where its level stood, with a half going to the higher height. Shots from one setup get the same correction, which lies between the total corrections at that setup's two points (side_points.stet).
 - A shot is booked only between a backsight and its foresight, and to that setup. Nothing but **Take back** removes it, or changes its readings or its setup. Naming a shot changes only that one's name (run.stet).
-- After a shot, **Side shot** and **Middle only** stay as they were, and **Inverted** and the name go. No choice outlasts the booking of a sight (sheet.stet).
+- After a shot, **Side shot** and **Middle only** stay as they were, and **Inverted** and the name go. Booking a backsight or a foresight clears all four (sheet.stet).
 
 **Proved about Adjust to:**
 
@@ -86,12 +87,16 @@ Every figure in the book is a whole number underneath. Readings are to 0.001, an
 
 - **Book** books a sight exactly when the run is open, and the keypad has three readings in order that draw no warning. **Book anyway** waives only the warnings. Both add those very readings as the next backsight or foresight, and change nothing else in the run. Switched to **Side shot**, they do the same for a shot, with its choices and its name, and need just the middle if that's chosen. A sight or a shot that isn't booked stays on the keypad (sheet.stet, run.stet).
 - **Take back** is exactly the reverse, for the sight or the shot that was booked last, and does nothing unless the keypad is empty. A digit, the point, Backspace or Next changes no more than one wire (sheet.stet, entry.stet).
-- Closing, reopening, changing the details and naming a point change no reading. A closed run's readings can't change, nor can any run's units, or the record of its tolerance when it was first closed (run.stet).
-- **Check the run** closes an open run exactly when its sights and its shots' readings are the ones that the form hands over, and otherwise changes nothing (run.stet). That those are from when the form opened is only tested.
+- Closing, reopening, changing the details and naming a point change no reading. While a run is closed, its readings can't change. Its units never change, nor does the record of its tolerance when it was first closed (run.stet).
+- **Check the run** closes a run that's between setups exactly when its sights and shots are the same as when the form opened, and otherwise changes nothing (run.stet). Two parts of that are only tested: that the form remembers them, and that a changed shot is seen as different, since the claim compares shots with the code's own helper.
 - A run keeps the result of the first time that it stood closed and outside tolerance. No change to the run alters or drops that, and a run that never failed gains none (run.stet). That the right figures go into it is only tested.
 - The page calls its function that deletes a run only after a yes (app.stet).
 
-**Where the proofs stop.** They're about calls that return. A sum that overflows is caught at run time, and it isn't proved that none can, though a test adjusts a thousand of the longest setups. Apart from the last, they're about the rules' functions. So they don't say that a button calls the right one, on the right run, or that a view shows what it's given.
+**Where the proofs stop:**
+
+- **Nothing is proved about saving.** Where a rule above says that something stays or is kept, it means in the open page. A change that the browser couldn't save is gone after a reload, and the page doesn't always warn of that (REVIEWS.md).
+- Apart from the one about deleting, the proofs cover the rules and not the screen. They don't say that a button applies the right rule to the right run, or that the page shows the figures that it's given.
+- It isn't proved that no sum can overflow. One that did would be stopped, and wouldn't give a wrong figure. A test adjusts a thousand of the longest setups.
 
 **Only tested:**
 
@@ -99,11 +104,12 @@ Every figure in the book is a whole number underneath. Readings are to 0.001, an
 - that the buttons and forms call the rules with what was entered, and reach only the open run, with one tab or two
 - that saving a run's details keeps what another tab has changed meanwhile
 - that the report, its printout and the CSV file give an earlier fail with its figures, the number of flagged setups and the length that counted
+- that the report and the CSV file say when the tolerance has been changed
 - that the forms offer and keep the choice of **Adjust to**, that each figure is shown with the right number of decimals, and that a run on the finer choice has the book, report and CSV file that an older page gave
 - the order of the lines in the book and the CSV file, a shot's minus signs, and the counts of shots and of flagged ones
 - that switching keeps what's keyed, that the screen gives a shot's height, and that the recorder fits a 390 by 800 phone
 - the order of the warnings and that none is repeated, the name that's shown for a point or a shot, the last digit of the error allowed, and the guesses at a slip
-- that a damaged run costs no other, and is never erased, with each character of a run spoiled in turn
+- that a damaged run is never erased, and hides no other so long as the saved text is still JSON, with each character of a run spoiled in turn
 - reading and writing numbers, saving, and all that the page shows and draws
 - the CSV file, including its flags, runs in feet, and names that hold a comma, a quote or a formula
 
