@@ -46,3 +46,43 @@ You've settled these before, so they're only a record of what they cost:
 5. **A miskeyed outer wire moves adjusted heights.** With `7100` for `1700` booked anyway in the first of two equal setups, +4 mm is corrected by −3.5 and −0.5 mm, in place of −2.0 each. The report says that a setup is flagged, but not that the shares are skewed.
 6. **A run that's carried on forgets its mark.** After closing on BM 2 at 100.503, reopening and closing on BM 3, that point was TP 1, adjusted to 100.4980.
 7. **Enter between rekeyed wires books a mixed sight.** Take back `1700 1500 1300`, and key `1702`, `1502` and `1302` with Enter after each. The book gets 1.702, 1.500 and 1.300, and the other two begin the foresight.
+
+## 2027-01-08, at b05093a
+
+A second review of the same code, looking where the first didn't. **I found no new bug, and no wrong figure.** The bug above is still open, and it doesn't need full storage. Runs start from BM 1 at 100.000 m with the usual limits. "A setup" is `1700 1500 1300` back and `1200 1000 0800` ahead.
+
+**What I tried,** on the released page in headless Chromium:
+
+- Updating from the pages before side shots and before **Adjust to**, rolling back to each, and going forward again. The older pages said that the newer runs couldn't be read, but kept them, and all came back. After an update, it was the new page that opened offline.
+- A tab that was frozen, or brought back by the Back button, while another booked sights. A killed browser that was reopened with two tabs, with a newer page, or with a key pressed before the run was put back. No booked sight was lost.
+- Emulated phones from 320 pixels wide, with touch and double taps, and four other languages.
+- Printing a run in feet, above 10,000 ft and with inverted shots, on A4 with two margins and on A5, from dark mode. The book's figures were whole. On A5, the tally above it cut 10170.545 to 10170.54.
+- 20 ways to type a height, station names such as `0+50` in the CSV file, the focus after dialogs, and the practice run.
+- 9,500 random steps, with extreme readings and limits. Nothing panicked, and every run could still be read.
+
+I had no spreadsheet, real phone or other browser. Whoever has a spreadsheet should try the names `1 A`, `5 p` and `#N/A`, which get no `'` in the CSV file.
+
+### The open bug: two more ways to lose readings, with storage almost empty
+
+**Input 1: a tab that's left open over an update.** For the update I built a scratch copy with one more saved field, as the last two tickets each added. The first tab ran the page as it's committed.
+
+1. Start a run, and book two setups.
+2. Serve the update. Open it in a second tab, press **All runs**, open the run again, and close that tab.
+3. In the first tab, book a setup. It says "Your changes couldn't be saved on this device." Press **Dismiss**, book two more, and close at 102.500. Reload.
+
+**What it did.** It showed **Within tolerance** over 5 setups, with no notice. After the reload the run was open, with 2. Nothing said that the tab was out of date. An update that saved no new field did no harm.
+
+**Input 2: a browser that's set to block site data.** Start a run, press **Dismiss** on the same notice, book two setups, and close at 101.000. Reload.
+
+**What it did.** It showed **Within tolerance**, with no notice. After the reload there was no run.
+
+**The right answer,** in both, is as above: the readings are kept, or the page goes on saying that they aren't, while the CSV file can still be downloaded.
+
+### For the owner to decide
+
+I saw each of these. The numbers go on from the list above.
+
+8. **A narrow fail blames setups that are almost level.** Book `1700 1500 1300` and `1699 1499 1299`, then a setup, and close at 100.496. It fails by +5 mm, and the report and its printout say "The error is about twice the rise to TP 1. Were the two sights of setup 1 swapped?" That rise is 1 mm. A flat run of 40 setups that failed by +23 mm against ±21.4 got 15 such hints, two of them for rises of 3 mm. Swapping any of the 15 would turn an honest fail into a pass. Should a hint need a closer match, or be left out when there are many, as it is for a sight?
+9. **A point's name outlives its setup.** Book a setup, and name TP 1, at 100.500, Manhole 7. Take back and clear both sights, and the name is gone from the book. Go another way, with `1700 1500 1300` and `2200 2000 1800`. The book and the CSV file now give Manhole 7 at 99.500, and the run can still pass. The recorder's heading does show the name. Should it go when its backsight is taken back?
+10. **Adding a forgotten side shot drops the foresight.** Book a setup, press **Take back**, and switch to **Side shot**. The foresight's readings are now a "Good shot". Choose **Middle only**, book `0420`, and switch back. The keypad is empty, and **Take back** returns only the shot, so the foresight has to be read again. README.md allows this, but nothing warns of it.
+11. **With a very long title, Download CSV did nothing.** A title of 200 letters worked. With 245, or with 90 Chinese characters, no file came and the page said nothing. The title is the file's name, and has no limit. A browser with a window may shorten the name or ask for another, so I haven't counted this as a bug.
