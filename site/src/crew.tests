@@ -33,6 +33,11 @@ pub fn key_in(tab: BrowserTab, keys: Str) {
   }
 }
 
+// Books setups of 80 m, each of which rises by 0.500.
+pub fn book_setups(tab: BrowserTab, count: Int) {
+  for _ in 0..count { key_in(tab, "1700 1500 1300; 1200 1000 0800;") }
+}
+
 pub fn prompt(tab: BrowserTab) -> Text { tab.texts(css(".recorder h2")).join("") }
 pub fn readings(tab: BrowserTab) -> Text { tab.texts(css(".wire b")).join(" ") }
 pub fn message(tab: BrowserTab) -> List<Text> { tab.texts(css(".message h3, .message p")) }

@@ -1,0 +1,109 @@
+import csv
+import test_tabs { BrowserTab, css, open_tab, role }
+import ./crew { book_setups, close_at, key_in, pick, revise, start_run, verdict }
+
+with test_tabs
+
+const not_saved = "Not saved on this device. Download the CSV file before you leave."
+
+fn alerts(tab: BrowserTab) -> List<Text> { tab.texts(role(:alert)) }
+fn heights(tab: BrowserTab) -> List<Text> { tab.texts(css(".height")) }
+fn titles(tab: BrowserTab) -> List<Text> { tab.texts(css(".runs strong")) }
+
+fn show_list(tab: BrowserTab) {
+  if tab.is_visible("All runs") { tab.click("All runs") }
+}
+
+fn open_mill_lane(tab: BrowserTab) { tab.click(css(".runs strong", text: "Mill Lane")) }
+
+fn start_weir(tab: BrowserTab) {
+  show_list(tab)
+  tab.click("Start a run")
+  tab.type("Title", "Weir")
+  tab.type("Known height", "5")
+  tab.click("Start")
+}
+
+test "while storage is full every screen says so, and once there's room a change saves it all" {
+  tab = start_run()
+  book_setups(tab, 1)
+  tab.set_storage_full(true)
+  expect alerts(tab) == []
+  key_in(tab, "1")
+  expect alerts(tab) == [not_saved] and not tab.is_visible("Dismiss")
+  tab.press("escape")
+  key_in(tab, "700 1500 1300; 1200 1000 0800;")
+  book_setups(tab, 1)
+  expect alerts(tab) == [not_saved]
+  close_at(tab, "101.5")
+  expect verdict(tab) == "Within tolerance, 0 mm" and alerts(tab) == [not_saved]
+  tab.click("All runs")
+  expect titles(tab) == ["Mill Lane"] and alerts(tab) == [not_saved]
+
+  open_mill_lane(tab)
+  pick(tab, "Download CSV")
+  all_heights: List<Text> = ["100.000", "100.500", "101.000", "101.500"]
+  expect csv.rows(tab.downloads()[0].text(), ',')[1..5].map(row => row[10]) == all_heights
+
+  tab.set_storage_full(false)
+  expect alerts(tab) == [not_saved]
+  revise(tab, "Title", "Mill Road")
+  expect alerts(tab) == []
+  tab.reload()
+  expect verdict(tab) == "Within tolerance, 0 mm" and heights(tab) == all_heights
+}
+
+test "a tab that can't save without undoing another's work goes on saying that it hasn't" {
+  first = start_run()
+  book_setups(first, 1)
+  first.set_storage_full(true)
+  key_in(first, "1700 1500 1300;")
+  first.set_storage_full(false)
+  second = open_tab("/")
+  start_weir(second)
+  key_in(first, "1200 1000 0800;")
+  book_setups(first, 1)
+  close_at(first, "101.5")
+  expect verdict(first) == "Within tolerance, 0 mm" and alerts(first) == [not_saved]
+  expect alerts(second) == []
+
+  first.reload()
+  show_list(first)
+  for tab in [first, second] {
+    expect titles(tab) == ["Weir", "Mill Lane"] and alerts(tab) == []
+  }
+}
+
+test "a browser that has never stored anything says so from the start of a run" {
+  tab = open_tab("/")
+  tab.set_storage_full(true)
+  expect alerts(tab) == []
+  start_weir(tab)
+  book_setups(tab, 1)
+  expect heights(tab) == ["5.000", "5.500"] and alerts(tab) == [not_saved]
+}
+
+test "on a phone the notice stays in view, hides and moves no button, and isn't printed" {
+  set_time_limit(120s)  // Layout needs Chromium, which is slow to start.
+  (width, height, is_practice) = each((390, 800, false), (390, 800, true), (320, 568, false))
+  tab = start_run()
+  tab.resize(width, height)
+  if is_practice {
+    for button in ["All runs", "Practice with a crew"] { tab.click(button) }
+  }
+
+  buttons = tab.bounding_boxes(css("button"))
+  tab.set_storage_full(true)
+  key_in(tab, "1")
+  expect alerts(tab) == [not_saved] and tab.bounding_boxes(css("button")) == buttons
+  expect not buttons.any(button => button.overlaps(tab.bounding_box(role(:alert))))
+
+  // A small phone has to be scrolled to its last row of keys.
+  tab.scroll_by(css(".message"), 0.0, 160.0)
+  notice = tab.bounding_box(role(:alert))
+  expect notice.y >= 0.0 and notice.x >= 0.0 and notice.x + notice.width <= F64(width)
+  expect not tab.bounding_boxes(css(".keys button")).any(key => key.overlaps(notice))
+
+  tab.set_printing(true)
+  expect alerts(tab) == []
+}
