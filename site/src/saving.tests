@@ -1,4 +1,5 @@
 import csv
+import random
 import test_tabs { BrowserTab, css, open_tab, role }
 import ./crew { book_setups, close_at, key_in, pick, revise, start_run, verdict }
 
@@ -106,4 +107,77 @@ test "on a phone the notice stays in view, hides and moves no button, and isn't 
 
   tab.set_printing(true)
   expect alerts(tab) == []
+}
+
+type Event =
+  | book_sight
+  | digit
+  | next
+  | backspace
+  | take_back
+  | list_or_open
+  | dismiss
+  | reload
+  | fill_or_free_storage
+  | start_run_elsewhere
+  | list_runs_elsewhere
+
+fn click_if_offered(tab: BrowserTab, button: Str) {
+  if tab.is_visible(button) and tab.is_enabled(button) { tab.click(button) }
+}
+
+fn contents(tab: BrowserTab) -> List<Text> { tab.texts(css("h1, .runs li, .wire b, .ledger tr")) }
+
+// A tab that has just been opened shows what a reload would.
+fn contents_after_reload() -> List<Text> {
+  fresh = open_tab("/")
+  found = contents(fresh)
+  fresh.close()
+  found
+}
+
+// The events come from a few seeds, since the usual 200 draws would take twenty minutes.
+test "whatever happens, what's shown outlasts a reload, or else the page is warning" {
+  set_time_limit(120s)  // A tab is opened after most events.
+  var rng = random.new(each(0..12))
+  (tab, other) = (start_run(), open_tab("/"))
+  var is_full = true, runs_elsewhere = 0
+  tab.set_storage_full(is_full)
+  for _ in 0..30 {
+    event = Event.all[rng.below(Event.all.size)]
+    (before, was_warning) = (contents(tab), alerts(tab) != [])
+    match event {
+      :book_sight => {
+        click_if_offered(tab, "Clear")
+        key_in(tab, "1700 1500 1300;")
+      }
+      :digit => key_in(tab, "1")
+      :next => click_if_offered(tab, "Next")
+      :backspace => click_if_offered(tab, "Backspace")
+      :take_back => click_if_offered(tab, "Take back")
+      :list_or_open => if titles(tab) == [] { show_list(tab) } else { open_mill_lane(tab) }
+      :dismiss => click_if_offered(tab, "Dismiss")
+      :reload => tab.reload()
+      :fill_or_free_storage => {
+        is_full = not is_full
+        tab.set_storage_full(is_full)
+      }
+      :start_run_elsewhere => if not is_full {
+        start_weir(other)
+        runs_elsewhere += 1
+      }
+      :list_runs_elsewhere => if not is_full { show_list(other) }
+    }
+
+    expect alerts(tab) != [] or contents(tab) == contents_after_reload()
+
+    // Nor may another tab's change throw away what this one hasn't saved.
+    if was_warning and event is :start_run_elsewhere | :list_runs_elsewhere {
+      expect contents(tab) == before
+    }
+  }
+
+  tab.reload()
+  show_list(tab)
+  expect titles(tab) == List.filled(runs_elsewhere, Text("Weir")) + ["Mill Lane"]
 }
