@@ -18,6 +18,16 @@ With no level at hand, choose **Practice with a crew**. Its observer calls the r
 3. If the screen says **Hold the level**, tap a reading to key it again. To replace the wires below it too, go on keying, with no **Book** in between. **Book anyway** keeps the sight, and flags its setup. **Take back** returns the last sight or side shot to an empty keypad, where you can key over it.
 4. **Close on a mark,** which may be the one you began at. The **⋯** menu changes the limits, prints the book, or downloads it as CSV.
 
+## When it can't save
+
+A save fails if the browser's storage is full or site data is blocked, and it can in a tab that was left open over an update. Every screen then says **Not saved on this device. Download the CSV file before you leave.** The notice can't be dismissed, and isn't printed. On a phone it lies over the run's title, so that it hides and moves no key. Booking and downloading go on working. Once there's room, the next change saves everything, and the notice goes.
+
+**The limit:** if another tab changes anything while this one has something unsaved, saving would undo that, so this tab doesn't save and its notice stays. Deleting a run there counts, and so does going to another run or to the list. The two tabs then show different books. Download the CSV file of each run that you've changed, and reload, which gives the other tab's book. So to make room, delete old runs in the tab that has the notice. A tab that can't save because of an update has to be reloaded too.
+
+This always holds:
+
+- What the page shows as booked outlasts a reload, or else the page is saying that it isn't saved.
+
 ## Side shots
 
 A side shot gives the height of something that isn't on the route. Between a setup's backsight and its foresight, switch the keypad to **Side shot**, book any number, and switch back to **Foresight**. Switching keeps what's keyed. Shots are SS 1, SS 2 and so on through the run, unless you name them, on the recorder or later in the book.
@@ -94,7 +104,7 @@ Every figure in the book is a whole number underneath. Readings are to 0.001, an
 
 **Where the proofs stop:**
 
-- **Nothing is proved about saving.** Where a rule above says that something stays or is kept, it means in the open page. A change that the browser couldn't save is gone after a reload, and the page doesn't always warn of that (REVIEWS.md).
+- **Nothing is proved about saving.** Where a rule above says that something stays or is kept, it means in the open page. The notice goes by the browser's answer to each save, so it can't foresee site data being erased.
 - Apart from the one about deleting, the proofs cover the rules and not the screen. They don't say that a button applies the right rule to the right run, or that the page shows the figures that it's given.
 - It isn't proved that no sum can overflow. One that did would be stopped, and wouldn't give a wrong figure. A test adjusts a thousand of the longest setups.
 
@@ -102,6 +112,7 @@ Every figure in the book is a whole number underneath. Readings are to 0.001, an
 
 - that the keys which were pressed spell the reading that was meant, and that the keypad shows it
 - that the buttons and forms call the rules with what was entered, and reach only the open run, with one tab or two
+- that what's shown outlasts a reload or else the notice is up, with storage that fills and empties and a second tab, and that the notice hides no key on a phone
 - that saving a run's details keeps what another tab has changed meanwhile
 - that the report, its printout and the CSV file give an earlier fail with its figures, the number of flagged setups and the length that counted
 - that the report and the CSV file say when the tolerance has been changed
@@ -113,7 +124,7 @@ Every figure in the book is a whole number underneath. Readings are to 0.001, an
 - reading and writing numbers, saving, and all that the page shows and draws
 - the CSV file, including its flags, runs in feet, and names that hold a comma, a quote or a formula
 
-Opening offline was only tried by hand, in Chromium. So was printing, apart from its width, the shots' figures, whole millimeters and the report's cautions. No test opens the CSV file in a real spreadsheet.
+Opening offline, and the notice after an update or with site data blocked, were only tried by hand, in Chromium. So was printing, apart from its width, the shots' figures, whole millimeters and the report's cautions. No test opens the CSV file in a real spreadsheet.
 
 ## Where the brief was silent
 
@@ -141,7 +152,7 @@ Opening offline was only tried by hand, in Chromium. So was printing, apart from
 - While a shot is keyed, its choices take the place of the telescope's picture.
 - The count of side shots is given once the run is closed, as the count of flagged setups is.
 - In practice, **Key it for me** only keys the readings, so they're a side shot if the keypad is switched to that.
-- Every tab shows the same run and the same keypad. Saving a run's details changes only those that you changed in the form. The tolerance and how it's applied count as one.
+- Every tab shows the same run and the same keypad, unless it has something unsaved. Saving a run's details changes only those that you changed in the form. The tolerance and how it's applied count as one.
 
 ## Stet's parts
 

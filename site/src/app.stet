@@ -3,6 +3,7 @@ import widgets/dialog
 import ./book
 import ./views/home { Home }
 import ./views/keypad
+import ./views/not_saved { NotSaved }
 import ./views/run_screen { RunScreen }
 
 // A crew is often out of signal, so once the page has been visited it opens without a network.
@@ -13,6 +14,7 @@ claim before book.delete(_) { dialog.confirm returned true }
 
 view Page() {
   <main on.keydown={keypad.hear(event)}>
+    if book.is_unsaved { <NotSaved/> }
     if book.open_sheet is some(sheet) { <RunScreen key={sheet.id} sheet={sheet}/> } else { <Home/> }
     <dialog.ConfirmDialog/>
   </main>

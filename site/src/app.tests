@@ -96,7 +96,7 @@ test "the crew is told if a reading can't be saved, and can go on" {
   tab = start_run()
   tab.set_storage_full(true)
   key_in(tab, "1742 1523 1304;")
-  expect tab.has_text(role(:alert), "couldn't be saved")
+  expect tab.has_text(role(:alert), "Not saved on this device.")
   expect tab.is_visible("Foresight to TP 1")
 }
 

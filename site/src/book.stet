@@ -11,7 +11,12 @@ import ./rules/sheet { Sheet }
 
 fn read_book(text: Str) -> Book? { Book.from_saved(text) }
 
-live saved = storage.slot("field-book", Book(), from_text: read_book, area: :unsent)
+// The slot's own notice can be dismissed, so the page draws one from `is_unsaved` in its place.
+live saved = storage.slot("field-book", Book(), from_text: read_book, area: :unsent, shows_notice: false)
+
+// Whether a reload would lose something. The slot holds on to what it couldn't save, and tries all
+// of that again at each change, unless another tab has saved meanwhile.
+pub live is_unsaved = @saved.has_failed
 
 // When an older page couldn't read the book, it moved the text here and started an empty one.
 var set_aside: List<Text> = if Storage.get(:unsent, "field-book.unread") is some(text) {
