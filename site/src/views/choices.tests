@@ -1,5 +1,5 @@
 import test_tabs { BrowserTab, css, open_tab }
-import ../crew { key_in, key_two_setups_with_shots, message, prompt, readings, start_run }
+import ../crew { key_in, key_two_setups_with_shots, message, of_shots, prompt, readings, start_run }
 
 with test_tabs
 
@@ -204,4 +204,62 @@ test "on a phone, the whole recorder fits, and its keys stay put" {
   expect recorder.y > 0.0 and recorder.y + recorder.height <= 800.0
   expect not tab.overflows_horizontally(css("html"))
     and not tab.overflows_horizontally(css(".screen"))
+}
+
+const too_many_digits: List<Text> = [
+  "Too many digits",
+  "Key only the middle wire, with the point from 10 up.",
+]
+
+test "three wires that are keyed with Middle only on can't be booked, even after a reload" {
+  tab = start_run()
+  key_in(tab, "1700 1500 1300;")
+  for choice in ["Side shot", "Middle only"] { tab.click(choice) }
+  key_in(tab, "0420; 1890 1850 1810")
+  for _ in 0..2 {
+    tab.press("enter")
+    expect message(tab) == too_many_digits and of_shots(tab, "height") == ["101.080"]
+    expect tab.is_disabled("Book") and not tab.is_visible("Book anyway")
+    tab.reload()
+  }
+
+  tab.press("backspace")
+  expect readings(tab) == blank
+  key_in(tab, "1850;")
+  expect of_shots(tab, "height") == ["101.080", "99.650"]
+}
+
+test "a middle from 10 up needs its point, and can be keyed over once it's taken back" {
+  tab = open_tab("/")
+  tab.click("Start a run")
+  tab.type("Units", "Feet")
+  tab.type("Known height", "100")
+  tab.click("Start")
+  key_in(tab, "5500 5000 4500;")
+  for choice in ["Side shot", "Middle only"] { tab.click(choice) }
+  key_in(tab, "15250")
+  expect message(tab) == too_many_digits
+  tab.click("Foresight")
+  expect readings(tab) == blank
+  tab.click("Side shot")
+  key_in(tab, "15.250;")
+  expect of_shots(tab, "height") == ["89.750"]
+  tab.click("Take back")
+  key_in(tab, "14.250")
+  expect message(tab)[..2] == ["Good shot", "Its height is 90.750 ft."]
+}
+
+test "a middle with too many digits stays until it's emptied, and only Clear takes the outer wires" {
+  set_time_limit(120s)  // Each of the five starts a run.
+  way_out = each("Backspace", "Clear", css(".wire-middle"), "Middle only", "Foresight")
+  tab = ready_for_a_shot()
+  key_in(tab, "1890 0250 1810")
+  tab.click("Middle only")
+  expect tab.is_visible("Book anyway")
+  key_in(tab, ".")
+  for choice in ["Inverted", "Side shot"] { tab.click(choice) }
+  expect message(tab) == too_many_digits and not tab.is_visible("Book anyway")
+  tab.click(way_out)
+  expect readings(tab) == if way_out == "Clear" { blank } else { "1.890 –.––– 1.810" }
+  expect not tab.is_visible("Too many digits")
 }
