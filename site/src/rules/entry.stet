@@ -159,6 +159,11 @@ pub fn Entry.press_middle(edit self, key: Key) {
     @typed == old @typed
   }
 
+  // No digit is dropped. If there's a reading after one, then that digit is what finished it.
+  claim if key is :digit(digit) and @reading(:middle) is not none {
+    @typed[1] == "{old @typed[1]}{digit}"
+  }
+
   var alone = Entry { ..self, wire: :middle }
   alone.press(key)
   @typed[1] = alone.typed[1]

@@ -55,6 +55,24 @@ test "with the middle only, no key reaches an outer wire" (keyed: Sight, keys: L
   expect sheet.shot()?.middle == 420
 }
 
+test "a middle that can be booked has every digit that was keyed since it was picked" (
+  earlier: List<Key>,
+  keys: List<Key>,
+) {
+  var sheet = after_backsight(Choices { is_side_shot: true, is_middle_only: true }), digits = ""
+  for key in earlier + [:select(:middle)] { sheet.press(key) }
+  for key in keys.filter(it => it is :digit(_) | :point | :next) {
+    sheet.press(key)
+    if key is :digit(digit) { digits.add("{digit}") }
+
+    var reloaded = json.decode<Sheet>(json.encode(sheet))
+    reloaded.book_anyway()
+    if reloaded.run.shots.last() is some(booked) {
+      expect booked.shot.middle.zero_pad(5).contains(digits)
+    }
+  }
+}
+
 type Called = sight(Sight) | shot(Shot, name: Text)
 
 test "Take back returns sights and shots in reverse order, just as they were keyed" (
