@@ -32,7 +32,7 @@ This always holds:
 
 A side shot gives the height of something that isn't on the route. Between a setup's backsight and its foresight, switch the keypad to **Side shot**, book any number, and switch back to **Foresight**. Switching keeps what's keyed. Shots are SS 1, SS 2 and so on through the run, unless you name them, on the recorder or later in the book.
 
-- **Middle only** takes one reading, and gives no distance. It stays on for that setup's next shot.
+- **Middle only** takes one reading, and gives no distance. It stays on for that setup's next shot. A digit or a point past the end of a finished reading brings up **Too many digits**, and then nothing can book that reading, even after a reload. Backspace, **Clear**, picking it, or leaving **Middle only** or **Side shot** empties it. A reading that you've picked or taken back can be keyed over.
 - **Inverted** is for a rod that's held upside down. Its wires are keyed as seen, so they rise from upper to lower. It goes off after each shot.
 - A shot's height is its setup's line of sight less the middle reading, or plus it if inverted.
 - A shot is held as any sight is, but never for balance, and an inverted one is never too near the ground. Its largest reading must be on the rod. A middle alone is checked only against the rod's length and the ground. **Book anyway** flags the shot, and not its setup.
@@ -45,6 +45,7 @@ These always hold:
 - Side shots never change the route's heights, distances, advice, flags, error allowed, verdict or corrections.
 - Shots from one setup all get the same correction, which lies between the total corrections at that setup's two points. A run that's open or failed has no adjusted shot.
 - A booked shot stays with its own setup, and leaves the book only by **Take back**.
+- A **Middle only** shot is never booked from a reading that had digits dropped.
 
 ## Adjusting to whole millimeters
 
@@ -85,6 +86,7 @@ Every figure in the book is a whole number underneath. Readings are to 0.001, an
 - Each shot has its own setup's line of sight, and its height is that less the middle reading, or plus it if inverted. It has just the flags that the present limits call for (side_points.stet, checks.stet).
 - A shot is adjusted if and only if its run is closed and passes, by the correction that's due where its level stood, with a half going to the higher height. Shots from one setup get the same correction, which lies between the total corrections at that setup's two points (side_points.stet).
 - A shot is booked only between a backsight and its foresight, and to that setup. Nothing but **Take back** removes it, or changes its readings or its setup. Naming a shot changes only that one's name (run.stet).
+- With **Middle only,** a digit either becomes part of the middle's reading, or leaves it with none. It has too many digits exactly when a digit or a point follows a finished reading that wasn't picked. Neither **Book** nor **Book anyway** then books anything, and the keys and choices that end this leave the middle with no reading (entry.stet, sheet.stet). That it outlasts a reload is only tested.
 - After a shot, **Side shot** and **Middle only** stay as they were, and **Inverted** and the name go. Booking a backsight or a foresight clears all four (sheet.stet).
 
 **Proved about Adjust to:**
@@ -146,7 +148,7 @@ Opening offline, and the notice after an update or with site data blocked, were 
 - If the saved text is damaged but is still JSON, every run that can be read is listed, and the first screen says how many couldn't be. If no list of runs can be made out, it says that the runs couldn't be read. Either way it offers what it couldn't read as a file, along with any text that an older page set aside, and goes on keeping that. A run is damaged if it breaks a rule, lacks its setups or its stage, or has a field that the page doesn't know. The page never guesses at its figures. A spoiled figure that's still a possible one can't be told from a sound one.
 - If a run's sights or side shots differ from when its closing form opened, **Check the run** closes nothing, and says that the run has changed. A new name isn't such a change.
 - **Clear** clears the readings, and leaves a shot's choices and name, which **Take back** then replaces. They also outlast a switch to **Foresight** and back, but not the booking of the foresight, even if it's then taken back.
-- **Middle only** dims any outer wires that were keyed. They come back if it's turned off, and are dropped if the shot is booked.
+- **Middle only** dims any outer wires that were keyed. They come back if it's turned off, and are dropped if the shot is booked. Emptying a middle that has too many digits leaves them, unless it's by **Clear**.
 - A named shot still uses up its number. It can be renamed in a closed run, as a point can, but not by a form that was opened before another tab took it back.
 - In the book, a shot's line of sight is in the Backsight column and its readings are in the Foresight column, each with its own label, so that the page is no wider. They're no part of those columns' sums.
 - While a shot is keyed, its choices take the place of the telescope's picture.

@@ -21,6 +21,10 @@ pub type Entry {
   typed: [Text; 3] = ["", "", ""],
   pub readonly wire: Wire = :upper,
   pub readonly is_replacing: Bool = false,
+
+  // Whether keying went on past the end of a middle that was being keyed alone. What's left of that
+  // isn't what was called, so it doesn't count as a reading.
+  pub readonly is_overrun: Bool = false,
 } where typed.all(text => split(text).1.size <= decimals)
 
 pub Entry is Json
@@ -104,11 +108,15 @@ pub fn Entry.shown(self, wire: Wire) -> Text {
 pub fn Entry.reading(self, wire: Wire) -> Reading? {
   // Other ways to key a reading, such as 1.742 with its point, are only tested.
   claim every reading: Reading {
-    if @typed[Int(wire)] == spelled(reading) { result == reading }
+    if @typed[Int(wire)] == spelled(reading) and not (wire == :middle and @is_overrun) {
+      result == reading
+    }
   }
 
+  claim if wire == :middle and @is_overrun { result is none }
+
   typed = @typed[Int(wire)]
-  if not is_complete(typed) { return none }
+  if not is_complete(typed) or (wire == :middle and @is_overrun) { return none }
   Reading.of(try typed.replace(".", "").parse_digits(10))
 }
 
@@ -155,8 +163,20 @@ pub fn Entry.shot(self, is_middle_only: Bool, is_inverted: Bool) -> Shot? {
 // Presses a key as if there were no wire but the middle.
 pub fn Entry.press_middle(edit self, key: Key) {
   claim @typed[0] == old @typed[0] and @typed[2] == old @typed[2]
-  claim if key is :select(_) or (key is :next and is_complete(old @typed[1])) {
+  claim if not old @is_overrun
+      and (key is :select(_) or (key is :next and is_complete(old @typed[1]))) {
     @typed == old @typed
+  }
+
+  // Keying past the end of a reading that wasn't picked overruns it. Then Backspace or a pick
+  // empties it, and no other key does anything.
+  claim if not old @is_overrun {
+    @is_overrun
+      == (key is :digit(_) | :point and not old @is_replacing and is_complete(old @typed[1]))
+  } else if key is :backspace | :select(_) {
+    not @is_overrun and @typed[1] == ""
+  } else {
+    identical(self, old self)
   }
 
   // No digit is dropped. If there's a reading after one, then that digit is what finished it.
@@ -164,10 +184,23 @@ pub fn Entry.press_middle(edit self, key: Key) {
     @typed[1] == "{old @typed[1]}{digit}"
   }
 
-  var alone = Entry { ..self, wire: :middle }
-  alone.press(key)
-  @typed[1] = alone.typed[1]
-  @is_replacing = alone.is_replacing
+  if @is_overrun {
+    if key is :backspace | :select(_) { @clear_overrun() }
+  } else if key is :digit(_) | :point and not @is_replacing and is_complete(@typed[1]) {
+    @is_overrun = true
+  } else {
+    var alone = Entry { ..self, wire: :middle }
+    alone.press(key)
+    @typed[1] = alone.typed[1]
+    @is_replacing = alone.is_replacing
+  }
+}
+
+// Empties the middle if it was overrun.
+pub fn Entry.clear_overrun(edit self) {
+  if not @is_overrun { return }
+  @typed[1] = ""
+  @is_overrun = false
 }
 
 pub fn Entry.press(edit self, key: Key) {

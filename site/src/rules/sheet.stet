@@ -33,10 +33,10 @@ pub fn Sheet.shot(self) -> Shot? {
   if @is_side_shot() { @entry.shot(@choices.is_middle_only, @choices.is_inverted) } else { none }
 }
 
-// Whether every wire that's needed has a reading, in order or not.
+// Whether every wire that's needed has all its digits, even if they can't be booked.
 pub fn Sheet.is_complete(self) -> Bool {
   if @is_middle_only() {
-    @entry.reading(:middle) is not none
+    @entry.reading(:middle) is not none or @entry.is_overrun
   } else {
     @entry.readings() is not none
   }
@@ -68,6 +68,19 @@ pub fn Sheet.press(edit self, key: Key) {
   claim identical(self, Sheet { ..old self, entry: @entry })
 
   if @is_middle_only() { @entry.press_middle(key) } else { @entry.press(key) }
+}
+
+// Changing the choices keeps what's keyed, except that an overrun middle goes with Middle only.
+pub fn Sheet.choose(edit self, make_choice: pure fn(edit Choices)) {
+  claim identical(self, Sheet { ..old self, entry: @entry, choices: @choices })
+  claim if old @entry.is_overrun and not (is_for_shot(self) and @choices.is_middle_only) {
+    not @entry.is_overrun and @entry.reading(:middle) is none
+  } else {
+    identical(@entry, old @entry)
+  }
+
+  make_choice(edit @choices)
+  if not @is_middle_only() { @entry.clear_overrun() }
 }
 
 // What's on the keypad has moved to the end of the book, as a shot with its choices and its name or
@@ -118,6 +131,8 @@ pub fn Sheet.enter(edit self) {
 
 // The ground doesn't always allow a perfect sight, so the crew has the last word.
 pub fn Sheet.book_anyway(edit self) {
+  claim if old @entry.is_overrun { identical(self, old self) }
+
   // A sight or a shot never leaves the keypad without reaching the book.
   claim if has_keyed(old self) and old @run.stage is not :closed(_) {
     has_booked(old self, self) and has_next_choices(old self, self)

@@ -51,8 +51,10 @@ test "with the middle only, no key reaches an outer wire" (keyed: Sight, keys: L
   for key in keys { sheet.press(key) }
   expect sheet.entry.reading(:upper) == keyed.upper and sheet.entry.reading(:lower) == keyed.lower
   sheet.press(:select(:middle))
-  key_digits(edit sheet, "04209")
+  key_digits(edit sheet, "0420")
   expect sheet.shot()?.middle == 420
+  key_digits(edit sheet, "9")
+  expect sheet.shot() is none
 }
 
 test "a middle that can be booked has every digit that was keyed since it was picked" (

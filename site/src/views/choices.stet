@@ -7,7 +7,7 @@ import ./keypad
 
 // The focus goes back to the readings, or Enter would undo the choice in place of booking.
 fn choose(make_choice: pure fn(edit Choices)) {
-  book.change(sheet => make_choice(edit sheet.choices))
+  book.change(sheet => sheet.choose(make_choice))
   keypad.focus_readings()
 }
 

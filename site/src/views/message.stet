@@ -15,7 +15,9 @@ import ../wording
 
 pub view Message(sheet: Sheet) {
   <div class="message" role="status">
-    if sheet.is_side_shot()
+    if sheet.entry.is_overrun {
+      <TooManyDigits/>
+    } else if sheet.is_side_shot()
         and side_points.present_line_of_sight(sheet.run) is some(line_of_sight) {
       <AboutShot sheet={sheet} line_of_sight={line_of_sight}/>
     } else if sheet.entry.sight() is some(sight) {
@@ -149,6 +151,13 @@ view OutOfOrder(sheet: Sheet, rule: Str) {
     <h3><Icon name={icons.octagon_alert}/>"Wires out of order"</h3>
     <p>{rule}</p>
     <WhatToAsk sheet={sheet}/>
+  </div>
+}
+
+view TooManyDigits() {
+  <div class="bad">
+    <h3><Icon name={icons.octagon_alert}/>"Too many digits"</h3>
+    <p>"Key only the middle wire, with the point from 10 up."</p>
   </div>
 }
 
