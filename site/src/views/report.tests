@@ -1,7 +1,8 @@
+import csv
 import test_tabs { css, open_tab }
 import ../crew {
-  book_regardless, cautions, close_at, error_allowed, key_in, key_job, key_three_setups, message,
-  of_shots, pick, readings, revise, start_run, verdict,
+  book_regardless, book_setups, cautions, close_at, error_allowed, key_in, key_job,
+  key_three_setups, message, of_shots, pick, readings, revise, start_run, verdict,
 }
 
 with test_tabs
@@ -317,4 +318,60 @@ test "Book anyway flags the shot and not its setup, for as long as the limits ca
   expect tab.texts(css(".ledger tr:has(.flag) .name")) == ["SS 1"]
   revise(tab, "Wires agree within", "20")
   expect cautions(tab) == [unchecked] and tab.count(css(".flag")) == 0
+}
+
+const typo_and_real_fail: List<Text> = [
+  "This run failed earlier by −9994 mm against ±4.8 mm, from 100.000 m to BM 2 at 110.994 m.",
+  "This run failed earlier by +20 mm against ±4.8 mm, from 100.000 m to BM 2 at 100.980 m.",
+]
+
+// Two setups, closed at 110.994 and then at 100.980, as the page saved them when it kept one fail.
+const book_with_one_fail = `{"sheets":[{"id":1,"run":{"plan":{"title":"Mill Lane","units":"meters",`
+  + `"start":{"name":"BM 1","height":100000},"tolerance":{"amount":12,"growth":"root_of_length"},`
+  + `"limits":{"wire_gap":3,"rod_length":5000,"lowest_reading":300,"longest_sight":700,`
+  + `"setup_imbalance":100,"run_imbalance":100},"precision":"fine"},"date":"2027-03-01","setups":[`
+  + `{"back":{"upper":1700,"middle":1500,"lower":1300},`
+  + `"fore":{"upper":1200,"middle":1000,"lower":800}},`
+  + `{"back":{"upper":1700,"middle":1500,"lower":1300},`
+  + `"fore":{"upper":1200,"middle":1000,"lower":800}}],`
+  + `"stage":{"closed":{"at_mark":{"name":"BM 2","height":100980}}},"names":[],`
+  + `"first_tolerance":{"amount":12,"growth":"root_of_length"},`
+  + `"reopened":[2,{"at_mark":{"name":"BM 2","height":110994}}],`
+  + `"kept_fail":{"start_height":100000,"mark":{"name":"BM 2","height":110994},`
+  + `"error":-9994,"allowance":48},"shots":[]},`
+  + `"entry":{"typed":["","",""],"wire":"upper","is_replacing":false},"is_practice":false,`
+  + `"choices":{"is_side_shot":false,"is_middle_only":false,"is_inverted":false,"name":""}}],`
+  + `"open_id":1,"next_id":2,"damaged_runs":[],"unread_texts":[]}`
+
+test "a mistyped height doesn't hide a real fail, in a new run or one that an older page saved" {
+  set_time_limit(120s)  // Print styles need Chromium, which is slow to start.
+  tab = start_run()
+  if each(true, false) {
+    book_setups(tab, 2)
+    close_at(tab, "110.994")
+    tab.click("Reopen the run")
+    close_at(tab, "100.980")
+  } else {
+    tab.store(:unsent, "field-book", book_with_one_fail)
+    tab.reload()
+  }
+
+  tab.click("Reopen the run")
+  close_at(tab, "100.980")
+  revise(tab, "Title", "Mill Road")
+  revise(tab, "Known height", "99.982")
+  tab.reload()
+  expect verdict(tab) == "Within tolerance, +2 mm" and cautions(tab) == typo_and_real_fail
+  rows = csv.rows(tab.downloads()[0].text(), ',')
+  expect rows.filter(row => row[0] == "Earlier result").map(row => row[1]) == typo_and_real_fail
+  tab.set_printing(true)
+  expect tab.texts(css(".report .caution")) == typo_and_real_fail
+}
+
+test "a run that an older page saved keeps its present fail, even if it's mended at once" {
+  tab = open_tab("/")
+  tab.store(:unsent, "field-book", book_with_one_fail)
+  tab.reload()
+  revise(tab, "Known height", "99.982")
+  expect verdict(tab) == "Within tolerance, +2 mm" and cautions(tab) == typo_and_real_fail
 }
