@@ -249,25 +249,24 @@ fn take_step(edit run: Run, step: Step, number: Int) {
   if plan != run.plan { run.revise(plan) }
 }
 
-test "whatever is done to a run, a pass gives its first fail, if it had one" (steps: List<Step>) {
+test "whatever is done to a run, a pass gives each of its fails once, oldest first" (
+  steps: List<Step>,
+) {
   var run = run_of([setup_of(1500, 1500, 800)])
   run.revise(Plan { ..run.plan, tolerance: Tolerance { amount: 8, growth: :root_of_length } })
-  var first_fail = List<Text>()
+  var failures = List<Text>()
   for number, step in steps {
     take_step(edit run, step, number)
     :closed(ending) = run.stage else continue
     closure = run.closure() else panic("a closed run has a closure")
     (error, height, mark) = (run.plan.units.error(), run.plan.units.height(), run.mark_at(ending))
-    if not closure.passes() and first_fail.is_empty() {
-      first_fail.push(
-        "This run failed earlier by {error.signed_text(closure.error)} "
-          + "against ±{error.fine().text(closure.allowance)}, "
-          + "from {height.text(run.plan.start.height)} to {mark.name} at {height.text(mark.height)}."
-      )
-    }
+    sentence = "This run failed earlier by {error.signed_text(closure.error)} "
+      + "against ±{error.fine().text(closure.allowance)}, "
+      + "from {height.text(run.plan.start.height)} to {mark.name} at {height.text(mark.height)}."
+    if not closure.passes() and not failures.has(sentence) { failures.push(sentence) }
 
     said = csv.rows(of(run), ',').map(row => row[1]).filter(cell => cell.contains("failed"))
-    expect said == if closure.passes() { first_fail } else { [] }
+    expect said == if closure.passes() { failures } else { [] }
   }
 }
 
