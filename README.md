@@ -92,7 +92,7 @@ Every figure in the book is a whole number underneath. Readings are to 0.001, an
 **Proved about Adjust to:**
 
 - Two runs that differ only in that choice have the same readings, unadjusted heights, distances, warnings, flags, error, error allowed and verdict, for their shots too (side_points.stet).
-- Changing only the choice changes no reading, and neither the run's first fail nor the record of a changed tolerance (run.stet).
+- Changing only the choice changes no reading, and neither the run's fails nor the record of a changed tolerance (run.stet).
 - When a form's changes are merged with another tab's, a choice that the form left alone stays as that tab saved it (plan.stet).
 
 **Proved about changes to the book:**
@@ -101,7 +101,7 @@ Every figure in the book is a whole number underneath. Readings are to 0.001, an
 - **Take back** is exactly the reverse, for the sight or the shot that was booked last, and does nothing unless the keypad is empty. A digit, the point, Backspace or Next changes no more than one wire (sheet.stet, entry.stet).
 - Closing, reopening, changing the details and naming a point change no reading. While a run is closed, its readings can't change. Its units never change, nor does the record of its tolerance when it was first closed (run.stet).
 - **Check the run** closes a run that's between setups exactly when its sights and shots are the same as when the form opened, and otherwise changes nothing (run.stet). Two parts of that are only tested: that the form remembers them, and that a changed shot is seen as different, since the claim compares shots with the code's own helper.
-- A run keeps the result of the first time that it stood closed and outside tolerance. No change to the run alters or drops that, and a run that never failed gains none (run.stet). That the right figures go into it is only tested.
+- A run keeps the result of every time that it stood closed and outside tolerance, oldest first. No change to the run alters, reorders or drops one, or adds one that repeats an earlier one, and a run gains one only while it's failing (run.stet). That the right figures go into each is only tested.
 - The page calls its function that deletes a run only after a yes (app.stet).
 
 **Where the proofs stop:**
@@ -116,7 +116,7 @@ Every figure in the book is a whole number underneath. Readings are to 0.001, an
 - that the buttons and forms call the rules with what was entered, and reach only the open run, with one tab or two
 - that what's shown outlasts a reload or else the notice is up, with storage that fills and empties and a second tab, and that the notice hides no key on a phone
 - that saving a run's details keeps what another tab has changed meanwhile
-- that the report, its printout and the CSV file give an earlier fail with its figures, the number of flagged setups and the length that counted
+- that the report, its printout and the CSV file give each earlier fail with its figures, the number of flagged setups and the length that counted
 - that the report and the CSV file say when the tolerance has been changed
 - that the forms offer and keep the choice of **Adjust to**, that each figure is shown with the right number of decimals, and that a run on the finer choice has the book, report and CSV file that an older page gave
 - the order of the lines in the book and the CSV file, a shot's minus signs, and the counts of shots and of flagged ones
@@ -135,7 +135,7 @@ Opening offline, and the notice after an update or with site data blocked, were 
 - A sight whose wires disagree by more than the run's present limit counts toward the error allowed as 200 times the smaller of its two half intervals. Every other sight counts in full, flagged or not. **That protects only the error allowed.** The distances in the book, the advice and the shares of the correction still go by the outer wires, so a miskeyed one draws too much or too little of the correction to its setup.
 - On either choice of **Adjust to,** it's each point's total correction that's rounded, once, with a half going to the higher height. A setup's correction is the difference between its two points' totals, so setups of the same length may differ by one last digit.
 - A tolerance can be corrected later. If it differs from the one at the run's first closing, the report and the CSV file give both.
-- The first time that a run stands closed and outside tolerance, by closing or by a change of its details, it keeps the closing mark's name, both marks' heights, the error and the error allowed. It can still be mended, pass and be adjusted, but then the report, its printout and the CSV file give that earlier fail. A run that an older page saved counts as having failed if it's closed and outside tolerance. Any fail that it had before that was never recorded.
+- **A run never forgets or alters a fail.** Whenever it stands closed and outside tolerance, by closing or by a change of its details, it keeps the closing mark's name, both marks' heights, the error and the error allowed, unless all of those repeat an earlier fail. It can still be mended, pass and be adjusted, but then the report, its printout and the CSV file give each fail, oldest first, with an "Earlier result" line apiece in the file. A run that an older page saved keeps the fail that it has, and its present one if it's closed and outside tolerance. Any others were never recorded.
 - Wires that are out of order can't be booked. The crew may overrule any other check, and flags follow the run's current limits. A flag doesn't stop a run from passing.
 - Pass or fail, a closed run's report, printout and CSV file say how many setups are flagged, if any are. If wires that disagree have lowered the length behind a tolerance that grows with length, they give the length that counted, and why.
 - Enter between rekeyed wires books the sight, if it then passes.

@@ -71,19 +71,19 @@ pub fn blunder(found: Blunder, run: Run) -> Text {
   }
 }
 
-fn earlier_fail(first: Fail, units: Units) -> Text {
+fn earlier_fail(earlier: Fail, units: Units) -> Text {
   (error, height) = (units.error(), units.height())
-  "This run failed earlier by {error.signed_text(first.error)} "
-    + "against ±{error.fine().text(first.allowance)}, "
-    + "from {height.text(first.start_height)} to {first.mark.name} at {height.text(first.mark.height)}."
+  "This run failed earlier by {error.signed_text(earlier.error)} "
+    + "against ±{error.fine().text(earlier.allowance)}, "
+    + "from {height.text(earlier.start_height)} to {earlier.mark.name} at {height.text(earlier.mark.height)}."
 }
 
 // What whoever signs a closed run has to know beside its verdict, each with a label. The report and
 // the CSV file both give all of these.
 pub fn cautions(run: Run) -> List<(Text, Text)> {
   var found = List<(Text, Text)>()
-  if run.closure()?.passes() == true and run.first_fail() is some(first) {
-    found.push(("Earlier result", earlier_fail(first, run.plan.units)))
+  if run.closure()?.passes() == true {
+    for earlier in run.all_fails() { found.push(("Earlier result", earlier_fail(earlier, run.plan.units))) }
   }
 
   flagged = points.flagged_setups(run)

@@ -1,4 +1,4 @@
-// A run of levels. It holds what the crew entered, and its first fail. Heights, verdicts and
+// A run of levels. It holds what the crew entered, and its fails. Heights, verdicts and
 // corrections are worked out afresh, so none of them can go stale or be saved wrongly.
 import json { Json }
 import time
@@ -34,7 +34,10 @@ pub type Run {
   // The number of the point at which the run was last reopened, and the mark that was there.
   reopened: (Int, Ending)? = none,
 
-  kept_fail: Fail? = none,  // Read it through `first_fail`.
+  // Read these through `all_fails`. Only an older page, which kept a run's first fail and no other,
+  // sets `older_fail`.
+  kept_fails: List<Fail> = [],
+  older_fail: Fail? = none,
 
   // The side shots are kept apart from the setups, so nothing about the route can depend on them.
   pub readonly shots: List<BookedShot> = [],
@@ -59,15 +62,22 @@ pub type Run {
     old @first_tolerance is none or @first_tolerance == old @first_tolerance
   }
 
-  // Nothing alters or forgets a run's first fail, and no other fail is ever taken for it.
-  claim every method { @first_fail() == (old @first_fail() else @present_fail()) }
+  // Nothing alters, reorders or forgets a fail. The only one that's ever added is the run's present
+  // one, and only if it's new.
+  claim every method {
+    if @present_fail() is some(present) and not (old @all_fails()).has(present) {
+      @all_fails() == old @all_fails() + [present]
+    } else {
+      @all_fails() == old @all_fails()
+    }
+  }
 
   // A booked shot keeps its place, its setup and its readings, until it's taken back.
   claim every method except [take_back_shot] {
     every i, booked in old @shots { @shots.get(i)?.reading() == booked.reading() }
   }
 
-pub Run is Json
+pub Run is Json { older_fail as "kept_fail" }
 
 pub fn Run.new(take plan: Plan, date: time.Date) -> Run { Run { plan, date } }
 
@@ -241,7 +251,7 @@ pub fn Run.close(edit self, take ending: Ending) {
         ..old self,
         stage: :closed(ending),
         first_tolerance: old @first_tolerance else old @plan.tolerance,
-        kept_fail: @kept_fail,
+        kept_fails: @kept_fails,
       }
     } else {
       old self
@@ -251,7 +261,7 @@ pub fn Run.close(edit self, take ending: Ending) {
   if not @can_close() { return }
   @stage = :closed(ending)
   if @first_tolerance is none { @first_tolerance = @plan.tolerance }
-  @kept_fail = @first_fail()
+  @kept_fails = @all_fails()
 }
 
 // Closes the run only if its readings are still just these. Another tab may have changed them since
@@ -284,7 +294,7 @@ pub fn Run.reopen(edit self) {
     ..old self,
     stage: @stage,
     reopened: @reopened,
-    kept_fail: @kept_fail,
+    kept_fails: @kept_fails,
   })
 
   claim if old @stage is :closed(ending) {
@@ -294,7 +304,7 @@ pub fn Run.reopen(edit self) {
   }
 
   :closed(ending) = @stage else return
-  @kept_fail = @first_fail()
+  @kept_fails = @all_fails()
   @reopened = (@setups.size, ending)
   @stage = :backsight
 }
@@ -310,17 +320,17 @@ pub fn Run.revise(edit self, take plan: Plan) {
   claim identical(self, Run {
     ..old self,
     plan: Plan { ..plan, units: old @plan.units },
-    kept_fail: @kept_fail,
+    kept_fails: @kept_fails,
   })
 
   // Changing only the precision leaves no mark on the report.
   claim if plan == Plan { ..old @plan, precision: plan.precision } {
-    @first_fail() == old @first_fail() and @replaced_tolerance() == old @replaced_tolerance()
+    @all_fails() == old @all_fails() and @replaced_tolerance() == old @replaced_tolerance()
   }
 
-  @kept_fail = @first_fail()
+  @kept_fails = @all_fails()
   @plan = Plan { ..plan, units: @plan.units }
-  @kept_fail = @first_fail()
+  @kept_fails = @all_fails()
 }
 
 // Point 0 is the starting mark, and point 1 is the one ahead of the first setup.
@@ -382,12 +392,17 @@ fn Run.present_fail(self) -> Fail? {
   }
 }
 
-// The first time that the run stood closed and outside tolerance. An older page saved such runs
-// with no record, so a method keeps this before it changes a closed run, as well as after.
-pub fn Run.first_fail(self) -> Fail? {
-  claim if @closure() is some(closure) and not closure.passes() { result is not none }
+// Each way that the run has stood closed and outside tolerance, oldest first. An older page may not
+// have recorded the present one, so a method keeps these before it changes a closed run, as well as
+// after.
+pub fn Run.all_fails(self) -> List<Fail> {
+  claim if @present_fail() is some(present) { result.has(present) }
+  claim if @older_fail is some(first) { result.has(first) }
 
-  @kept_fail else @present_fail()
+  var found = copy @kept_fails
+  if @older_fail is some(first) and not found.has(first) { found.insert(0, first) }
+  if @present_fail() is some(present) and not found.has(present) { found.push(present) }
+  found
 }
 
 // The tolerance that the run was first judged by, if it has been changed since.

@@ -40,7 +40,7 @@ pub view Report(run: Run, closure: Closure, mark: Mark, measured: Int) {
     for i, blunder in slips.in_run(run) key i {
       <p class="alert hint">{wording.blunder(blunder, run)}</p>
     }
-    for (label, caution) in wording.cautions(run) key label {
+    for i, (_, caution) in wording.cautions(run) key i {
       <p class="alert warning caution">{caution}</p>
     }
     if run.replaced_tolerance() is some(first) {

@@ -210,7 +210,7 @@ test "the cautions are on the printout" {
 const failed_by_6_mm =
   "This run failed earlier by −6 mm against ±5.3 mm, from 100.000 m to BM 2 at 101.006 m."
 
-test "a run that's closed again until it passes gives its first fail" {
+test "a run that's closed again until it passes gives each fail" {
   tab = key_three_setups()
   for height in ["101.006", "101.010"] {
     close_at(tab, height)
@@ -222,7 +222,10 @@ test "a run that's closed again until it passes gives its first fail" {
   tab.reload()
   expect verdict(tab) == "Within tolerance, −2 mm"
   expect tab.texts(css(".adjusted")).last() == "101.0020"
-  expect cautions(tab) == [failed_by_6_mm]
+  expect cautions(tab) == [
+    failed_by_6_mm,
+    "This run failed earlier by −10 mm against ±5.3 mm, from 100.000 m to BM 2 at 101.010 m.",
+  ]
 }
 
 test "a fail that came from a change of details is kept too" {
