@@ -1,7 +1,8 @@
-import test_tabs { css, open_tab }
+import csv
+import test_tabs { BrowserTab, css, open_tab }
 import ../crew {
-  close_at, key_in, key_job, key_three_setups, key_two_setups_with_shots, of_shots, pick, prompt,
-  readings, revise, start_run,
+  book_setups, close_at, key_in, key_job, key_three_setups, key_two_setups_with_shots, of_shots,
+  pick, prompt, readings, revise, start_run,
 }
 
 with test_tabs
@@ -235,4 +236,92 @@ test "a book with shots fits a phone, and a sheet of paper even with a long name
   expect not tab.overflows_horizontally(css("html"))
     and not tab.overflows_horizontally(css(".pin-first"))
   expect ["Soffit", "−2.150", "102.500", "104.6482"].all(text => tab.is_visible(text))
+}
+
+fn rename(tab: BrowserTab, point: Str, name: Str) {
+  tab.click("Rename {point}")
+  tab.type("Name of this point", name)
+  tab.click("Save")
+}
+
+fn take_back_and_clear(tab: BrowserTab, sights: Int) {
+  for _ in 0..sights {
+    for button in ["Take back", "Clear"] { tab.click(button) }
+  }
+}
+
+fn names_and_heights(tab: BrowserTab) -> List<Text> {
+  tab.texts(css(".ledger :is(.name, .height)"))
+}
+
+test "a point keeps its name when its foresight is taken back, and loses it with its backsight" {
+  tab = start_run()
+  book_setups(tab, 1)
+  rename(tab, "TP 1", "Manhole 7")
+  tab.click("Take back")
+  key_in(tab, "1202 1002 0802;")
+  expect names_and_heights(tab) == ["BM 1", "100.000", "Manhole 7", "100.498"]
+
+  take_back_and_clear(tab, 2)
+  key_in(tab, "1700 1500 1300;")
+  expect prompt(tab) == "Foresight to TP 1"
+  key_in(tab, "2200 2000 1800;")
+  expect names_and_heights(tab) == ["BM 1", "100.000", "TP 1", "99.500"]
+  pick(tab, "Download CSV")
+  file = tab.downloads()[0].text()
+  row = csv.rows(file, ',')[2]
+  expect (row[0], row[10]) == ("TP 1", "99.500") and not file.contains("Manhole")
+}
+
+// An older page saved this after two named setups had been taken back.
+const book_with_leftover_names = `{"sheets":[{"id":1,"run":{"plan":{"title":"Mill Lane",`
+  + `"units":"meters","start":{"name":"BM 1","height":100000},`
+  + `"tolerance":{"amount":12,"growth":"root_of_length"},`
+  + `"limits":{"wire_gap":3,"rod_length":5000,"lowest_reading":300,"longest_sight":700,`
+  + `"setup_imbalance":100,"run_imbalance":100},"precision":"fine"},"date":"2027-03-01",`
+  + `"setups":[],"stage":"backsight","names":[[1,"Manhole 7"],[2,"Gate"]],"shots":[]},`
+  + `"entry":{"typed":["","",""],"wire":"upper","is_replacing":false},"is_practice":false,`
+  + `"choices":{"is_side_shot":false,"is_middle_only":false,"is_inverted":false,"name":""}}],`
+  + `"open_id":1,"next_id":2,"damaged_runs":[],"unread_texts":[]}`
+
+test "names that are left over in a saved run don't come back" {
+  tab = open_tab("/")
+  tab.store(:unsent, "field-book", book_with_leftover_names)
+  tab.reload()
+  book_setups(tab, 2)
+  expect tab.texts(css(".ledger .name")) == ["BM 1", "TP 1", "TP 2"]
+}
+
+test "a form names its point only if no other tab has taken back the backsight that led to it" {
+  set_time_limit(120s)  // Each of the four takes two tabs.
+  (taken_back, keys, names) = each(
+    (1, "1202 1002 0802;", "BM 1, Manhole 7"),
+    (2, "", "BM 1"),
+    (2, "1700 1500 1300; 2200 2000 1800;", "BM 1, TP 1"),
+    (2, "1800 1600 1400;", "BM 1, TP 1"),
+  )
+
+  (naming, other) = (start_run(), open_tab("/"))
+  book_setups(naming, 1)
+  naming.click("Rename TP 1")
+  naming.type("Name of this point", "Manhole 7")
+  take_back_and_clear(other, taken_back)
+  key_in(other, keys)
+  naming.click("Save")
+  expect other.texts(css(".ledger .name")).join(", ") == names
+  refusal = "This point has been taken back since the form was opened, so nothing was renamed."
+  expect naming.is_visible(refusal) == (taken_back == 2)
+}
+
+test "nor does it name another point after a change that its own tab didn't hear of" {
+  tab = start_run()
+  book_setups(tab, 1)
+  tab.click("Rename TP 1")
+  tab.type("Name of this point", "Manhole 7")
+  saved = tab.stored(:unsent, "field-book") else panic("it's saved")
+  other_way = saved.replace(`1700,"middle":1500,"lower":1300`, `1800,"middle":1600,"lower":1400`)
+  tab.store(:unsent, "field-book", other_way, is_heard: false)
+  tab.click("Save")
+  tab.reload()
+  expect names_and_heights(tab) == ["BM 1", "100.000", "TP 1", "100.600"]
 }
