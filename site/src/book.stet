@@ -12,7 +12,8 @@ import ./rules/sheet { Sheet }
 fn read_book(text: Str) -> Book? { Book.from_saved(text) }
 
 // The slot's own notice can be dismissed, so the page draws one from `is_unsaved` in its place.
-live saved = storage.slot("field-book", Book(), from_text: read_book, area: :unsent, shows_notice: false)
+live saved =
+  storage.slot("field-book", Book(), from_text: read_book, area: :unsent, shows_notice: false)
 
 // Whether a reload would lose something. The slot holds on to what it couldn't save, and tries all
 // of that again at each change, unless another tab has saved meanwhile.

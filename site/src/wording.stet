@@ -83,7 +83,9 @@ fn earlier_fail(earlier: Fail, units: Units) -> Text {
 pub fn cautions(run: Run) -> List<(Text, Text)> {
   var found = List<(Text, Text)>()
   if run.closure()?.passes() == true {
-    for earlier in run.all_fails() { found.push(("Earlier result", earlier_fail(earlier, run.plan.units))) }
+    for earlier in run.all_fails() {
+      found.push(("Earlier result", earlier_fail(earlier, run.plan.units)))
+    }
   }
 
   flagged = points.flagged_setups(run)
