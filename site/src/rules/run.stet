@@ -77,6 +77,26 @@ pub type Run {
     every i, booked in old @shots { @shots.get(i)?.reading() == booked.reading() }
   }
 
+  // A name never passes to another point. Each point comes into the book without one, and only
+  // naming it changes that for as long as it's there.
+  claim every method {
+    every point: Int {
+      if last_point(old self) < point <= last_point(self) { not @names.has(point) }
+    }
+  }
+  claim every method except [name_point] {
+    every point: Int {
+      if point <= last_point(old self) and point <= last_point(self) {
+        @names.get(point) == (old @names).get(point)
+      }
+    }
+  }
+
+// A point is in the book from when the backsight of the setup that leads to it is booked.
+spec fn last_point(run: Run) -> Int {
+  if run.stage is :foresight(_) { run.setups.size + 1 } else { run.setups.size }
+}
+
 pub Run is Json { older_fail as "kept_fail" }
 
 pub fn Run.new(take plan: Plan, date: time.Date) -> Run { Run { plan, date } }
