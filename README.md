@@ -97,8 +97,9 @@ Every figure in the book is a whole number underneath. Readings are to 0.001, an
 
 **Proved about changes to the book:**
 
-- **Book** books a sight exactly when the run is open, and the keypad has three readings in order that draw no warning. **Book anyway** waives only the warnings. Both add those very readings as the next backsight or foresight, and change nothing else in the run. Switched to **Side shot**, they do the same for a shot, with its choices and its name, and need just the middle if that's chosen. A sight or a shot that isn't booked stays on the keypad (sheet.stet, run.stet).
+- **Book** books a sight exactly when the run is open, and the keypad has three readings in order that draw no warning. **Book anyway** waives only the warnings. Both add those very readings as the next backsight or foresight, and change nothing else in the run, except that a backsight's new point starts with no name. Switched to **Side shot**, they do the same for a shot, with its choices and its name, and need just the middle if that's chosen. A sight or a shot that isn't booked stays on the keypad (sheet.stet, run.stet).
 - **Take back** is exactly the reverse, for the sight or the shot that was booked last, and does nothing unless the keypad is empty. A digit, the point, Backspace or Next changes no more than one wire (sheet.stet, entry.stet).
+- A point comes into the book with no name, and only naming it changes that while it's there. It loses its name when the backsight of the setup that led to it is taken back, and keeps it if only the foresight is (run.stet).
 - Closing, reopening, changing the details and naming a point change no reading. While a run is closed, its readings can't change. Its units never change, nor does the record of its tolerance when it was first closed (run.stet).
 - **Check the run** closes a run that's between setups exactly when its sights and shots are the same as when the form opened, and otherwise changes nothing (run.stet). Two parts of that are only tested: that the form remembers them, and that a changed shot is seen as different, since the claim compares shots with the code's own helper.
 - A run keeps the result of every time that it stood closed and outside tolerance, oldest first. No change to the run alters, reorders or drops one, or adds one that repeats an earlier one, and a run gains one only while it's failing (run.stet). That the right figures go into each is only tested.
@@ -115,6 +116,7 @@ Every figure in the book is a whole number underneath. Readings are to 0.001, an
 - that the keys which were pressed spell the reading that was meant, and that the keypad shows it
 - that the buttons and forms call the rules with what was entered, and reach only the open run, with one tab or two
 - that what's shown outlasts a reload or else the notice is up, with storage that fills and empties and a second tab, and that the notice hides no key on a phone
+- that a form doesn't name a point that another tab has taken back
 - that saving a run's details keeps what another tab has changed meanwhile
 - that the report, its printout and the CSV file give each earlier fail with its figures, the number of flagged setups and the length that counted
 - that the report and the CSV file say when the tolerance has been changed
@@ -140,6 +142,7 @@ Opening offline, and the notice after an update or with site data blocked, were 
 - Pass or fail, a closed run's report, printout and CSV file say how many setups are flagged, if any are. If wires that disagree have lowered the length behind a tolerance that grows with length, they give the length that counted, and why.
 - Enter between rekeyed wires books the sight, if it then passes.
 - An earlier sight is reached by **Take back**, which means taking back and clearing every later one.
+- A point's name goes when the backsight of the setup that led to it is taken back, and a form that was open by then names nothing. A name that an older page left over doesn't come back. One that it had already passed to another point can't be told from a name that the crew gave.
 - A run that's reopened and carried on drops its former closing mark, so that point is a turning point again.
 - The advice never exceeds the longest sight, even after a backsight that did.
 - The page may ask whether a reading was a slip for another, but never changes one itself.

@@ -84,7 +84,7 @@ pub type Run {
       if last_point(old self) < point <= last_point(self) { not @names.has(point) }
     }
   }
-  claim every method except [name_point] {
+  claim every method except [name_point, name_point_if_unchanged] {
     every point: Int {
       if point <= last_point(old self) and point <= last_point(self) {
         @names.get(point) == (old @names).get(point)
@@ -159,13 +159,19 @@ pub fn Run.backsight_concerns(self) -> List<Concern> {
   checks.of_sight(back, @plan.limits)
 }
 
-// `after` is `before` with `sight` as its next one, and is the same in every other way.
+// `after` is `before` with `sight` as its next one. It's the same in every other way, except for
+// the name of the point that a backsight brings into the book.
 pub spec fn adds_sight(before: Run, sight: Sight, after: Run) -> Bool {
-  identical(after, Run { ..before, setups: after.setups, stage: after.stage })
+  identical(after, Run { ..before, setups: after.setups, stage: after.stage, names: after.names })
     and match before.stage {
-      :backsight => after.setups == before.setups and after.stage == :foresight(sight)
-      :foresight(back) =>
-        after.setups == before.setups + [Setup { back, fore: sight }] and after.stage == :backsight
+      :backsight => after.setups == before.setups
+        and after.stage == :foresight(sight)
+        and every point: Int {
+          point == last_point(after) or after.names.get(point) == before.names.get(point)
+        }
+      :foresight(back) => after.setups == before.setups + [Setup { back, fore: sight }]
+        and after.stage == :backsight
+        and identical(after.names, before.names)
       :closed(_) => false
     }
 }
@@ -179,7 +185,10 @@ pub fn Run.book(edit self, sight: Sight) {
   }
 
   match @stage {
-    :backsight => @stage = :foresight(sight)
+    :backsight => {
+      @names.swap_remove(@setups.size + 1)  // An older page may have left a name here.
+      @stage = :foresight(sight)
+    }
     :foresight(back) => {
       @setups.push(Setup { back, fore: sight })
       @stage = :backsight
@@ -202,6 +211,9 @@ pub fn Run.take_back(edit self) -> Sight? {
     identical(self, old self)
   }
 
+  // A point that leaves the book loses its name.
+  claim last_point(self) == last_point(old self) or not @names.has(last_point(old self))
+
   match @stage {
     :backsight => {
       setup = try @setups.pop()
@@ -210,6 +222,7 @@ pub fn Run.take_back(edit self) -> Sight? {
     }
     :foresight(back) => {
       if @ends_with_shot() { return none }
+      @names.swap_remove(@setups.size + 1)
       @stage = :backsight
       back
     }
@@ -362,6 +375,28 @@ pub fn Run.name_point(edit self, point: Int, name: Str) {
   }
 
   if name.is_blank() { @names.swap_remove(point) } else { @names[point] = name.trim() }
+}
+
+// The backsight of the setup that leads to a point, if that point is in the book.
+pub fn Run.backsight_before(self, point: Int) -> Sight? {
+  claim (result is not none) == (1 <= point <= last_point(self))
+
+  if point == @setups.size + 1 and @stage is :foresight(back) { return back }
+  @setups.get(point - 1)?.back
+}
+
+// Names a point only if the backsight that was `seen` still leads to it. Another tab may have taken
+// that back, and gone another way.
+pub fn Run.name_point_if_unchanged(edit self, point: Int, seen: Sight, name: Str) -> Bool {
+  claim result == (old @backsight_before(point) == seen)
+  claim identical(self, Run { ..old self, names: @names })
+  claim every other: Int {
+    (result and other == point) or @names.get(other) == (old @names).get(other)
+  }
+
+  if @backsight_before(point) != seen { return false }
+  @name_point(point, name)
+  true
 }
 
 pub fn Run.point_name(self, point: Int) -> Text {

@@ -84,7 +84,7 @@ pub fn Sheet.choose(edit self, make_choice: pure fn(edit Choices)) {
 }
 
 // What's on the keypad has moved to the end of the book, as a shot with its choices and its name or
-// else as a sight, and the run is the same in every other way.
+// else as a sight. `adds_shot` and `adds_sight` say that the rest of the run is the same.
 spec fn has_booked(before: Sheet, after: Sheet) -> Bool {
   choices = before.choices
   is_in_book = if is_for_shot(before) {

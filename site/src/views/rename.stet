@@ -5,16 +5,32 @@ import ../rules/run { Run }
 import ../rules/shot { BookedShot, title }
 
 pub view RenamePoint(run: Run, number: Int, on.close) {
+  var seen = run.backsight_before(number)
+  var was_refused = false
+
+  // Once the point has left the book, another with its number isn't it, even by the same readings.
+  task forget_point {
+    run while run.backsight_before(number) is none
+
+    @seen = none
+  }
+
   fn save(name: Text) {
     point = number
-    book.change(sheet => sheet.run.name_point(point, name))
-    on.close()
+    @was_refused = match copy @seen {
+      some(back) =>
+        book.change(sheet => sheet.run.name_point_if_unchanged(point, back, name)) != true
+      none => true
+    }
+
+    if not @was_refused { on.close() }
   }
 
   <NameForm
     noun="point"
     given={run.names.get(number) else ""}
     unnamed="TP {number}"
+    is_gone={@was_refused}
     on.save={save(value)}
     on.close={on.close()}
   />
@@ -40,7 +56,7 @@ pub view RenameShot(at: Int, seen: BookedShot, on.close) {
   />
 }
 
-view NameForm(noun: Str, given: Str, unnamed: Str, is_gone: Bool = false, on.save: Text, on.close) {
+view NameForm(noun: Str, given: Str, unnamed: Str, is_gone: Bool, on.save: Text, on.close) {
   var name: Text = given
 
   <dialog.Dialog aria-label="Rename {noun}" on.close={on.close()}>
