@@ -26,3 +26,13 @@ test "a failed run is searched for one large mistake, and a good one isn't" {
   expect blunders(each(101_101, 99_097)) == [:whole_unit]
   expect blunders(100_497) == [:sights_swapped(3)]
 }
+
+// These runs may be out by 5 mm.
+test "an error of just three times what's allowed isn't blamed on a swap, in either direction" {
+  sign = each(1, -1)
+  for (error, expected) in [(15, 0), (16, 1)] {
+    var run = run_of([setup_of(1500 + 8 * sign, 1500, 300)])
+    run.close(:at_mark(Mark { name: "BM 2", height: 100_000 + (8 - error) * sign }))
+    expect in_run(run).size == expected
+  }
+}

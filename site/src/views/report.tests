@@ -1,5 +1,5 @@
 import csv
-import test_tabs { css, open_tab }
+import test_tabs { BrowserTab, css, open_tab }
 import ../crew {
   book_regardless, book_setups, cautions, close_at, error_allowed, key_in, key_job,
   key_three_setups, message, of_shots, pick, readings, revise, start_run, verdict,
@@ -377,4 +377,36 @@ test "a run that an older page saved keeps its present fail, even if it's mended
   tab.reload()
   revise(tab, "Known height", "99.982")
   expect verdict(tab) == "Within tolerance, +2 mm" and cautions(tab) == typo_and_real_fail
+}
+
+fn hints(tab: BrowserTab) -> List<Text> { tab.texts(css(".report .hint")) }
+
+fn was_swapped(setup: Int, point: Str) -> Text {
+  "The error is about twice the rise to {point}. Were the two sights of setup {setup} swapped?"
+}
+
+test "swapped sights are asked about only when the error is over three times what's allowed" {
+  tab = start_run()
+  key_in(tab, "1700 1500 1300; 1693 1493 1293;")
+  book_setups(tab, 1)
+  close_at(tab, "100.493")
+  expect verdict(tab) == "Outside tolerance, +14 mm" and error_allowed(tab) == "±4.8 mm"
+  expect hints(tab) == []
+  tab.click("Reopen the run")
+  close_at(tab, "100.492")
+  expect verdict(tab) == "Outside tolerance, +15 mm" and hints(tab) == [was_swapped(1, "TP 1")]
+}
+
+test "swapped sights are asked about if two setups fit, but not if three do" {
+  whole: Text =
+    "The error is about 1 m. Was a whole number misread, on the rod or in a mark's height?"
+  tab = start_run()
+  book_setups(tab, 2)
+  close_at(tab, "100")
+  expect verdict(tab) == "Outside tolerance, +1000 mm"
+  expect hints(tab) == [whole, was_swapped(1, "TP 1"), was_swapped(2, "BM 2")]
+  tab.click("Reopen the run")
+  book_setups(tab, 1)
+  close_at(tab, "100.5")
+  expect verdict(tab) == "Outside tolerance, +1000 mm" and hints(tab) == [whole]
 }
