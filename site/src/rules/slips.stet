@@ -45,6 +45,13 @@ pub type Blunder = whole_unit | sights_swapped(setup: Int)
 
 // Each such mistake that would, by itself, explain why a run failed.
 pub fn in_run(run: Run) -> List<Blunder> {
+  // A fail that could be honest is never blamed on a swap, and the crew never gets a choice of
+  // many.
+  claim result.count(blunder => blunder is :sights_swapped(_)) <= 2
+  claim if result.any(blunder => blunder is :sights_swapped(_)) {
+    run.closure() is some(judged) and judged.error.abs() * 10 > 3 * judged.allowance
+  }
+
   closure = run.closure() else return []
   if closure.passes() { return [] }
 
