@@ -77,6 +77,7 @@ Every figure in the book is a whole number underneath. Readings are to 0.001, an
 
 - A sight is warned about exactly when its wires disagree, or it's off the rod, too near the ground or too long. If one wire of a good sight is keyed wrongly by more than twice the wires' limit, it draws a warning. A **Middle only** shot has no other wires to check it (checks.stet).
 - A foresight is also warned about exactly when its setup is too uneven, or leaves the whole run too uneven and worse than it was. Every warning carries the figure that broke its limit (checks.stet, run.stet).
+- The report never suggests swapped sights unless the error is more than three times the error allowed, and never for more than two setups (slips.stet). Which setups it picks is only tested.
 - The advice on where to set up the level evens the run as much as one setup may (balance.stet).
 - After a backsight that isn't too long, the distance advised for the rod never makes the run more uneven, and draws no warning about balance. It's the one that best evens the run while keeping to the limits, and to at least half the backsight's distance (balance.stet).
 
@@ -146,6 +147,7 @@ Opening offline, and the notice after an update or with site data blocked, were 
 - A run that's reopened and carried on drops its former closing mark, so that point is a turning point again.
 - The advice never exceeds the longest sight, even after a backsight that did.
 - The page may ask whether a reading was a slip for another, but never changes one itself.
+- A failed run's report asks whether a setup's sights were swapped only if the error is more than three times the error allowed, as that's shown, and swapping just one or two of the setups would each bring it within that. It asks about a whole meter or foot whenever that would.
 - A mistake that shifts all three wires alike can only show at closing, and two that cancel never do.
 - In the CSV file, a `'` goes before a name or a title that a spreadsheet would run as a formula, or turn into a number or a date. It knows only the English months.
 - If the saved text is damaged but is still JSON, every run that can be read is listed, and the first screen says how many couldn't be. If no list of runs can be made out, it says that the runs couldn't be read. Either way it offers what it couldn't read as a file, along with any text that an older page set aside, and goes on keeping that. A run is damaged if it breaks a rule, lacks its setups or its stage, or has a field that the page doesn't know. The page never guesses at its figures. A spoiled figure that's still a possible one can't be told from a sound one.

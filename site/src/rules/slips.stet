@@ -43,10 +43,9 @@ fn near_misses(reading: Reading) -> List<Reading> {
 // A mistake that shifts all three wires alike gets past every check until the run closes.
 pub type Blunder = whole_unit | sights_swapped(setup: Int)
 
-// Each such mistake that would, by itself, explain why a run failed.
+// Each such mistake that would, by itself, explain why a run failed, unless it could fit by chance.
 pub fn in_run(run: Run) -> List<Blunder> {
-  // A fail that could be honest is never blamed on a swap, and the crew never gets a choice of
-  // many.
+  // A narrow fail is never blamed on a swap, and the crew is never offered many to choose from.
   claim result.count(blunder => blunder is :sights_swapped(_)) <= 2
   claim if result.any(blunder => blunder is :sights_swapped(_)) {
     run.closure() is some(judged) and judged.error.abs() * 10 > 3 * judged.allowance
@@ -58,9 +57,12 @@ pub fn in_run(run: Run) -> List<Blunder> {
   allowed = closure.allowance / fine_per_thousandth
   var found = List<Blunder>()
   if (closure.error.abs() - 1000).abs() <= allowed { found.push(:whole_unit) }
+  if closure.error.abs() * fine_per_thousandth <= 3 * closure.allowance { return found }
+
+  var swaps = List<Blunder>()
   for i, setup in run.setups {
-    if (closure.error - 2 * setup.rise()).abs() <= allowed { found.push(:sights_swapped(i + 1)) }
+    if (closure.error - 2 * setup.rise()).abs() <= allowed { swaps.push(:sights_swapped(i + 1)) }
   }
 
-  found
+  if swaps.size <= 2 { found + swaps } else { found }
 }
