@@ -99,7 +99,7 @@ Every figure in the book is a whole number underneath. Readings are to 0.001, an
 **Proved about changes to the book:**
 
 - **Book** books a sight exactly when the run is open, and the keypad has three readings in order that draw no warning. **Book anyway** waives only the warnings. Both add those very readings as the next backsight or foresight, and change nothing else in the run, except that a backsight's new point starts with no name. Switched to **Side shot**, they do the same for a shot, with its choices and its name, and need just the middle if that's chosen. A sight or a shot that isn't booked stays on the keypad (sheet.stet, run.stet).
-- **Take back** is exactly the reverse, for the sight or the shot that was booked last, and does nothing unless the keypad is empty. A digit, the point, Backspace or Next changes no more than one wire (sheet.stet, entry.stet).
+- **Take back** is exactly the reverse, for the sight or the shot that was booked last, except that a backsight's point loses its name. It does nothing unless the keypad is empty. A digit, the point, Backspace or Next changes no more than one wire (sheet.stet, entry.stet).
 - A point comes into the book with no name, and only naming it changes that while it's there. It loses its name when the backsight of the setup that led to it is taken back, and keeps it if only the foresight is (run.stet).
 - Closing, reopening, changing the details and naming a point change no reading. While a run is closed, its readings can't change. Its units never change, nor does the record of its tolerance when it was first closed (run.stet).
 - **Check the run** closes a run that's between setups exactly when its sights and shots are the same as when the form opened, and otherwise changes nothing (run.stet). Two parts of that are only tested: that the form remembers them, and that a changed shot is seen as different, since the claim compares shots with the code's own helper.
@@ -153,7 +153,7 @@ Opening offline, and the notice after an update or with site data blocked, were 
 - If the saved text is damaged but is still JSON, every run that can be read is listed, and the first screen says how many couldn't be. If no list of runs can be made out, it says that the runs couldn't be read. Either way it offers what it couldn't read as a file, along with any text that an older page set aside, and goes on keeping that. A run is damaged if it breaks a rule, lacks its setups or its stage, or has a field that the page doesn't know. The page never guesses at its figures. A spoiled figure that's still a possible one can't be told from a sound one.
 - If a run's sights or side shots differ from when its closing form opened, **Check the run** closes nothing, and says that the run has changed. A new name isn't such a change.
 - **Clear** clears the readings, and leaves a shot's choices and name, which **Take back** then replaces. They also outlast a switch to **Foresight** and back, but not the booking of the foresight, even if it's then taken back.
-- **Middle only** dims any outer wires that were keyed. They come back if it's turned off, and are dropped if the shot is booked. Emptying a middle that has too many digits leaves them, unless it's by **Clear**.
+- **Middle only** dims any outer wires that were keyed. They come back if it's turned off, and are dropped if the shot is booked. Emptying a middle that has too many digits leaves them, unless it's by **Clear**. Digits that ran on into another wire before **Middle only** was turned on belong to that wire, and aren't too many.
 - A named shot still uses up its number. It can be renamed in a closed run, as a point can, but not by a form that was opened before another tab took it back.
 - In the book, a shot's line of sight is in the Backsight column and its readings are in the Foresight column, each with its own label, so that the page is no wider. They're no part of those columns' sums.
 - While a shot is keyed, its choices take the place of the telescope's picture.
@@ -163,4 +163,4 @@ Opening offline, and the notice after an update or with site data blocked, were 
 
 ## Stet's parts
 
-The page uses the look, icons, dialog, menus and extra/data_table. It leaves out widgets/shortcuts, since its keys type a number and aren't commands for a palette. It leaves out extra/zoomable, since a long run's profile drops its detail to fit, and the book below it has every point. It leaves out widgets/tabs, since **Foresight** and **Side shot** share one keypad, and aren't two panels. It has no toasts, which would cover the keypad on a phone.
+The page uses the look, icons, dialog, menus and extra/data_table. It leaves out widgets/shortcuts, since its keys type a number and aren't commands for a palette. It leaves out extra/zoomable, since a long run's profile drops its detail to fit, and the book below it has every point. It leaves out widgets/tabs, since **Foresight** and **Side shot** share one keypad, and aren't two panels. It has no toasts, which would cover the keypad on a phone, and draws its own notice of a failed save, since storage's can be dismissed.

@@ -67,6 +67,11 @@ pub fn Sheet.is_sound(self) -> Bool {
 pub fn Sheet.press(edit self, key: Key) {
   claim identical(self, Sheet { ..old self, entry: @entry })
 
+  // Keying on from a Middle only shot that could be booked always stops it from being booked.
+  claim if is_for_shot(self) and @choices.is_middle_only and key is :digit(_) | :point {
+    old @entry.is_replacing or old @entry.reading(:middle) is none or @entry.is_overrun
+  }
+
   if @is_middle_only() { @entry.press_middle(key) } else { @entry.press(key) }
 }
 
