@@ -1,7 +1,8 @@
 // The choice of how finely a run is adjusted, from the forms to all that shows its figures.
-import csv
 import test_tabs { BrowserTab, css, open_tab }
-import ./crew { close_at, error_allowed, key_in, key_job, of_shots, pick, revise, verdict }
+import ./crew {
+  close_at, csv_rows, csv_text, error_allowed, key_in, key_job, of_shots, pick, revise, verdict,
+}
 
 with test_tabs
 
@@ -17,15 +18,8 @@ fn choices(tab: BrowserTab) -> List<Text> {
   tab.texts(css("option[value=fine], option[value=coarse]"))
 }
 
-fn file(tab: BrowserTab) -> Text {
-  pick(tab, "Download CSV")
-  tab.downloads().last()?.text() else panic("nothing was downloaded")
-}
-
-fn file_rows(tab: BrowserTab) -> List<Text> { csv.rows(file(tab), ',').map(row => row.join(",")) }
-
 // The report, the book and the CSV file.
-fn papers(tab: BrowserTab) -> List<Text> { tab.texts(css(".report, .ledger")) + [file(tab)] }
+fn papers(tab: BrowserTab) -> List<Text> { tab.texts(css(".report, .ledger")) + [csv_text(tab)] }
 
 // The job on 1 mm, closed at 100.996.
 fn expect_whole_millimeters(tab: BrowserTab) {
@@ -35,7 +29,7 @@ fn expect_whole_millimeters(tab: BrowserTab) {
   expect of_points(tab) == ["100.000", "100.499", "101.298", "100.996"]
   expect drawn(tab) == of_points(tab)
   expect of_shots(tab, "adjusted") == ["99.650", "101.080", "104.649", "99.122"]
-  rows = file_rows(tab)
+  rows = csv_rows(tab)
   expect rows[1..10] == [
     "BM 1,,,,,,,,,,100.000,0.000,100.000,,,,,,",
     "SS 1,,,,,,,,,,99.650,,99.650,,1.890,1.850,1.810,8.0,101.500",

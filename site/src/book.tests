@@ -1,6 +1,6 @@
 import json
 import test_tabs { BrowserTab, css, open_tab }
-import ./crew { close_at, key_in, key_three_setups, pick, prompt, readings, verdict }
+import ./crew { close_at, key_in, key_three_setups, last_download, pick, prompt, readings, verdict }
 import ./rules/helpers { is_well_formed, saved_sheet, spoil, stray_characters }
 
 with test_tabs
@@ -90,7 +90,7 @@ fn notices(tab: BrowserTab) -> List<Text> { tab.texts(css(".home [role=alert] p"
 
 fn unread_file(tab: BrowserTab) -> Text {
   tab.click("Download what couldn't be read")
-  tab.downloads().last()?.text() else panic("nothing was downloaded")
+  last_download(tab).text()
 }
 
 test "a damaged run doesn't hide another, and working on doesn't erase it" {

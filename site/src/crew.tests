@@ -1,6 +1,6 @@
 // The steps that the page tests share.
 import csv
-import test_tabs { BrowserTab, css, open_tab }
+import test_tabs { BrowserTab, TestFile, css, open_tab }
 
 // Starts Mill Lane from BM 1 at 100 m, with the usual limits and a tolerance of 12 mm × √km.
 pub fn start_run(adjust_to: Str? = none) -> BrowserTab {
@@ -110,10 +110,27 @@ pub fn book_regardless(tab: BrowserTab, sights: [Str]) {
 
 pub fn error_allowed(tab: BrowserTab) -> Text { tab.texts(css(".tally dt + dd"))[3] }
 
+// Downloads the CSV file, which has to be named for its run.
+pub fn csv_text(tab: BrowserTab) -> Text {
+  pick(tab, "Download CSV")
+  file = last_download(tab)
+  expect file.name == "{tab.texts(css("h1"))[0]}.csv"
+  file.text()
+}
+
+// The file as a spreadsheet would split it.
+pub fn csv_cells(tab: BrowserTab) -> List<List<Text>> { csv.rows(csv_text(tab), ',') }
+
+// Its rows without their quotes.
+pub fn csv_rows(tab: BrowserTab) -> List<Text> { csv_cells(tab).map(cells => cells.join(",")) }
+
+pub fn last_download(tab: BrowserTab) -> TestFile {
+  tab.downloads().last() else panic("nothing was downloaded")
+}
+
 // The report's cautions. The CSV file has to give the same ones, just before its result.
 pub fn cautions(tab: BrowserTab) -> List<Text> {
-  pick(tab, "Download CSV")
-  rows = csv.rows(tab.downloads().last()?.text() else "", ',')
+  rows = csv_cells(tab)
   last_figure = rows.find_where(row => row[0] == "Error allowed") else panic("the run isn't closed")
   shown = tab.texts(css(".report .caution"))
   expect rows[last_figure + 1..rows.size - 1].map(row => row[1]) == shown

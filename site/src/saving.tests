@@ -1,7 +1,6 @@
-import csv
 import random
 import test_tabs { BrowserTab, css, open_tab, role }
-import ./crew { book_setups, close_at, key_in, pick, revise, start_run, verdict }
+import ./crew { book_setups, close_at, csv_cells, key_in, revise, start_run, verdict }
 
 with test_tabs
 
@@ -42,9 +41,8 @@ test "while storage is full every screen says so, and once there's room a change
   expect titles(tab) == ["Mill Lane"] and alerts(tab) == [not_saved]
 
   open_mill_lane(tab)
-  pick(tab, "Download CSV")
   all_heights: List<Text> = ["100.000", "100.500", "101.000", "101.500"]
-  expect csv.rows(tab.downloads()[0].text(), ',')[1..5].map(row => row[10]) == all_heights
+  expect csv_cells(tab)[1..5].map(row => row[10]) == all_heights
 
   tab.set_storage_full(false)
   expect alerts(tab) == [not_saved]

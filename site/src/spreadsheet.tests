@@ -1,6 +1,9 @@
 import json
 import test_tabs { BrowserTab, css, open_tab }
-import ./crew { close_at, key_in, key_job, key_three_setups, message, pick, start_run }
+import ./crew {
+  close_at, csv_cells, csv_rows, csv_text, key_in, key_job, key_three_setups, last_download,
+  message, pick, start_run,
+}
 import ./rules/helpers { middle_only, run_of, setup_of, sight_at }
 import ./rules/plan { Mark, Plan }
 import ./rules/tolerance { Tolerance }
@@ -8,22 +11,10 @@ import ./rules/units { Precision }
 
 with test_tabs
 
-// The file as a spreadsheet would split it.
-fn download_cells(tab: BrowserTab) -> List<List<Text>> {
-  pick(tab, "Download CSV")
-  csv.rows(tab.downloads()[0].text(), ',')
-}
-
-fn download(tab: BrowserTab) -> List<Text> {
-  rows = download_cells(tab)
-  expect tab.downloads()[0].name == "Mill Lane.csv"
-  rows.map(cells => cells.join(","))
-}
-
 test "the file has the book's figures, all in the run's own unit" {
   tab = key_three_setups()
   close_at(tab, "100.995")
-  rows = download(tab)
+  rows = csv_rows(tab)
   expect rows[1] == "BM 1,,,,,,,,,,100.000,0.0000,100.0000,"
   expect rows[4]
     == "BM 2,1.355,1.100,0.845,51.0,1.635,1.400,1.165,47.0,-0.300,101.000,-0.0025,100.9950,"
@@ -38,14 +29,14 @@ test "the file has the book's figures, all in the run's own unit" {
 test "a failed run's file has no adjusted heights" {
   tab = key_three_setups()
   close_at(tab, "100.994")
-  rows = download(tab)
+  rows = csv_rows(tab)
   expect rows[4].ends_with(",101.000,,,") and rows.last() == "Result,Outside tolerance"
 }
 
 test "a backsight that's waiting for its foresight is in the file" {
   tab = key_three_setups()
   key_in(tab, "1742 1523 1304;")
-  rows = download(tab)
+  rows = csv_rows(tab)
   expect rows[5] == "TP 4,1.742,1.523,1.304,43.8,,,,,,,,," and rows.last() == "Result,Open"
 }
 
@@ -55,7 +46,7 @@ test "the file says if the tolerance was changed after closing" {
   pick(tab, "Details and limits")
   tab.type("Closing tolerance", "24")
   tab.click("Save")
-  expect download(tab)[9..11]
+  expect csv_rows(tab)[9..11]
     == ["Tolerance,24 mm × √km", "Tolerance when first closed,12 mm × √km"]
 }
 
@@ -68,7 +59,7 @@ test "a setup's flags share the last cell of its own row" {
   }
 
   key_in(tab, "1600 1500 1400; 1650 1500 1350;")
-  expect download_cells(tab)[..5].map(cells => cells[13..].join("|")) == [
+  expect csv_cells(tab)[..5].map(cells => cells[13..].join("|")) == [
     "Flags",
     "",
     "",
@@ -91,7 +82,7 @@ test "whatever is waived is flagged at once, in the book and in the file" {
   key_in(tab, "{each("", good_backsight)} {doubtful}")
   warning = message(tab)[1]
   tab.click("Book anyway")
-  expect download_cells(tab)[2].get(13) == warning
+  expect csv_cells(tab)[2].get(13) == warning
   expect tab.texts(css("p.flag")) == ["Setup 1, to TP 1: {warning}"]
   expect tab.texts(css(".ledger tr:has(.flag) .name")) == ["TP 1"]
 }
@@ -111,7 +102,7 @@ test "a loop in feet, below sea level, is written in full" {
   tab.click("Close on a mark")
   tab.click("BM 1, where the run began")
   tab.click("Check the run")
-  expect download(tab) == [
+  expect csv_rows(tab) == [
     "Point,Back upper,Backsight,Back lower,Back distance,Fore upper,Foresight,Fore lower,"
       + "Fore distance,Rise,Height,Correction,Adjusted height,Flags",
     "BM 1,,,,,,,,,,-2.000,0.0000,-2.0000,",
@@ -155,7 +146,7 @@ test "a name stays in its own cell, and never runs as a formula" {
   tab.type("Known height", "101")
   tab.click("Check the run")
 
-  rows = download_cells(tab)
+  rows = csv_cells(tab)
   expect rows[1..5].map(cells => cells[0]) == [written, "TP 1", written, written]
   expect rows[1..5].map(cells => cells[10]) == ["100.000", "100.500", "101.300", "101.000"]
   expect rows[6] == ["Run", written]
@@ -167,7 +158,7 @@ test "a point's name isn't left for a spreadsheet to turn into a number or a dat
   tab.click("Rename TP 2")
   tab.type("Name of this point", name)
   tab.click("Save")
-  expect download_cells(tab)[3][0] == "'{name}"
+  expect csv_cells(tab)[3][0] == "'{name}"
 }
 
 test "a title such as 3-4, and a mark such as DEC 5, aren't left to turn into dates" {
@@ -176,7 +167,7 @@ test "a title such as 3-4, and a mark such as DEC 5, aren't left to turn into da
   tab.type("Title", "3-4")
   tab.type("Starting mark", "DEC 5")
   tab.click("Save")
-  rows = download_cells(tab)
+  rows = csv_cells(tab)
   expect (rows[3][1], rows[1][0]) == ("'3-4", "'DEC 5")
 }
 
@@ -207,10 +198,9 @@ test "an ordinary name isn't guarded" {
   expect cells_named(name, each(true, false)) == List.filled(4, name)
 }
 
-test "the file begins with the mark that tells Excel it's UTF-8" {
+test "the file has its run's title, and begins with the mark that tells Excel it's UTF-8" {
   tab = start_run()
-  pick(tab, "Download CSV")
-  expect tab.downloads()[0].body.starts_with("\u{feff}")
+  expect csv_text(tab).starts_with("\u{feff}") and last_download(tab).name == "Mill Lane.csv"
 }
 
 // These are small, so that a run often crosses its tolerance, both ways.
@@ -294,7 +284,7 @@ test "the precision changes no other cell, and leaves no trace once it's the fin
 test "the file has a row for each shot, and five more columns" {
   tab = key_job()
   close_at(tab, "100.995")
-  expect download(tab)[..9] == [
+  expect csv_rows(tab)[..9] == [
     "Point,Back upper,Backsight,Back lower,Back distance,Fore upper,Foresight,Fore lower,"
       + "Fore distance,Rise,Height,Correction,Adjusted height,Flags,"
       + "Side upper,Side shot,Side lower,Side distance,Line of sight",

@@ -1,6 +1,6 @@
 import test_tabs { BrowserTab, css, open_tab }
 import ../crew {
-  book_regardless, close_at, key_in, key_job, key_three_setups, of_shots, pick, prompt, revise,
+  book_regardless, close_at, csv_text, key_in, key_job, key_three_setups, of_shots, prompt, revise,
   verdict,
 }
 
@@ -104,8 +104,7 @@ test "an older book gives the same file, and doesn't close on a shot that was bo
   closing = open_tab("/")
   closing.store(:unsent, "field-book", older_book)
   closing.reload()
-  pick(closing, "Download CSV")
-  expect closing.downloads()[0].text() == older_file.join("\r\n")
+  expect csv_text(closing) == older_file.join("\r\n")
   for button in ["Reopen the run", "Close on a mark"] { closing.click(button) }
 
   other = open_tab("/")

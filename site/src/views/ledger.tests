@@ -1,8 +1,7 @@
-import csv
 import test_tabs { BrowserTab, css, open_tab }
 import ../crew {
-  book_setups, close_at, key_in, key_job, key_three_setups, key_two_setups_with_shots, of_shots,
-  pick, prompt, readings, revise, start_run,
+  book_setups, close_at, csv_cells, csv_text, key_in, key_job, key_three_setups,
+  key_two_setups_with_shots, of_shots, pick, prompt, readings, revise, start_run,
 }
 
 with test_tabs
@@ -267,10 +266,8 @@ test "a point keeps its name when its foresight is taken back, and loses it with
   expect prompt(tab) == "Foresight to TP 1"
   key_in(tab, "2200 2000 1800;")
   expect names_and_heights(tab) == ["BM 1", "100.000", "TP 1", "99.500"]
-  pick(tab, "Download CSV")
-  file = tab.downloads()[0].text()
-  row = csv.rows(file, ',')[2]
-  expect (row[0], row[10]) == ("TP 1", "99.500") and not file.contains("Manhole")
+  row = csv_cells(tab)[2]
+  expect (row[0], row[10]) == ("TP 1", "99.500") and not csv_text(tab).contains("Manhole")
 }
 
 // An older page saved this after two named setups had been taken back.

@@ -1,7 +1,6 @@
-import csv
 import test_tabs { BrowserTab, css, open_tab }
 import ../crew {
-  book_regardless, book_setups, cautions, close_at, error_allowed, key_in, key_job,
+  book_regardless, book_setups, cautions, close_at, csv_cells, error_allowed, key_in, key_job,
   key_three_setups, message, of_shots, pick, readings, revise, start_run, verdict,
 }
 
@@ -365,7 +364,7 @@ test "a mistyped height doesn't hide a real fail, in a new run or one that an ol
   revise(tab, "Known height", "99.982")
   tab.reload()
   expect verdict(tab) == "Within tolerance, +2 mm" and cautions(tab) == typo_and_real_fail
-  rows = csv.rows(tab.downloads()[0].text(), ',')
+  rows = csv_cells(tab)
   expect rows.filter(row => row[0] == "Earlier result").map(row => row[1]) == typo_and_real_fail
   tab.set_printing(true)
   expect tab.texts(css(".report .caution")) == typo_and_real_fail
