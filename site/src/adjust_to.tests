@@ -1,7 +1,8 @@
 // The choice of how finely a run is adjusted, from the forms to all that shows its figures.
 import test_tabs { BrowserTab, css, open_tab }
 import ./crew {
-  close_at, csv_rows, csv_text, error_allowed, key_in, key_job, of_shots, pick, revise, verdict,
+  close_at, csv_rows, csv_text, error_allowed, key_in, key_job, of_shots, open_saved, pick, revise,
+  verdict,
 }
 
 with test_tabs
@@ -201,15 +202,8 @@ const older_ledger = "The book Point Backsight Foresight Rise Height Correction 
   + "Backsights − foresights 4.600 − 3.600 = +1.000 m "
   + "Last height − first 101.000 − 100.000 = +1.000 m"
 
-fn open_older_book() -> BrowserTab {
-  tab = open_tab("/")
-  tab.store(:unsent, "field-book", older_book)
-  tab.reload()
-  tab
-}
-
 test "an older book has the report, book and file that it had, even after a spell on 1 mm" {
-  tab = open_older_book()
+  tab = open_saved(older_book)
   expect papers(tab) == [older_report, older_ledger, older_file.join("\r\n")]
   revise(tab, "Adjust to", "1 mm")
   expect_whole_millimeters(tab)
@@ -219,7 +213,7 @@ test "an older book has the report, book and file that it had, even after a spel
 }
 
 test "retitling an older run doesn't undo the choice that another tab has made" {
-  retitling = open_older_book()
+  retitling = open_saved(older_book)
   pick(retitling, "Details and limits")
   expect retitling.value("Adjust to") == "fine"
   other = open_tab("/")

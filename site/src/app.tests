@@ -1,5 +1,5 @@
 import test_tabs { css, open_tab, role }
-import ./crew { key_in, pick, start_run }
+import ./crew { form_errors, key_in, open_details, pick, start_run, start_with, titles }
 
 with test_tabs
 
@@ -16,8 +16,7 @@ test "a run doesn't start without an exact height" {
   tab.click("Start a run")
   tab.type("Known height", each("", "12.3456", "1,250", "100000"))
   tab.click("Start")
-  expect tab.texts(css("form [role=alert]"))
-    == ["Enter −99999.999 to 99999.999, in steps of 0.001."]
+  expect form_errors(tab) == ["Enter −99999.999 to 99999.999, in steps of 0.001."]
   tab.type("Known height", "-3.5")
   tab.click("Start")
   expect tab.has_text(css("hgroup"), "From BM 1 at −3.500 m")
@@ -31,8 +30,7 @@ test "a run in feet gets limits in feet, and stays in feet" {
   expect tab.value("Closing tolerance") == "0.050"
   tab.click("Start")
   expect tab.has_text(css("hgroup"), "820.500 ft")
-  pick(tab, "Details and limits")
-  tab.click("Checks on each sight")
+  open_details(tab)
   expect tab.is_disabled("Units") and tab.value("Rod length") == "16.000"
 }
 
@@ -49,8 +47,7 @@ test "details change on Save, and not on Cancel" {
 
 test "a mistake in a limit that's folded away is shown" {
   tab = start_run()
-  pick(tab, "Details and limits")
-  tab.click("Checks on each sight")
+  open_details(tab)
   tab.type("Longest sight", "")
   tab.click("Checks on each sight")
   tab.click("Save")
@@ -60,15 +57,13 @@ test "a mistake in a limit that's folded away is shown" {
 test "a run is deleted only after a yes, and the others stay" {
   tab = start_run()
   tab.click("All runs")
-  tab.click("Start a run")
-  tab.type("Known height", "5")
-  tab.click("Start")
+  start_with(tab, [("Known height", "5")])
   pick(tab, "Delete run")
   tab.click("Cancel")
   expect tab.texts(css("h1")) == ["Untitled run"]
   pick(tab, "Delete run")
   tab.click("Delete")
-  expect tab.texts(css(".runs strong")) == ["Mill Lane"]
+  expect titles(tab) == ["Mill Lane"]
 }
 
 test "saved text that can't be read is reported" {

@@ -1,20 +1,19 @@
 import json
 import test_tabs { BrowserTab, css, open_tab }
-import ./crew { close_at, key_in, key_three_setups, last_download, pick, prompt, readings, verdict }
+import ./crew {
+  close_at, key_in, key_three_setups, last_download, open_run, open_saved, pick, prompt, readings,
+  reload_with, saved_text, start_with, titles, verdict,
+}
 import ./rules/helpers { is_well_formed, saved_sheet, spoil, stray_characters }
 
 with test_tabs
 
 fn add_run(tab: BrowserTab, title: Str, keys: Str) {
-  tab.click("Start a run")
-  tab.type("Title", title)
-  tab.type("Known height", "100")
-  tab.click("Start")
+  start_with(tab, [("Title", title), ("Known height", "100")])
   key_in(tab, keys)
   tab.click("All runs")
 }
 
-fn open_run(tab: BrowserTab, title: Str) { tab.click(css(".runs strong", text: title)) }
 fn booked(tab: BrowserTab) -> List<Text> { tab.texts(css(".wires > span")) }
 
 test "keys reach only the run that's open" {
@@ -36,7 +35,7 @@ test "deleting a run leaves older and newer ones, and the next isn't mixed up wi
   pick(tab, "Delete run")
   tab.click("Delete")
   add_run(tab, "Lock", "1742 1523 1304;")
-  expect tab.texts(css(".runs strong")) == ["Lock", "Ford", "Weir"]
+  expect titles(tab) == ["Lock", "Ford", "Weir"]
   for title in ["Weir", "Ford"] {
     open_run(tab, title)
     expect tab.texts(css("h1")) == [title] and booked(tab) == []
@@ -76,17 +75,7 @@ test "closing in one tab doesn't lose a sight that's on another's keypad" {
   expect prompt(tab) == "Backsight to TP 3" and readings(tab) == "1.742 1.523 1.304"
 }
 
-fn saved_text(tab: BrowserTab) -> Text {
-  tab.stored(:unsent, "field-book") else panic("it's saved")
-}
-
-fn reload_with(tab: BrowserTab, text: Str) {
-  tab.store(:unsent, "field-book", text)
-  tab.reload()
-}
-
-fn titles(tab: BrowserTab) -> List<Text> { tab.texts(css(".runs strong")) }
-fn notices(tab: BrowserTab) -> List<Text> { tab.texts(css(".home [role=alert] p")) }
+fn unread_notices(tab: BrowserTab) -> List<Text> { tab.texts(css(".home [role=alert] p")) }
 
 fn unread_file(tab: BrowserTab) -> Text {
   tab.click("Download what couldn't be read")
@@ -97,10 +86,10 @@ test "a damaged run doesn't hide another, and working on doesn't erase it" {
   tab = key_three_setups()
   tab.click("All runs")
   add_run(tab, "Weir", "")
-  expect notices(tab) == [] and not tab.is_visible("Download what couldn't be read")
+  expect unread_notices(tab) == [] and not tab.is_visible("Download what couldn't be read")
   spoiled = saved_text(tab).replace("1611", "1411")
   reload_with(tab, spoiled)
-  expect titles(tab) == ["Weir"] and notices(tab) == ["1 run couldn't be read."]
+  expect titles(tab) == ["Weir"] and unread_notices(tab) == ["1 run couldn't be read."]
   file = unread_file(tab)
   expect file == json.parse(spoiled).at("sheets").item(1).json() and file.contains("1411")
 
@@ -109,7 +98,7 @@ test "a damaged run doesn't hide another, and working on doesn't erase it" {
   tab.click("All runs")
   add_run(tab, "Quay", "")
   tab.reload()
-  expect titles(tab) == ["Quay", "Weir"] and notices(tab) == ["1 run couldn't be read."]
+  expect titles(tab) == ["Quay", "Weir"] and unread_notices(tab) == ["1 run couldn't be read."]
   expect unread_file(tab) == file
   open_run(tab, "Weir")
   expect booked(tab) == ["1.523"]
@@ -118,12 +107,11 @@ test "a damaged run doesn't hide another, and working on doesn't erase it" {
 const none_read = "The runs that were saved in this browser couldn't be read."
 
 test "saved text that isn't JSON can be downloaded, even after a new run" {
-  tab = open_tab("/")
-  reload_with(tab, "[")
-  expect notices(tab) == [none_read] and unread_file(tab) == "["
+  tab = open_saved("[")
+  expect unread_notices(tab) == [none_read] and unread_file(tab) == "["
   add_run(tab, "Weir", "")
   tab.reload()
-  expect titles(tab) == ["Weir"] and notices(tab) == [none_read] and unread_file(tab) == "["
+  expect titles(tab) == ["Weir"] and unread_notices(tab) == [none_read] and unread_file(tab) == "["
 }
 
 test "whichever character of a run is spoiled, no other run is lost, and nothing is erased" (
@@ -135,19 +123,18 @@ test "whichever character of a run is spoiled, no other run is lost, and nothing
   spoiled = spoil(sound, at % sound.size, stray_characters[stray % stray_characters.size])
   text =
     `{"sheets":[` + "{saved_sheet(3, "Ford")},{spoiled},{saved_sheet(1, "Weir")}" + `],"next_id":4}`
-  tab = open_tab("/")
-  reload_with(tab, text)
+  tab = open_saved(text)
   listed = titles(tab)
   add_run(tab, "Lock", "")
   tab.reload()
   expect titles(tab)[1..] == listed
 
   if not is_well_formed(text) {
-    expect listed == [] and notices(tab) == [none_read] and unread_file(tab) == text
+    expect listed == [] and unread_notices(tab) == [none_read] and unread_file(tab) == text
   } else if listed.size == 3 {
-    expect listed[0] == "Ford" and listed[2] == "Weir" and notices(tab) == []
+    expect listed[0] == "Ford" and listed[2] == "Weir" and unread_notices(tab) == []
   } else {
-    expect listed == ["Ford", "Weir"] and notices(tab) == ["1 run couldn't be read."]
+    expect listed == ["Ford", "Weir"] and unread_notices(tab) == ["1 run couldn't be read."]
     expect json.equals(unread_file(tab), spoiled)
   }
 }
@@ -156,7 +143,8 @@ test "the text that an older page set aside can be downloaded too" {
   tab = open_tab("/")
   tab.store(:unsent, "field-book.unread", "[1")
   reload_with(tab, `{"sheets":[7,8]}`)
-  expect notices(tab) == ["2 runs couldn't be read.", none_read] and unread_file(tab) == "7\n8\n[1"
+  expect unread_notices(tab) == ["2 runs couldn't be read.", none_read]
+    and unread_file(tab) == "7\n8\n[1"
 }
 
 test "two tabs that work on a damaged book keep each other's runs, and the damaged one" {

@@ -1,27 +1,23 @@
 import random
 import test_tabs { BrowserTab, css, open_tab, role }
-import ./crew { book_setups, close_at, csv_cells, key_in, revise, start_run, verdict }
+import ./crew {
+  book_setups, close_at, csv_cells, heights, key_in, open_run, revise, start_run, start_with,
+  titles, verdict,
+}
 
 with test_tabs
 
 const not_saved = "Not saved on this device. Download the CSV file before you leave."
 
 fn alerts(tab: BrowserTab) -> List<Text> { tab.texts(role(:alert)) }
-fn heights(tab: BrowserTab) -> List<Text> { tab.texts(css(".height")) }
-fn titles(tab: BrowserTab) -> List<Text> { tab.texts(css(".runs strong")) }
 
 fn show_list(tab: BrowserTab) {
   if tab.is_visible("All runs") { tab.click("All runs") }
 }
 
-fn open_mill_lane(tab: BrowserTab) { tab.click(css(".runs strong", text: "Mill Lane")) }
-
 fn start_weir(tab: BrowserTab) {
   show_list(tab)
-  tab.click("Start a run")
-  tab.type("Title", "Weir")
-  tab.type("Known height", "5")
-  tab.click("Start")
+  start_with(tab, [("Title", "Weir"), ("Known height", "5")])
 }
 
 test "while storage is full every screen says so, and once there's room a change saves it all" {
@@ -40,7 +36,7 @@ test "while storage is full every screen says so, and once there's room a change
   tab.click("All runs")
   expect titles(tab) == ["Mill Lane"] and alerts(tab) == [not_saved]
 
-  open_mill_lane(tab)
+  open_run(tab, "Mill Lane")
   all_heights: List<Text> = ["100.000", "100.500", "101.000", "101.500"]
   expect csv_cells(tab)[1..5].map(row => row[10]) == all_heights
 
@@ -153,7 +149,7 @@ test "whatever happens, what's shown outlasts a reload, or else the page is warn
       :next => click_if_offered(tab, "Next")
       :backspace => click_if_offered(tab, "Backspace")
       :take_back => click_if_offered(tab, "Take back")
-      :list_or_open => if titles(tab) == [] { show_list(tab) } else { open_mill_lane(tab) }
+      :list_or_open => if titles(tab) == [] { show_list(tab) } else { open_run(tab, "Mill Lane") }
       :dismiss => click_if_offered(tab, "Dismiss")
       :reload => tab.reload()
       :fill_or_free_storage => {

@@ -1,8 +1,8 @@
 import json
 import test_tabs { BrowserTab, css, open_tab }
 import ./crew {
-  close_at, csv_cells, csv_rows, csv_text, key_in, key_job, key_three_setups, last_download,
-  message, pick, start_run,
+  close_at, close_loop, csv_cells, csv_rows, csv_text, key_in, key_job, key_three_setups,
+  last_download, message, rename_point, revise, revise_all, start_run, start_run_in_feet,
 }
 import ./rules/helpers { middle_only, run_of, setup_of, sight_at }
 import ./rules/plan { Mark, Plan }
@@ -43,9 +43,7 @@ test "a backsight that's waiting for its foresight is in the file" {
 test "the file says if the tolerance was changed after closing" {
   tab = key_three_setups()
   close_at(tab, "100.994")
-  pick(tab, "Details and limits")
-  tab.type("Closing tolerance", "24")
-  tab.click("Save")
+  revise(tab, "Closing tolerance", "24")
   expect csv_rows(tab)[9..11]
     == ["Tolerance,24 mm × √km", "Tolerance when first closed,12 mm × √km"]
 }
@@ -90,18 +88,11 @@ test "whatever is waived is flagged at once, in the book and in the file" {
 // These 528 ft are a tenth of a mile, and 0.05 × √0.1 is 0.01581. The first setup is a quarter of
 // them.
 test "a loop in feet, below sea level, is written in full" {
-  tab = open_tab("/")
-  tab.click("Start a run")
-  tab.type("Title", "Mill Lane")
-  tab.type("Units", "Feet")
-  tab.type("Known height", "-2")
-  tab.click("Start")
+  tab = start_run_in_feet("-2")
   key_in(tab, "12.330 12.000 11.670; 4330 4000 3670; 2890 1900 0910")
   tab.click("Book anyway")
   key_in(tab, "10.900 9910 8920;")
-  tab.click("Close on a mark")
-  tab.click("BM 1, where the run began")
-  tab.click("Check the run")
+  close_loop(tab)
   expect csv_rows(tab) == [
     "Point,Back upper,Backsight,Back lower,Back distance,Fore upper,Foresight,Fore lower,"
       + "Fore distance,Rise,Height,Correction,Adjusted height,Flags",
@@ -134,17 +125,9 @@ test "a name stays in its own cell, and never runs as a formula" {
   )
 
   tab = key_three_setups()
-  pick(tab, "Details and limits")
-  tab.type("Title", name)
-  tab.type("Starting mark", name)
-  tab.click("Save")
-  tab.click("Rename TP 2")
-  tab.type("Name of this point", name)
-  tab.click("Save")
-  tab.click("Close on a mark")
-  tab.type("Closing mark", name)
-  tab.type("Known height", "101")
-  tab.click("Check the run")
+  revise_all(tab, [("Title", name), ("Starting mark", name)])
+  rename_point(tab, "TP 2", name)
+  close_at(tab, "101", mark: name)
 
   rows = csv_cells(tab)
   expect rows[1..5].map(cells => cells[0]) == [written, "TP 1", written, written]
@@ -155,18 +138,13 @@ test "a name stays in its own cell, and never runs as a formula" {
 test "a point's name isn't left for a spreadsheet to turn into a number or a date" {
   name = each("007", "3-4")
   tab = key_three_setups()
-  tab.click("Rename TP 2")
-  tab.type("Name of this point", name)
-  tab.click("Save")
+  rename_point(tab, "TP 2", name)
   expect csv_cells(tab)[3][0] == "'{name}"
 }
 
 test "a title such as 3-4, and a mark such as DEC 5, aren't left to turn into dates" {
   tab = start_run()
-  pick(tab, "Details and limits")
-  tab.type("Title", "3-4")
-  tab.type("Starting mark", "DEC 5")
-  tab.click("Save")
+  revise_all(tab, [("Title", "3-4"), ("Starting mark", "DEC 5")])
   rows = csv_cells(tab)
   expect (rows[3][1], rows[1][0]) == ("'3-4", "'DEC 5")
 }

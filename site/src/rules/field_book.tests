@@ -5,7 +5,7 @@ fn book_text(middle_run: Str) -> Text {
   "\{\"sheets\":[{runs}],\"open_id\":3,\"next_id\":4\}"
 }
 
-fn titles(book: Book) -> List<Text> { book.sheets.map(sheet => sheet.run.plan.title) }
+fn titles_in(book: Book) -> List<Text> { book.sheets.map(sheet => sheet.run.plan.title) }
 fn damaged(book: Book) -> List<Text> { book.damaged_runs.map(run => run.text()) }
 
 // Reads a text, and checks what has to hold of any book: saving it loses nothing, and neither its
@@ -59,7 +59,7 @@ test "a run that's damaged in any of these ways is kept, and isn't guessed at" {
   )
 
   book = read_back(book_text(spoiled))
-  expect titles(book) == ["Ford", "Weir"] and damaged(book) == [spoiled] and book.open_id == 3
+  expect titles_in(book) == ["Ford", "Weir"] and damaged(book) == [spoiled] and book.open_id == 3
 }
 
 test "damage around the runs costs none of them" {
@@ -75,7 +75,7 @@ test "damage around the runs costs none of them" {
   )
 
   book = read_back(book_text(saved_sheet(2, "Quay")).replace(sound, spoiled))
-  expect titles(book) == ["Ford", "Quay", "Weir"]
+  expect titles_in(book) == ["Ford", "Quay", "Weir"]
   expect damaged(book) == [] and book.unread_texts == []
 }
 
@@ -89,8 +89,8 @@ test "what was kept outlasts more damage, and a run that's mended comes back" {
   var book = Book.from_saved(book_text(saved_sheet(2, "Quay").replace("1650", "1234")))
   book.unread_texts.push("[")
   book = read_back(json.encode(book).replace(`"Ford"`, "7"))
-  expect titles(book) == ["Weir"] and book.damaged_runs.size == 2 and book.unread_texts == ["["]
-  expect titles(read_back(json.encode(book).replace("1234", "1650"))) == ["Weir", "Quay"]
+  expect titles_in(book) == ["Weir"] and book.damaged_runs.size == 2 and book.unread_texts == ["["]
+  expect titles_in(read_back(json.encode(book).replace("1234", "1650"))) == ["Weir", "Quay"]
 }
 
 test "a sound book is read as it was saved" (sheets: List<Sheet>) {

@@ -1,9 +1,10 @@
 import test_tabs { BrowserTab, css, open_tab }
-import ../crew { key_in, key_two_setups_with_shots, message, of_shots, prompt, readings, start_run }
+import ../crew {
+  empty_keypad, key_in, key_two_setups_with_shots, message, of_shots, prompt, readings, start_run,
+  start_run_in_feet, start_with,
+}
 
 with test_tabs
-
-const blank = "–.––– –.––– –.–––"
 
 fn ready_for_a_shot() -> BrowserTab {
   tab = start_run()
@@ -136,7 +137,7 @@ test "switching keeps what's keyed, and a shot's choices never reach a foresight
   expect message(tab)[..2] == ["Good shot", "Its height is 103.000 m."]
   expect readings(tab) == "1.610 1.500 1.390" and tab.is_disabled(css(".wire-upper"))
   tab.click("Clear")
-  expect readings(tab) == blank and chosen(tab) == ["Side shot", "Middle only", "Inverted"]
+  expect readings(tab) == empty_keypad and chosen(tab) == ["Side shot", "Middle only", "Inverted"]
 }
 
 test "digits and Enter in a shot's name don't reach the keypad, or book it" {
@@ -187,10 +188,10 @@ test "on a phone, the whole recorder fits, and its keys stay put" {
   if each(true, false) {
     tab.click("Practice with a crew")
   } else {
-    tab.click("Start a run")
-    tab.type("Title", "Mill Lane to the north abutment of the old railway bridge")
-    tab.type("Known height", "100")
-    tab.click("Start")
+    start_with(tab, [
+      ("Title", "Mill Lane to the north abutment of the old railway bridge"),
+      ("Known height", "100"),
+    ])
   }
 
   before = tab.bounding_box("7")
@@ -224,23 +225,19 @@ test "three wires that are keyed with Middle only on can't be booked, even after
   }
 
   tab.press("backspace")
-  expect readings(tab) == blank
+  expect readings(tab) == empty_keypad
   key_in(tab, "1850;")
   expect of_shots(tab, "height") == ["101.080", "99.650"]
 }
 
 test "a middle from 10 up needs its point, and can be keyed over once it's taken back" {
-  tab = open_tab("/")
-  tab.click("Start a run")
-  tab.type("Units", "Feet")
-  tab.type("Known height", "100")
-  tab.click("Start")
+  tab = start_run_in_feet("100")
   key_in(tab, "5500 5000 4500;")
   for choice in ["Side shot", "Middle only"] { tab.click(choice) }
   key_in(tab, "15250")
   expect message(tab) == too_many_digits
   tab.click("Foresight")
-  expect readings(tab) == blank
+  expect readings(tab) == empty_keypad
   tab.click("Side shot")
   key_in(tab, "15.250;")
   expect of_shots(tab, "height") == ["89.750"]
@@ -260,6 +257,6 @@ test "a middle with too many digits stays until it's emptied, and only Clear tak
   for choice in ["Inverted", "Side shot"] { tab.click(choice) }
   expect message(tab) == too_many_digits and not tab.is_visible("Book anyway")
   tab.click(way_out)
-  expect readings(tab) == if way_out == "Clear" { blank } else { "1.890 –.––– 1.810" }
+  expect readings(tab) == if way_out == "Clear" { empty_keypad } else { "1.890 –.––– 1.810" }
   expect not tab.is_visible("Too many digits")
 }

@@ -1,7 +1,7 @@
 import test_tabs { BrowserTab, css, open_tab }
 import ../crew {
-  book_regardless, close_at, csv_text, key_in, key_job, key_three_setups, of_shots, prompt, revise,
-  verdict,
+  book_regardless, close_at, csv_text, form_errors, key_in, key_job, key_three_setups, of_shots,
+  open_saved, prompt, rename_shot, revise, take_back_and_clear, verdict,
 }
 
 with test_tabs
@@ -15,14 +15,12 @@ fn about_to_close() -> BrowserTab {
   tab
 }
 
-fn alerts(tab: BrowserTab) -> List<Text> { tab.texts(css("form [role=alert]")) }
-
 test "a form doesn't close on a point that another tab has booked since it opened" {
   (closing, other) = (about_to_close(), open_tab("/"))
   key_in(other, "1700 1500 1300; 1700 1500 1300;")
   for _ in 0..2 {
     closing.click("Check the run")
-    expect verdict(closing) == "" and alerts(closing) == [has_changed]
+    expect verdict(closing) == "" and form_errors(closing) == [has_changed]
     expect prompt(other) == "Backsight to TP 4"
   }
 
@@ -36,7 +34,7 @@ type Deed = book_another | take_back | rebook_the_same | rebook_differently | re
 fn do_deed(tab: BrowserTab, deed: Deed) {
   match deed {
     :book_another => book_regardless(tab, ["1700 1500 1300"])
-    :take_back => for button in ["Take back", "Clear"] { tab.click(button) }
+    :take_back => take_back_and_clear(tab)
     :rebook_the_same => for button in ["Take back", "Book"] { tab.click(button) }
     :rebook_differently => {
       tab.click("Take back")
@@ -58,7 +56,7 @@ test "whatever another tab does, the form closes the run only if its sights are 
   if after == before {
     expect verdict(other) == "Within tolerance, 0 mm" and closing.count(css("form")) == 0
   } else {
-    expect verdict(other) == "" and alerts(closing) == [has_changed]
+    expect verdict(other) == "" and form_errors(closing) == [has_changed]
   }
 }
 
@@ -101,9 +99,7 @@ const older_file: List<Text> = [
 ]
 
 test "an older book gives the same file, and doesn't close on a shot that was booked meanwhile" {
-  closing = open_tab("/")
-  closing.store(:unsent, "field-book", older_book)
-  closing.reload()
+  closing = open_saved(older_book)
   expect csv_text(closing) == older_file.join("\r\n")
   for button in ["Reopen the run", "Close on a mark"] { closing.click(button) }
 
@@ -112,16 +108,14 @@ test "an older book gives the same file, and doesn't close on a shot that was bo
   key_in(other, "1635 1400 1165;")
   expect of_shots(other, "name") == ["SS 1"] and of_shots(other, "height") == ["101.000"]
   closing.click("Check the run")
-  expect alerts(closing) == [has_changed] and prompt(other) == "Backsight to TP 3"
+  expect form_errors(closing) == [has_changed] and prompt(other) == "Backsight to TP 3"
 }
 
 test "a form still closes if another tab has only renamed a shot" {
   (closing, other) = (key_job(), open_tab("/"))
   closing.click("Close on a mark")
   closing.type("Known height", "101")
-  other.click("Rename SS 1")
-  other.type("Name of this side shot", "Manhole")
-  other.click("Save")
+  rename_shot(other, "SS 1", "Manhole")
   closing.click("Check the run")
   expect verdict(other) == "Within tolerance, 0 mm" and of_shots(other, "name")[0] == "Manhole"
 }

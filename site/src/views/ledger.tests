@@ -1,18 +1,20 @@
 import test_tabs { BrowserTab, css, open_tab }
 import ../crew {
-  book_setups, close_at, csv_cells, csv_text, key_in, key_job, key_three_setups,
-  key_two_setups_with_shots, of_shots, pick, prompt, readings, revise, start_run,
+  book_setups, close_at, csv_cells, csv_text, empty_keypad, heights, key_in, key_job,
+  key_three_setups, key_two_setups_with_shots, names, of_shots, open_saved, prompt, readings,
+  rename_point, rename_shot, revise, revise_all, saved_text, start_run, start_run_in_feet,
+  take_back_and_clear,
 }
 
 with test_tabs
 
 test "the book has every reading, rise and height, and its sums agree" {
   tab = key_three_setups()
-  expect tab.texts(css(".ledger .name")) == ["BM 1", "TP 1", "TP 2", "TP 3"]
+  expect names(tab) == ["BM 1", "TP 1", "TP 2", "TP 3"]
   expect tab.texts(css(".wires > *"))[..8].join(" ")
     == "1.611 1.500 1.391 22.0 m 1.100 1.000 0.900 20.0 m"
   expect tab.texts(css(".rise")) == ["+0.500", "+0.800", "−0.300"]
-  expect tab.texts(css(".height")) == ["100.000", "100.500", "101.300", "101.000"]
+  expect heights(tab) == ["100.000", "100.500", "101.300", "101.000"]
   expect tab.texts(css(".page-check dd"))
     == ["4.600 − 3.600 = +1.000 m", "101.000 − 100.000 = +1.000 m"]
 }
@@ -28,7 +30,7 @@ test "the tally has the height, the distance, the balance and the allowance" {
 test "a backsight is in the book at once, and gives the line of sight" {
   tab = start_run()
   key_in(tab, "1742 1523 1304;")
-  expect tab.texts(css(".wires > span")) == ["1.523"] and tab.texts(css(".height")) == ["100.000"]
+  expect tab.texts(css(".wires > span")) == ["1.523"] and heights(tab) == ["100.000"]
   expect tab.is_visible("Line of sight 101.523 m")
 }
 
@@ -43,11 +45,7 @@ test "a sight that was booked anyway is flagged" {
 
 test "flags follow the present limits, and each is listed and marks its own line" {
   tab = key_three_setups()
-  pick(tab, "Details and limits")
-  tab.click("Checks on each sight")
-  tab.type("Wires agree within", "1")
-  tab.type("Longest sight", "45")
-  tab.click("Save")
+  revise_all(tab, [("Wires agree within", "1"), ("Longest sight", "45")])
   expect tab.texts(css("p.flag")) == [
     "Setup 1, to TP 1: The wires disagree by 2 mm (limit 1).",
     "Setup 3, to TP 3: The sight is 51.0 m long (limit 45.0).",
@@ -58,17 +56,13 @@ test "flags follow the present limits, and each is listed and marks its own line
 
 test "renaming a point starts from its own name, and a blank one brings back its number" {
   tab = key_three_setups()
-  for (point, name) in [("TP 1", "Stile"), ("TP 2", "Gate")] {
-    tab.click("Rename {point}")
-    tab.type("Name of this point", name)
-    tab.click("Save")
-  }
-
+  rename_point(tab, "TP 1", "Stile")
+  rename_point(tab, "TP 2", "Gate")
   tab.click("Rename Stile")
   expect tab.value("Name of this point") == "Stile"
   tab.type("Name of this point", " ")
   tab.click("Save")
-  expect tab.texts(css(".ledger .name")) == ["BM 1", "TP 1", "Gate", "TP 3"]
+  expect names(tab) == ["BM 1", "TP 1", "Gate", "TP 3"]
 }
 
 test "a point can be named, and digits in its name don't reach the keypad" {
@@ -76,7 +70,7 @@ test "a point can be named, and digits in its name don't reach the keypad" {
   tab.click("Rename TP 3")
   tab.type("Name of this point", "Gate ")
   key_in(tab, "7;")
-  expect prompt(tab) == "Backsight to Gate 7" and readings(tab) == "–.––– –.––– –.–––"
+  expect prompt(tab) == "Backsight to Gate 7" and readings(tab) == empty_keypad
 
   // Correcting the sight to a point leaves its name.
   tab.click("Take back")
@@ -95,9 +89,7 @@ test "a long name with no spaces doesn't push the heights off a printout" {
   set_time_limit(120s)  // Layout needs Chromium, which is slow to start.
   tab = open_tab("/")
   tab.click("See a finished run")
-  tab.click("Rename Culvert")
-  tab.type("Name of this point", "NGS_KV1234_RESET_1987_NORTH_ABUTMENT_MILL_BRIDGE")
-  tab.click("Save")
+  rename_point(tab, "Culvert", "NGS_KV1234_RESET_1987_NORTH_ABUTMENT_MILL_BRIDGE")
   tab.resize(718, 1000)  // This is A4, inside its margins.
   tab.set_printing(true)
   expect not tab.overflows_horizontally(css("html"))
@@ -110,16 +102,9 @@ test "with long names everywhere, the figures show on a phone, a desk and a shee
   key_in(tab, "1708 1500 1300")
   tab.click("Book anyway")
   key_in(tab, "1200 1000 0800; 1700 1500 1300; 1700 1500 1300;")
-  tab.click("Rename TP 1")
-  tab.type("Name of this point", name)
-  tab.click("Save")
-  pick(tab, "Details and limits")
-  for field in ["Title", "Starting mark"] { tab.type(field, name) }
-  tab.click("Save")
-  tab.click("Close on a mark")
-  tab.type("Closing mark", name)
-  tab.type("Known height", "100.502")
-  tab.click("Check the run")
+  rename_point(tab, "TP 1", name)
+  revise_all(tab, [("Title", name), ("Starting mark", name)])
+  close_at(tab, "100.502", mark: name)
   expect tab.count(css(".adjusted")) == 3 and tab.count(css("p.flag")) == 1
 
   for (width, is_paper) in [(390, false), (1280, false), (718, true)] {
@@ -138,10 +123,8 @@ test "with long names everywhere, the figures show on a phone, a desk and a shee
 
 test "each shot has a line between its setup's points, and the route is as it is without them" {
   tab = key_job()
-  expect tab.texts(css(".ledger .name"))
-    == ["BM 1", "SS 1", "SS 2", "TP 1", "Soffit", "TP 2", "SS 4", "TP 3"]
-  expect tab.texts(css(".height")).join(" ")
-    == "100.000 99.650 101.080 100.500 104.650 101.300 99.125 101.000"
+  expect names(tab) == ["BM 1", "SS 1", "SS 2", "TP 1", "Soffit", "TP 2", "SS 4", "TP 3"]
+  expect heights(tab).join(" ") == "100.000 99.650 101.080 100.500 104.650 101.300 99.125 101.000"
   expect of_shots(tab, "wires > *").join(" ")
     == "1.890 1.850 1.810 8.0 m 0.420 −2.090 −2.150 −2.210 12.0 m 3.275"
   expect of_shots(tab, "line-of-sight") == ["101.500", "101.500", "102.500", "102.400"]
@@ -166,13 +149,7 @@ test "shots are adjusted with the run, and follow its marks' heights" {
 }
 
 test "a shot in feet may be below the datum" {
-  tab = open_tab("/")
-  tab.click("Start a run")
-  tab.type("Units", "Feet")
-  tab.type("Known height", "10")
-  tab.type("Applied as", "A fixed limit")
-  tab.type("Closing tolerance", "0.010")
-  tab.click("Start")
+  tab = start_run_in_feet("10", fixed_tolerance: "0.010")
   key_in(tab, "5500 5000 4500;")
   for choice in ["Side shot", "Middle only"] { tab.click(choice) }
   key_in(tab, "15.250;")
@@ -188,21 +165,18 @@ test "a shot that's taken back leaves the book, and those of earlier setups stay
   expect of_shots(tab, "name") == ["SS 1", "SS 2", "Soffit"]
     and of_shots(tab, "height")[2] == "104.650"
   for button in ["Take back", "Clear", "Take back"] { tab.click(button) }
-  expect tab.texts(css(".ledger .name")) == ["BM 1", "SS 1", "SS 2", "TP 1"]
+  expect names(tab) == ["BM 1", "SS 1", "SS 2", "TP 1"]
 }
 
 test "a shot can be renamed in the book, open or closed, and a blank name brings back its number" {
   tab = key_job()
   if each(true, false) { close_at(tab, "101") }
-  tab.click("Rename SS 2")
-  tab.type("Name of this side shot", "Manhole")
-  tab.click("Save")
+  rename_shot(tab, "SS 2", "Manhole")
   tab.click("Rename Soffit")
   expect tab.value("Name of this side shot") == "Soffit"
   tab.type("Name of this side shot", " ")
   tab.click("Save")
-  expect tab.texts(css(".ledger .name"))[1..7]
-    == ["SS 1", "Manhole", "TP 1", "SS 3", "TP 2", "SS 4"]
+  expect names(tab)[1..7] == ["SS 1", "Manhole", "TP 1", "SS 3", "TP 2", "SS 4"]
 }
 
 test "a name doesn't go to a shot that another tab has booked in the place of the one that was meant" {
@@ -224,9 +198,7 @@ test "a book with shots fits a phone, and a sheet of paper even with a long name
   expect not tab.overflows_horizontally(css(".pin-first"))
 
   // As with a point's name, a phone's figures may then scroll sideways.
-  tab.click("Rename SS 1")
-  tab.type("Name of this side shot", "Abutment_".repeat(10))
-  tab.click("Save")
+  rename_shot(tab, "SS 1", "Abutment_".repeat(10))
   expect not tab.overflows_horizontally(css("html"))
   expect tab.bounding_box(css(".ledger th:first-child")).width <= 390.0 / 5.0
 
@@ -237,18 +209,6 @@ test "a book with shots fits a phone, and a sheet of paper even with a long name
   expect ["Soffit", "−2.150", "102.500", "104.6482"].all(text => tab.is_visible(text))
 }
 
-fn rename(tab: BrowserTab, point: Str, name: Str) {
-  tab.click("Rename {point}")
-  tab.type("Name of this point", name)
-  tab.click("Save")
-}
-
-fn take_back_and_clear(tab: BrowserTab, sights: Int) {
-  for _ in 0..sights {
-    for button in ["Take back", "Clear"] { tab.click(button) }
-  }
-}
-
 fn names_and_heights(tab: BrowserTab) -> List<Text> {
   tab.texts(css(".ledger :is(.name, .height)"))
 }
@@ -256,12 +216,12 @@ fn names_and_heights(tab: BrowserTab) -> List<Text> {
 test "a point keeps its name when its foresight is taken back, and loses it with its backsight" {
   tab = start_run()
   book_setups(tab, 1)
-  rename(tab, "TP 1", "Manhole 7")
+  rename_point(tab, "TP 1", "Manhole 7")
   tab.click("Take back")
   key_in(tab, "1202 1002 0802;")
   expect names_and_heights(tab) == ["BM 1", "100.000", "Manhole 7", "100.498"]
 
-  take_back_and_clear(tab, 2)
+  take_back_and_clear(tab, times: 2)
   key_in(tab, "1700 1500 1300;")
   expect prompt(tab) == "Foresight to TP 1"
   key_in(tab, "2200 2000 1800;")
@@ -282,16 +242,14 @@ const book_with_leftover_names = `{"sheets":[{"id":1,"run":{"plan":{"title":"Mil
   + `"open_id":1,"next_id":2,"damaged_runs":[],"unread_texts":[]}`
 
 test "names that are left over in a saved run don't come back" {
-  tab = open_tab("/")
-  tab.store(:unsent, "field-book", book_with_leftover_names)
-  tab.reload()
+  tab = open_saved(book_with_leftover_names)
   book_setups(tab, 2)
-  expect tab.texts(css(".ledger .name")) == ["BM 1", "TP 1", "TP 2"]
+  expect names(tab) == ["BM 1", "TP 1", "TP 2"]
 }
 
 test "a form names its point only if no other tab has taken back the backsight that led to it" {
   set_time_limit(120s)  // Each of the four takes two tabs.
-  (taken_back, keys, names) = each(
+  (taken_back, keys, expected) = each(
     (1, "1202 1002 0802;", "BM 1, Manhole 7"),
     (2, "", "BM 1"),
     (2, "1700 1500 1300; 2200 2000 1800;", "BM 1, TP 1"),
@@ -302,10 +260,10 @@ test "a form names its point only if no other tab has taken back the backsight t
   book_setups(naming, 1)
   naming.click("Rename TP 1")
   naming.type("Name of this point", "Manhole 7")
-  take_back_and_clear(other, taken_back)
+  take_back_and_clear(other, times: taken_back)
   key_in(other, keys)
   naming.click("Save")
-  expect other.texts(css(".ledger .name")).join(", ") == names
+  expect names(other).join(", ") == expected
   refusal = "This point has been taken back since the form was opened, so nothing was renamed."
   expect naming.is_visible(refusal) == (taken_back == 2)
 }
@@ -315,7 +273,7 @@ test "nor does it name another point after a change that its own tab didn't hear
   book_setups(tab, 1)
   tab.click("Rename TP 1")
   tab.type("Name of this point", "Manhole 7")
-  saved = tab.stored(:unsent, "field-book") else panic("it's saved")
+  saved = saved_text(tab)
   other_way = saved.replace(`1700,"middle":1500,"lower":1300`, `1800,"middle":1600,"lower":1400`)
   tab.store(:unsent, "field-book", other_way, is_heard: false)
   tab.click("Save")

@@ -1,5 +1,5 @@
 import test_tabs { css, open_tab }
-import ../crew { close_at, message, readings, start_run, verdict }
+import ../crew { close_at, message, readings, start_run, titles, verdict }
 
 with test_tabs
 
@@ -34,6 +34,6 @@ test "looking at the sample twice lists it once" {
     tab.click("All runs")
   }
 
-  expect tab.texts(css(".runs strong")) == ["Sample: Mill Hill"]
+  expect titles(tab) == ["Sample: Mill Hill"]
   expect tab.texts(css(".runs small"))[0].ends_with(" · 5 setups · 427.0 m")
 }

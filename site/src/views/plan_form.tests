@@ -1,10 +1,12 @@
 import test_tabs { BrowserTab, css, open_tab }
-import ../crew { close_at, key_three_setups, pick, start_run, verdict }
+import ../crew {
+  close_at, fill_in, key_three_setups, open_details, pick, revise, start_run, verdict,
+}
 
 with test_tabs
 
 // Each differs from the others, and from what a new run suggests.
-const strict_job: List<(Text, Text)> = [
+const strict_job: List<(Str, Str)> = [
   ("Closing tolerance", "4"),
   ("Wires agree within", "2"),
   ("Rod length", "3.000"),
@@ -16,21 +18,20 @@ const strict_job: List<(Text, Text)> = [
 
 test "retitling a failed run keeps its tolerance and its limits, so it still fails" {
   tab = key_three_setups()
-  pick(tab, "Details and limits")
-  tab.click("Checks on each sight")
+  open_details(tab)
   tab.type("Applied as", "A fixed limit")
-  for (field, text) in strict_job { tab.type(field, text) }
+  fill_in(tab, strict_job)
   tab.click("Save")
   close_at(tab, "100.995")
 
+  // The limits stay folded away, as they would for someone who only wants a new title.
   pick(tab, "Details and limits")
   tab.type("Title", "Mill Road")
   tab.click("Save")
   expect verdict(tab) == "Outside tolerance, +5 mm" and tab.count(css(".report .warning")) == 0
   expect tab.texts(css(".tally dd + dd")).last() == "4 mm in all"
 
-  pick(tab, "Details and limits")
-  tab.click("Checks on each sight")
+  open_details(tab)
   for (field, text) in strict_job { expect tab.value(field) == text }
 }
 
@@ -40,19 +41,12 @@ test "retitling a run doesn't undo the height that another tab has corrected" {
   pick(retitling, "Details and limits")
 
   correcting = open_tab("/")
-  pick(correcting, "Details and limits")
-  correcting.type("Known height", "100.5")
-  correcting.click("Save")
+  revise(correcting, "Known height", "100.5")
 
   retitling.type("Title", "Mill Road")
   retitling.click("Save")
   expect correcting.texts(css("h1")) == ["Mill Road"]
   expect verdict(correcting) == "Outside tolerance, +500 mm"
-}
-
-fn open_details(tab: BrowserTab) {
-  pick(tab, "Details and limits")
-  tab.click("Checks on each sight")
 }
 
 test "if one tab changes any detail while another changes the rest, all the changes are kept" {

@@ -1,9 +1,7 @@
 import test_tabs { css, open_tab }
-import ../crew { key_in, message, pick, prompt, readings, start_run }
+import ../crew { empty_keypad, key_in, message, pick, prompt, readings, revise_all, start_run }
 
 with test_tabs
-
-const blank = "–.––– –.––– –.–––"
 
 test "a setup is keyed, checked and booked, with advice at each step" {
   tab = start_run()
@@ -11,7 +9,7 @@ test "a setup is keyed, checked and booked, with advice at each step" {
   for digit in "174215231306".chars { tab.click("{digit}") }
   expect message(tab) == ["Good sight, 43.6 m", "The wires are 219 and 217 mm apart."]
   tab.click("Book")
-  expect prompt(tab) == "Foresight to TP 1" and readings(tab) == blank
+  expect prompt(tab) == "Foresight to TP 1" and readings(tab) == empty_keypad
   expect message(tab)[0] == "Send the rod 43.6 m ahead"
 
   key_in(tab, "2200 2000 1800")
@@ -88,7 +86,7 @@ test "Enter books after a click on a digit, and after a reload" {
   tab.click("4")
   if each(true, false) { tab.reload() }
   tab.press("enter")
-  expect prompt(tab) == "Foresight to TP 1" and readings(tab) == blank
+  expect prompt(tab) == "Foresight to TP 1" and readings(tab) == empty_keypad
 }
 
 test "the browser's shortcuts, and keys in a dialog, don't reach the keypad" {
@@ -97,7 +95,7 @@ test "the browser's shortcuts, and keys in a dialog, don't reach the keypad" {
   pick(tab, "Details and limits")
   tab.press_in("Cancel", "7")
   tab.click("Cancel")
-  expect readings(tab) == blank
+  expect readings(tab) == empty_keypad
 }
 
 test "two tabs share one keypad, so a sight isn't booked by both" {
@@ -131,21 +129,16 @@ test "Enter on Clear clears a good sight, and doesn't book it" {
   tab = start_run()
   key_in(tab, "1742 1523 1304")
   tab.press_in("Clear", "enter")
-  expect prompt(tab) == "Backsight to BM 1" and readings(tab) == blank
+  expect prompt(tab) == "Backsight to BM 1" and readings(tab) == empty_keypad
 }
 
 test "each limit that the crew enters is the one that's checked" {
   tab = start_run()
   key_in(tab, "1600 1500 1400;")
-  pick(tab, "Details and limits")
-  tab.click("Checks on each sight")
-  tab.type("Wires agree within", "1")
-  tab.type("Rod length", "1.1")
-  tab.type("Lowest reading", "0.9")
-  tab.type("Longest sight", "25")
-  tab.type("Setup even within", "2")
-  tab.type("Run even within", "4")
-  tab.click("Save")
+  revise_all(tab, [
+    ("Wires agree within", "1"), ("Rod length", "1.1"), ("Lowest reading", "0.9"),
+    ("Longest sight", "25"), ("Setup even within", "2"), ("Run even within", "4"),
+  ])
   key_in(tab, "1150 1001 0850")
   expect message(tab)[1..] == [
     "The wires disagree by 2 mm (limit 1).",

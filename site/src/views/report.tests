@@ -1,7 +1,8 @@
 import test_tabs { BrowserTab, css, open_tab }
 import ../crew {
-  book_regardless, book_setups, cautions, close_at, csv_cells, error_allowed, key_in, key_job,
-  key_three_setups, message, of_shots, pick, readings, revise, start_run, verdict,
+  book_regardless, book_setups, cautions, close_at, close_loop, csv_cells, empty_keypad,
+  error_allowed, form_errors, heights, key_in, key_job, key_three_setups, message, of_shots,
+  open_saved, readings, reload_with, revise, start_run, start_run_in_feet, verdict,
 }
 
 with test_tabs
@@ -18,7 +19,7 @@ test "an error just inside the tolerance is spread by distance" {
   // The exact shares are 1.05, 1.5 and 2.45 mm.
   expect tab.texts(css(".correction")) == ["−1.0 mm", "−1.5 mm", "−2.5 mm"]
   expect tab.texts(css(".adjusted")) == ["100.0000", "100.4990", "101.2975", "100.9950"]
-  expect tab.texts(css(".height")) == ["100.000", "100.500", "101.300", "101.000"]
+  expect heights(tab) == ["100.000", "100.500", "101.300", "101.000"]
   tab.click("All runs")
   expect tab.texts(css(".runs .badge")) == ["Within tolerance"]
 }
@@ -39,31 +40,21 @@ test "a tolerance that's changed after closing is applied, and the report says s
   close_at(tab, "101.006")
   expect tab.count(css(".report .alert")) == 0
   tab.click("Reopen the run")
-  pick(tab, "Details and limits")
-  tab.type("Applied as", "A fixed limit")
-  tab.click("Save")
+  revise(tab, "Applied as", "A fixed limit")
   close_at(tab, "101.006")
   expect verdict(tab) == "Within tolerance, −6 mm"
   expect tab.texts(css(".report .alert"))
     == [failed_by_6_mm, "The tolerance was 12 mm × √km when this run was first closed."]
 
-  pick(tab, "Details and limits")
-  tab.type("Closing tolerance", "5")
-  tab.click("Save")
+  revise(tab, "Closing tolerance", "5")
   expect verdict(tab) == "Outside tolerance, −6 mm" and tab.count(css(".adjusted")) == 0
 }
 
 test "a loop in feet closes on its own mark" {
-  tab = open_tab("/")
-  tab.click("Start a run")
-  tab.type("Units", "Feet")
-  tab.type("Known height", "-2")
-  tab.click("Start")
+  tab = start_run_in_feet("-2")
   key_in(tab, "12.66; 12.; 11.34;; 466; 4; 334;;")
   key_in(tab, "3660 3000 2340; 11.670 11.010 10.350;")
-  tab.click("Close on a mark")
-  tab.click("BM 1, where the run began")
-  tab.click("Check the run")
+  close_loop(tab)
 
   // 528 ft is a tenth of a mile, and 0.05 × √0.1 is 0.01581.
   expect verdict(tab) == "Within tolerance, −0.010 ft"
@@ -86,12 +77,12 @@ test "a run closes only between setups, with nothing on the keypad" {
 test "a run doesn't close without a height, and takes no keys once it has" {
   tab = key_three_setups()
   close_at(tab, "")
-  expect verdict(tab) == "" and tab.count(css("form [role=alert]")) == 1
+  expect verdict(tab) == "" and form_errors(tab).size == 1
   tab.click("Cancel")
   close_at(tab, "101")
   key_in(tab, "1742")
   tab.click("Reopen the run")
-  expect readings(tab) == "–.––– –.––– –.–––" and tab.count(css(".adjusted")) == 0
+  expect readings(tab) == empty_keypad and tab.count(css(".adjusted")) == 0
 }
 
 test "a failed run's report says where to look" {
@@ -115,9 +106,7 @@ test "a reopened run remembers its mark, until it goes on past it" {
 
 test "a reopened loop is still a loop" {
   tab = key_three_setups()
-  tab.click("Close on a mark")
-  tab.click("BM 1, where the run began")
-  tab.click("Check the run")
+  close_loop(tab)
   tab.click("Reopen the run")
   tab.click("Close on a mark")
   expect tab.is_checked("BM 1, where the run began")
@@ -125,9 +114,7 @@ test "a reopened loop is still a loop" {
 
 test "a run can close on a mark that's below sea level" {
   tab = key_three_setups()
-  pick(tab, "Details and limits")
-  tab.type("Known height", "-3")
-  tab.click("Save")
+  revise(tab, "Known height", "-3")
   close_at(tab, "-2.004")
   expect verdict(tab) == "Within tolerance, +4 mm"
   expect tab.texts(css(".adjusted")).last() == "−2.0040"
@@ -256,9 +243,7 @@ const older_book = `{"sheets":[{"id":1,"run":{"plan":{"title":"Mill Lane","units
   + `"open_id":1,"next_id":2}`
 
 test "a run that an older page saved outside tolerance counts as having failed" {
-  tab = open_tab("/")
-  tab.store(:unsent, "field-book", older_book)
-  tab.reload()
+  tab = open_saved(older_book)
   if each(true, false) {
     revise(tab, "Known height", "100.004")
   } else {
@@ -270,9 +255,7 @@ test "a run that an older page saved outside tolerance counts as having failed" 
 }
 
 test "a saved run that passed only by a miskeyed wire has now failed" {
-  tab = open_tab("/")
-  tab.store(:unsent, "field-book", older_book.replace("1611", "6111"))
-  tab.reload()
+  tab = open_saved(older_book.replace("1611", "6111"))
   expect verdict(tab) == "Outside tolerance, −6 mm" and error_allowed(tab) == "±5.3 mm"
   revise(tab, "Wires agree within", "5000")
   expect verdict(tab) == "Within tolerance, −6 mm" and cautions(tab)[0] == failed_by_6_mm
@@ -354,8 +337,7 @@ test "a mistyped height doesn't hide a real fail, in a new run or one that an ol
     tab.click("Reopen the run")
     close_at(tab, "100.980")
   } else {
-    tab.store(:unsent, "field-book", book_with_one_fail)
-    tab.reload()
+    reload_with(tab, book_with_one_fail)
   }
 
   tab.click("Reopen the run")
@@ -371,9 +353,7 @@ test "a mistyped height doesn't hide a real fail, in a new run or one that an ol
 }
 
 test "a run that an older page saved keeps its present fail, even if it's mended at once" {
-  tab = open_tab("/")
-  tab.store(:unsent, "field-book", book_with_one_fail)
-  tab.reload()
+  tab = open_saved(book_with_one_fail)
   revise(tab, "Known height", "99.982")
   expect verdict(tab) == "Within tolerance, +2 mm" and cautions(tab) == typo_and_real_fail
 }
