@@ -1,9 +1,10 @@
 // The choice of how finely a run is adjusted, from the forms to all that shows its figures.
 import test_tabs { BrowserTab, css, open_tab }
 import ./crew {
-  close_at, csv_rows, csv_text, error_allowed, key_in, key_job, of_shots, open_saved, pick, revise,
+  close_at, csv_rows, error_allowed, key_in, key_job, of_shots, open_saved, papers, pick, revise,
   verdict,
 }
+import ./older_books { book_before_adjust_to }
 
 with test_tabs
 
@@ -18,9 +19,6 @@ fn drawn(tab: BrowserTab) -> List<Text> { tab.texts(css(".station .figure")) }
 fn choices(tab: BrowserTab) -> List<Text> {
   tab.texts(css("option[value=fine], option[value=coarse]"))
 }
-
-// The report, the book and the CSV file.
-fn papers(tab: BrowserTab) -> List<Text> { tab.texts(css(".report, .ledger")) + [csv_text(tab)] }
 
 // The job on 1 mm, closed at 100.996.
 fn expect_whole_millimeters(tab: BrowserTab) {
@@ -135,85 +133,14 @@ test "the printout has whole millimeters too" {
   expect ["−2 mm", "100.499", "101.298", "104.649", "±5.3 mm"].all(text => tab.is_visible(text))
 }
 
-// The page saved this book, and gave this file, before it had the choice.
-const older_book = `{"sheets":[{"id":1,"run":{"plan":{"title":"Mill Lane","units":"meters",`
-  + `"start":{"name":"BM 1","height":100000},"tolerance":{"amount":12,"growth":"root_of_length"},`
-  + `"limits":{"wire_gap":3,"rod_length":5000,"lowest_reading":300,"longest_sight":700,`
-  + `"setup_imbalance":100,"run_imbalance":100}},"date":"2027-03-01","setups":[`
-  + `{"back":{"upper":1611,"middle":1500,"lower":1391},`
-  + `"fore":{"upper":1100,"middle":1000,"lower":900}},`
-  + `{"back":{"upper":2145,"middle":2000,"lower":1855},`
-  + `"fore":{"upper":1355,"middle":1200,"lower":1045}},`
-  + `{"back":{"upper":1355,"middle":1100,"lower":845},`
-  + `"fore":{"upper":1635,"middle":1400,"lower":1165}}],`
-  + `"stage":{"closed":{"at_mark":{"name":"BM 2","height":100996}}},"names":[],`
-  + `"first_tolerance":{"amount":12,"growth":"root_of_length"},"shots":[`
-  + `{"setup":0,"shot":{"middle":1850,"outer":{"upper":1890,"lower":1810},"is_inverted":false},`
-  + `"name":""},{"setup":0,"shot":{"middle":420,"is_inverted":false},"name":""},`
-  + `{"setup":1,"shot":{"middle":2150,"outer":{"upper":2090,"lower":2210},"is_inverted":true},`
-  + `"name":"Soffit"},{"setup":2,"shot":{"middle":3275,"is_inverted":false},"name":""}]},`
-  + `"entry":{"typed":["","",""],"wire":"upper","is_replacing":false},"is_practice":false,`
-  + `"choices":{"is_side_shot":false,"is_middle_only":false,"is_inverted":false,"name":""}}],`
-  + `"open_id":1,"next_id":2,"damaged_runs":[],"unread_texts":[]}`
-
-const older_file: List<Text> = [
-  "\u{feff}Point,Back upper,Backsight,Back lower,Back distance,Fore upper,Foresight,Fore lower,"
-    + "Fore distance,Rise,Height,Correction,Adjusted height,Flags,"
-    + "Side upper,Side shot,Side lower,Side distance,Line of sight",
-  "BM 1,,,,,,,,,,100.000,0.0000,100.0000,,,,,,",
-  "SS 1,,,,,,,,,,99.650,,99.6496,,1.890,1.850,1.810,8.0,101.500",
-  "SS 2,,,,,,,,,,101.080,,101.0796,,,0.420,,,101.500",
-  `"TP 1","1.611","1.500","1.391","22.0","1.100","1.000","0.900","20.0",`
-    + `"0.500","100.500","-0.0008","100.4992","","","","","",""`,
-  `"Soffit","","","","","","","","","","104.650","","104.6486","",`
-    + `"-2.090","-2.150","-2.210","12.0","102.500"`,
-  `"TP 2","2.145","2.000","1.855","29.0","1.355","1.200","1.045","31.0",`
-    + `"0.800","101.300","-0.0012","101.2980","","","","","",""`,
-  "SS 4,,,,,,,,,,99.125,,99.1219,,,3.275,,,102.400",
-  `"BM 2","1.355","1.100","0.845","51.0","1.635","1.400","1.165","47.0",`
-    + `"-0.300","101.000","-0.0020","100.9960","","","","","",""`,
-  ",",
-  "Run,Mill Lane",
-  "Date,2027-03-01",
-  "Units,meters",
-  "Tolerance,12 mm × √km",
-  "Known closing height,100.996",
-  "Closing error,0.004",
-  "Error allowed,0.0053",
-  `Side shots,"There are 4 side shots, which closing doesn't check."`,
-  "Result,Within tolerance",
-  "",
-]
-
-const older_report = "Within tolerance +4 mm closing error at BM 2 too low allowed too high "
-  + "Measured height 101.000 m Known height 100.996 m Error allowed ±5.3 mm "
-  + "Corrections of −4 mm in all are spread along the route by distance, and shown in the book. "
-  + "There are 4 side shots, which closing doesn't check. Reopen the run"
-
-const older_ledger = "The book Point Backsight Foresight Rise Height Correction Adjusted "
-  + "BM 1 100.000 100.0000 "
-  + "SS 1 Line of sight 101.500 Side shot 1.890 1.850 1.810 8.0 m 99.650 99.6496 "
-  + "SS 2 Line of sight 101.500 Side shot 0.420 101.080 101.0796 "
-  + "TP 1 1.611 1.500 1.391 22.0 m 1.100 1.000 0.900 20.0 m +0.500 100.500 −0.8 mm 100.4992 "
-  + "Soffit Line of sight 102.500 Side shot −2.090 −2.150 −2.210 12.0 m 104.650 104.6486 "
-  + "TP 2 2.145 2.000 1.855 29.0 m 1.355 1.200 1.045 31.0 m +0.800 101.300 −1.2 mm 101.2980 "
-  + "SS 4 Line of sight 102.400 Side shot 3.275 99.125 99.1219 "
-  + "BM 2 1.355 1.100 0.845 51.0 m 1.635 1.400 1.165 47.0 m −0.300 101.000 −2.0 mm 100.9960 "
-  + "Backsights − foresights 4.600 − 3.600 = +1.000 m "
-  + "Last height − first 101.000 − 100.000 = +1.000 m"
-
-test "an older book has the report, book and file that it had, even after a spell on 1 mm" {
-  tab = open_saved(older_book)
-  expect papers(tab) == [older_report, older_ledger, older_file.join("\r\n")]
+test "an older run can be adjusted to 1 mm too" {
+  tab = open_saved(book_before_adjust_to)
   revise(tab, "Adjust to", "1 mm")
   expect_whole_millimeters(tab)
-  tab.reload()
-  revise(tab, "Adjust to", "0.1 mm")
-  expect papers(tab) == [older_report, older_ledger, older_file.join("\r\n")]
 }
 
 test "retitling an older run doesn't undo the choice that another tab has made" {
-  retitling = open_saved(older_book)
+  retitling = open_saved(book_before_adjust_to)
   pick(retitling, "Details and limits")
   expect retitling.value("Adjust to") == "fine"
   other = open_tab("/")

@@ -227,3 +227,8 @@ pub fn csv_rows(tab: BrowserTab) -> List<Text> { csv_cells(tab).map(cells => cel
 pub fn last_download(tab: BrowserTab) -> TestFile {
   tab.downloads().last() else panic("nothing was downloaded")
 }
+
+// The report, the book and the CSV file.
+pub fn papers(tab: BrowserTab) -> List<Text> {
+  tab.texts(css(".report, .ledger")) + [csv_text(tab)]
+}

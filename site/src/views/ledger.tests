@@ -5,6 +5,7 @@ import ../crew {
   rename_point, rename_shot, revise, revise_all, saved_text, start_run, start_run_in_feet,
   take_back_and_clear,
 }
+import ../older_books { book_with_leftover_names }
 
 with test_tabs
 
@@ -229,17 +230,6 @@ test "a point keeps its name when its foresight is taken back, and loses it with
   row = csv_cells(tab)[2]
   expect (row[0], row[10]) == ("TP 1", "99.500") and not csv_text(tab).contains("Manhole")
 }
-
-// An older page saved this after two named setups had been taken back.
-const book_with_leftover_names = `{"sheets":[{"id":1,"run":{"plan":{"title":"Mill Lane",`
-  + `"units":"meters","start":{"name":"BM 1","height":100000},`
-  + `"tolerance":{"amount":12,"growth":"root_of_length"},`
-  + `"limits":{"wire_gap":3,"rod_length":5000,"lowest_reading":300,"longest_sight":700,`
-  + `"setup_imbalance":100,"run_imbalance":100},"precision":"fine"},"date":"2027-03-01",`
-  + `"setups":[],"stage":"backsight","names":[[1,"Manhole 7"],[2,"Gate"]],"shots":[]},`
-  + `"entry":{"typed":["","",""],"wire":"upper","is_replacing":false},"is_practice":false,`
-  + `"choices":{"is_side_shot":false,"is_middle_only":false,"is_inverted":false,"name":""}}],`
-  + `"open_id":1,"next_id":2,"damaged_runs":[],"unread_texts":[]}`
 
 test "names that are left over in a saved run don't come back" {
   tab = open_saved(book_with_leftover_names)

@@ -4,6 +4,7 @@ import ../crew {
   error_allowed, form_errors, heights, key_in, key_job, key_three_setups, message, of_shots,
   open_saved, readings, reload_with, revise, start_run, start_run_in_feet, verdict,
 }
+import ../older_books { book_before_fails, book_with_one_fail }
 
 with test_tabs
 
@@ -226,24 +227,8 @@ test "a fail that came from a change of details is kept too" {
     == ["This run failed earlier by +8 mm against ±5.3 mm, from 100.003 m to BM 2 at 100.995 m."]
 }
 
-// The three setups, closed on BM 2 at 101.006, as the page saved them before it kept a run's fail.
-const older_book = `{"sheets":[{"id":1,"run":{"plan":{"title":"Mill Lane","units":"meters",`
-  + `"start":{"name":"BM 1","height":100000},"tolerance":{"amount":12,"growth":"root_of_length"},`
-  + `"limits":{"wire_gap":3,"rod_length":5000,"lowest_reading":300,"longest_sight":700,`
-  + `"setup_imbalance":100,"run_imbalance":100}},"date":"2027-03-01","setups":[`
-  + `{"back":{"upper":1611,"middle":1500,"lower":1391},`
-  + `"fore":{"upper":1100,"middle":1000,"lower":900}},`
-  + `{"back":{"upper":2145,"middle":2000,"lower":1855},`
-  + `"fore":{"upper":1355,"middle":1200,"lower":1045}},`
-  + `{"back":{"upper":1355,"middle":1100,"lower":845},`
-  + `"fore":{"upper":1635,"middle":1400,"lower":1165}}],`
-  + `"stage":{"closed":{"at_mark":{"name":"BM 2","height":101006}}},"names":[],`
-  + `"first_tolerance":{"amount":12,"growth":"root_of_length"}},`
-  + `"entry":{"typed":["","",""],"wire":"upper","is_replacing":false},"is_practice":false}],`
-  + `"open_id":1,"next_id":2}`
-
 test "a run that an older page saved outside tolerance counts as having failed" {
-  tab = open_saved(older_book)
+  tab = open_saved(book_before_fails)
   if each(true, false) {
     revise(tab, "Known height", "100.004")
   } else {
@@ -255,7 +240,7 @@ test "a run that an older page saved outside tolerance counts as having failed" 
 }
 
 test "a saved run that passed only by a miskeyed wire has now failed" {
-  tab = open_saved(older_book.replace("1611", "6111"))
+  tab = open_saved(book_before_fails.replace("1611", "6111"))
   expect verdict(tab) == "Outside tolerance, −6 mm" and error_allowed(tab) == "±5.3 mm"
   revise(tab, "Wires agree within", "5000")
   expect verdict(tab) == "Within tolerance, −6 mm" and cautions(tab)[0] == failed_by_6_mm
@@ -309,24 +294,6 @@ const typo_and_real_fail: List<Text> = [
   "This run failed earlier by −9994 mm against ±4.8 mm, from 100.000 m to BM 2 at 110.994 m.",
   "This run failed earlier by +20 mm against ±4.8 mm, from 100.000 m to BM 2 at 100.980 m.",
 ]
-
-// Two setups, closed at 110.994 and then at 100.980, as the page saved them when it kept one fail.
-const book_with_one_fail = `{"sheets":[{"id":1,"run":{"plan":{"title":"Mill Lane","units":"meters",`
-  + `"start":{"name":"BM 1","height":100000},"tolerance":{"amount":12,"growth":"root_of_length"},`
-  + `"limits":{"wire_gap":3,"rod_length":5000,"lowest_reading":300,"longest_sight":700,`
-  + `"setup_imbalance":100,"run_imbalance":100},"precision":"fine"},"date":"2027-03-01","setups":[`
-  + `{"back":{"upper":1700,"middle":1500,"lower":1300},`
-  + `"fore":{"upper":1200,"middle":1000,"lower":800}},`
-  + `{"back":{"upper":1700,"middle":1500,"lower":1300},`
-  + `"fore":{"upper":1200,"middle":1000,"lower":800}}],`
-  + `"stage":{"closed":{"at_mark":{"name":"BM 2","height":100980}}},"names":[],`
-  + `"first_tolerance":{"amount":12,"growth":"root_of_length"},`
-  + `"reopened":[2,{"at_mark":{"name":"BM 2","height":110994}}],`
-  + `"kept_fail":{"start_height":100000,"mark":{"name":"BM 2","height":110994},`
-  + `"error":-9994,"allowance":48},"shots":[]},`
-  + `"entry":{"typed":["","",""],"wire":"upper","is_replacing":false},"is_practice":false,`
-  + `"choices":{"is_side_shot":false,"is_middle_only":false,"is_inverted":false,"name":""}}],`
-  + `"open_id":1,"next_id":2,"damaged_runs":[],"unread_texts":[]}`
 
 test "a mistyped height doesn't hide a real fail, in a new run or one that an older page saved" {
   set_time_limit(120s)  // Print styles need Chromium, which is slow to start.
