@@ -1,10 +1,14 @@
 // The choice of how finely a run is adjusted, from the forms to all that shows its figures.
+import csv
 import test_tabs { BrowserTab, css, open_tab }
 import ./crew {
   close_at, csv_rows, error_allowed, key_in, key_job, of_shots, open_saved, papers, pick, revise,
   verdict,
 }
 import ./older_books { book_before_adjust_to }
+import ./rules/helpers { Step, middle_only, run_of, sight_at, take_step }
+import ./rules/run { Run }
+import ./spreadsheet
 
 with test_tabs
 
@@ -171,4 +175,26 @@ test "the choice belongs to one run, and the next still starts on the finer" {
   tab = key_job(adjust_to: "1 mm")
   for button in ["All runs", "Start a run"] { tab.click(button) }
   expect tab.value("Adjust to") == "fine"
+}
+
+// Every cell but the corrections and the adjusted heights.
+fn unadjusted_cells(run: Run) -> List<List<Text>> {
+  csv.rows(spreadsheet.of(run), ',')
+    .map(row => if row.size > 13 { row[..11] + row[13..] } else { row })
+}
+
+test "the precision changes no other cell, and leaves no trace once it's the finer again" (
+  steps: List<Step>,
+) {
+  var run = run_of([])
+  run.book(sight_at(1500, 800))
+  run.book_shot(middle_only(299), "")
+  run.book(sight_at(1500, 800))
+  var always_fine = copy run
+  for number, step in steps {
+    take_step(edit run, step, number)
+    if step is not :set_precision(_) { take_step(edit always_fine, step, number) }
+    expect unadjusted_cells(run) == unadjusted_cells(always_fine)
+    if run.plan.precision == :fine { expect spreadsheet.of(run) == spreadsheet.of(always_fine) }
+  }
 }

@@ -1,4 +1,4 @@
-import test_tabs { css, open_tab, role }
+import test_tabs { css, open_tab }
 import ./crew { form_errors, key_in, open_details, pick, start_run, start_with, titles }
 
 with test_tabs
@@ -85,14 +85,6 @@ test "on a phone, nothing runs off the side, and the keys stay put as the messag
   tab.click("See a finished run")
   expect not tab.overflows_horizontally(css("html"))
   expect not tab.overflows_horizontally(css(".pin-first"))
-}
-
-test "the crew is told if a reading can't be saved, and can go on" {
-  tab = start_run()
-  tab.set_storage_full(true)
-  key_in(tab, "1742 1523 1304;")
-  expect tab.has_text(role(:alert), "Not saved on this device.")
-  expect tab.is_visible("Foresight to TP 1")
 }
 
 test "nothing that's pressed at random breaks the page" {

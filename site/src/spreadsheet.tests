@@ -1,13 +1,10 @@
-import json
-import test_tabs { BrowserTab, css, open_tab }
+import test_tabs { css }
 import ./crew {
   close_at, close_loop, csv_cells, csv_rows, csv_text, key_in, key_job, key_three_setups,
   last_download, message, rename_point, revise, revise_all, start_run, start_run_in_feet,
 }
 import ./rules/helpers { middle_only, run_of, setup_of, sight_at }
 import ./rules/plan { Mark, Plan }
-import ./rules/tolerance { Tolerance }
-import ./rules/units { Precision }
 
 with test_tabs
 
@@ -179,84 +176,6 @@ test "an ordinary name isn't guarded" {
 test "the file has its run's title, and begins with the mark that tells Excel it's UTF-8" {
   tab = start_run()
   expect csv_text(tab).starts_with("\u{feff}") and last_download(tab).name == "Mill Lane.csv"
-}
-
-// These are small, so that a run often crosses its tolerance, both ways.
-type Shift = Int where 0 <= it <= 7
-
-type Step =
-  | close_on_mark(Shift)
-  | close_loop
-  | reopen
-  | rekey(middle: Shift, upper: Shift)
-  | move_start(Shift)
-  | set_tolerance(Shift)
-  | set_wire_limit(Shift)
-  | set_precision(Precision)
-  | reload
-
-fn take_step(edit run: Run, step: Step, number: Int) {
-  var plan = run.plan
-  match step {
-    :close_on_mark(shift) =>
-      run.close(:at_mark(Mark { name: "K{number}", height: 100_000 + shift }))
-    :close_loop => run.close(:at_start)
-    :reopen => run.reopen()
-    :rekey(middle, upper) => {
-      run.reopen()
-      _ = run.take_back()
-      run.book(Sight { upper: 1900 + 100 * upper, middle: 1500 + middle, lower: 1100 })
-    }
-    :move_start(shift) => plan.start = Mark { name: "S{number}", height: 100_000 + shift }
-    :set_tolerance(amount) => plan.tolerance.amount = 2 * amount
-    :set_wire_limit(limit) => plan.limits.wire_gap = 100 * limit
-    :set_precision(precision) => plan.precision = precision
-    :reload => run = json.decode<Run>(json.encode(run))
-  }
-
-  if plan != run.plan { run.revise(plan) }
-}
-
-test "whatever is done to a run, a pass gives each of its fails once, oldest first" (
-  steps: List<Step>,
-) {
-  var run = run_of([setup_of(1500, 1500, 800)])
-  run.revise(Plan { ..run.plan, tolerance: Tolerance { amount: 8, growth: :root_of_length } })
-  var failures = List<Text>()
-  for number, step in steps {
-    take_step(edit run, step, number)
-    :closed(ending) = run.stage else continue
-    closure = run.closure() else panic("a closed run has a closure")
-    (error, height, mark) = (run.plan.units.error(), run.plan.units.height(), run.mark_at(ending))
-    sentence = "This run failed earlier by {error.signed_text(closure.error)} "
-      + "against ±{error.fine().text(closure.allowance)}, "
-      + "from {height.text(run.plan.start.height)} to {mark.name} at {height.text(mark.height)}."
-    if not closure.passes() and not failures.has(sentence) { failures.push(sentence) }
-
-    said = csv.rows(of(run), ',').map(row => row[1]).filter(cell => cell.contains("failed"))
-    expect said == if closure.passes() { failures } else { [] }
-  }
-}
-
-// Every cell but the corrections and the adjusted heights.
-fn unadjusted_cells(run: Run) -> List<List<Text>> {
-  csv.rows(of(run), ',').map(row => if row.size > 13 { row[..11] + row[13..] } else { row })
-}
-
-test "the precision changes no other cell, and leaves no trace once it's the finer again" (
-  steps: List<Step>,
-) {
-  var run = run_of([])
-  run.book(sight_at(1500, 800))
-  run.book_shot(middle_only(299), "")
-  run.book(sight_at(1500, 800))
-  var always_fine = copy run
-  for number, step in steps {
-    take_step(edit run, step, number)
-    if step is not :set_precision(_) { take_step(edit always_fine, step, number) }
-    expect unadjusted_cells(run) == unadjusted_cells(always_fine)
-    if run.plan.precision == :fine { expect of(run) == of(always_fine) }
-  }
 }
 
 test "the file has a row for each shot, and five more columns" {

@@ -7,6 +7,7 @@ import ./sheet { Sheet }
 import ./shot { Shot }
 import ./sight { Setup, Sight }
 import ./tolerance { Tolerance }
+import ./units { Precision }
 
 // A sight whose wires agree as well as its distance, in tenths, allows.
 pub fn sight_at(middle: Int, distance: Int) -> Sight {
@@ -71,3 +72,41 @@ pub const stray_characters: List<Text> = ["1", "9", "x", "-", "\"", " "]
 pub fn spoil(text: Str, at: Int, stray: Str) -> Text { "{text[..at]}{stray}{text[at + 1..]}" }
 
 pub fn is_well_formed(text: Str) -> Bool { json.RawJson.read_json(text) is not none }
+
+// These are small, so that a run often crosses its tolerance, both ways.
+pub type Shift = Int where 0 <= it <= 7
+
+// Something that can change a run's verdict, or that mustn't.
+pub type Step =
+  | close_on_mark(Shift)
+  | close_loop
+  | reopen
+  | rekey(middle: Shift, upper: Shift)
+  | move_start(Shift)
+  | set_tolerance(Shift)
+  | set_wire_limit(Shift)
+  | set_precision(Precision)
+  | reload
+
+// `number` goes into the names of the marks, so that each step's can be told apart.
+pub fn take_step(edit run: Run, step: Step, number: Int) {
+  var plan = run.plan
+  match step {
+    :close_on_mark(shift) =>
+      run.close(:at_mark(Mark { name: "K{number}", height: 100_000 + shift }))
+    :close_loop => run.close(:at_start)
+    :reopen => run.reopen()
+    :rekey(middle, upper) => {
+      run.reopen()
+      _ = run.take_back()
+      run.book(Sight { upper: 1900 + 100 * upper, middle: 1500 + middle, lower: 1100 })
+    }
+    :move_start(shift) => plan.start = Mark { name: "S{number}", height: 100_000 + shift }
+    :set_tolerance(amount) => plan.tolerance.amount = 2 * amount
+    :set_wire_limit(limit) => plan.limits.wire_gap = 100 * limit
+    :set_precision(precision) => plan.precision = precision
+    :reload => run = json.decode<Run>(json.encode(run))
+  }
+
+  if plan != run.plan { run.revise(plan) }
+}

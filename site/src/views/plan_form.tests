@@ -1,4 +1,4 @@
-import test_tabs { BrowserTab, css, open_tab }
+import test_tabs { css, open_tab }
 import ../crew {
   close_at, fill_in, key_three_setups, open_details, pick, revise, start_run, verdict,
 }

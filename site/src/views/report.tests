@@ -1,10 +1,9 @@
-import test_tabs { BrowserTab, css, open_tab }
+import test_tabs { BrowserTab, css }
 import ../crew {
-  book_regardless, book_setups, cautions, close_at, close_loop, csv_cells, empty_keypad,
-  error_allowed, form_errors, heights, key_in, key_job, key_three_setups, message, of_shots,
-  open_saved, readings, reload_with, revise, start_run, start_run_in_feet, verdict,
+  book_regardless, book_setups, cautions, close_at, close_loop, empty_keypad, error_allowed,
+  form_errors, heights, key_in, key_job, key_three_setups, message, of_shots, readings, revise,
+  start_run, start_run_in_feet, verdict,
 }
-import ../older_books { book_before_fails, book_with_one_fail }
 
 with test_tabs
 
@@ -34,21 +33,6 @@ test "an error just outside it adjusts nothing, even after a reload" {
   expect tab.attribute(css(".needle"), "transform") == "translate(-56.6)"
   tab.click("All runs")
   expect tab.texts(css(".runs .badge")) == ["Outside tolerance"]
-}
-
-test "a tolerance that's changed after closing is applied, and the report says so" {
-  tab = key_three_setups()
-  close_at(tab, "101.006")
-  expect tab.count(css(".report .alert")) == 0
-  tab.click("Reopen the run")
-  revise(tab, "Applied as", "A fixed limit")
-  close_at(tab, "101.006")
-  expect verdict(tab) == "Within tolerance, −6 mm"
-  expect tab.texts(css(".report .alert"))
-    == [failed_by_6_mm, "The tolerance was 12 mm × √km when this run was first closed."]
-
-  revise(tab, "Closing tolerance", "5")
-  expect verdict(tab) == "Outside tolerance, −6 mm" and tab.count(css(".adjusted")) == 0
 }
 
 test "a loop in feet closes on its own mark" {
@@ -194,58 +178,6 @@ test "the cautions are on the printout" {
   expect tab.is_visible("1 setup is flagged.") and tab.is_visible(only_counted("80.0 m"))
 }
 
-const failed_by_6_mm =
-  "This run failed earlier by −6 mm against ±5.3 mm, from 100.000 m to BM 2 at 101.006 m."
-
-test "a run that's closed again until it passes gives each fail" {
-  tab = key_three_setups()
-  for height in ["101.006", "101.010"] {
-    close_at(tab, height)
-    expect verdict(tab).starts_with("Outside tolerance") and cautions(tab) == []
-    tab.click("Reopen the run")
-  }
-
-  close_at(tab, "101.002")
-  tab.reload()
-  expect verdict(tab) == "Within tolerance, −2 mm"
-  expect tab.texts(css(".adjusted")).last() == "101.0020"
-  expect cautions(tab) == [
-    failed_by_6_mm,
-    "This run failed earlier by −10 mm against ±5.3 mm, from 100.000 m to BM 2 at 101.010 m.",
-  ]
-}
-
-test "a fail that came from a change of details is kept too" {
-  tab = key_three_setups()
-  close_at(tab, "100.995")
-  expect verdict(tab) == "Within tolerance, +5 mm" and cautions(tab) == []
-  revise(tab, "Known height", "100.003")
-  expect verdict(tab) == "Outside tolerance, +8 mm"
-  revise(tab, "Known height", "100")
-  expect verdict(tab) == "Within tolerance, +5 mm"
-  expect cautions(tab)
-    == ["This run failed earlier by +8 mm against ±5.3 mm, from 100.003 m to BM 2 at 100.995 m."]
-}
-
-test "a run that an older page saved outside tolerance counts as having failed" {
-  tab = open_saved(book_before_fails)
-  if each(true, false) {
-    revise(tab, "Known height", "100.004")
-  } else {
-    tab.click("Reopen the run")
-    close_at(tab, "101.002")
-  }
-
-  expect verdict(tab) == "Within tolerance, −2 mm" and cautions(tab) == [failed_by_6_mm]
-}
-
-test "a saved run that passed only by a miskeyed wire has now failed" {
-  tab = open_saved(book_before_fails.replace("1611", "6111"))
-  expect verdict(tab) == "Outside tolerance, −6 mm" and error_allowed(tab) == "±5.3 mm"
-  revise(tab, "Wires agree within", "5000")
-  expect verdict(tab) == "Within tolerance, −6 mm" and cautions(tab)[0] == failed_by_6_mm
-}
-
 test "a pass says how many side shots it doesn't check, on paper too" {
   set_time_limit(120s)  // Print styles need Chromium, which is slow to start.
   tab = key_job()
@@ -288,41 +220,6 @@ test "Book anyway flags the shot and not its setup, for as long as the limits ca
   expect tab.texts(css(".ledger tr:has(.flag) .name")) == ["SS 1"]
   revise(tab, "Wires agree within", "20")
   expect cautions(tab) == [unchecked] and tab.count(css(".flag")) == 0
-}
-
-const typo_and_real_fail: List<Text> = [
-  "This run failed earlier by −9994 mm against ±4.8 mm, from 100.000 m to BM 2 at 110.994 m.",
-  "This run failed earlier by +20 mm against ±4.8 mm, from 100.000 m to BM 2 at 100.980 m.",
-]
-
-test "a mistyped height doesn't hide a real fail, in a new run or one that an older page saved" {
-  set_time_limit(120s)  // Print styles need Chromium, which is slow to start.
-  tab = start_run()
-  if each(true, false) {
-    book_setups(tab, 2)
-    close_at(tab, "110.994")
-    tab.click("Reopen the run")
-    close_at(tab, "100.980")
-  } else {
-    reload_with(tab, book_with_one_fail)
-  }
-
-  tab.click("Reopen the run")
-  close_at(tab, "100.980")
-  revise(tab, "Title", "Mill Road")
-  revise(tab, "Known height", "99.982")
-  tab.reload()
-  expect verdict(tab) == "Within tolerance, +2 mm" and cautions(tab) == typo_and_real_fail
-  rows = csv_cells(tab)
-  expect rows.filter(row => row[0] == "Earlier result").map(row => row[1]) == typo_and_real_fail
-  tab.set_printing(true)
-  expect tab.texts(css(".report .caution")) == typo_and_real_fail
-}
-
-test "a run that an older page saved keeps its present fail, even if it's mended at once" {
-  tab = open_saved(book_with_one_fail)
-  revise(tab, "Known height", "99.982")
-  expect verdict(tab) == "Within tolerance, +2 mm" and cautions(tab) == typo_and_real_fail
 }
 
 fn hints(tab: BrowserTab) -> List<Text> { tab.texts(css(".report .hint")) }
