@@ -2,8 +2,8 @@
 import csv
 import test_tabs { BrowserTab, css, open_tab }
 import ./crew {
-  close_at, csv_rows, error_allowed, key_in, key_job, of_shots, open_saved, papers, pick, revise,
-  verdict,
+  close_at, corrections, csv_rows, error_allowed, key_in, key_job, of_shots, open_saved, papers,
+  pick, revise, verdict,
 }
 import ./older_books { book_before_adjust_to }
 import ./rules/helpers { Step, middle_only, run_of, sight_at, take_step }
@@ -11,8 +11,6 @@ import ./rules/run { Run }
 import ./spreadsheet
 
 with test_tabs
-
-fn corrections(tab: BrowserTab) -> List<Text> { tab.texts(css(".correction")) }
 
 fn of_points(tab: BrowserTab) -> List<Text> {
   tab.texts(css(".ledger tr:not(:has(.shot)) .adjusted"))

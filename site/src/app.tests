@@ -1,5 +1,8 @@
 import test_tabs { css, open_tab }
-import ./crew { form_errors, key_in, open_details, pick, start_run, start_with, titles }
+import ./crew {
+  book_setups, close_at, corrections, form_errors, key_in, last_download, message, names,
+  open_details, pick, start_run, start_with, titles,
+}
 
 with test_tabs
 
@@ -92,4 +95,19 @@ test "nothing that's pressed at random breaks the page" {
   tab = open_tab("/")
   tab.click(each("Start a run", "Practice with a crew", "See a finished run"))
   tab.run_random_steps(80)
+}
+
+test "a run whose names are all left blank gets the usual ones, and may close with no error" {
+  tab = open_tab("/")
+  start_with(tab, [("Title", ""), ("Starting mark", ""), ("Known height", "100.000")])
+  expect message(tab)[0] == "Read the rod on the mark"
+  book_setups(tab, 1)
+  expect message(tab)[1] == "Set it up halfway to the next point."
+  expect tab.texts(css(".tally dd + dd"))[2] == "Back and ahead are equal"
+  close_at(tab, "100.500", mark: "")
+  expect names(tab) == ["BM 1", "BM 2"] and corrections(tab) == ["0.0 mm"]
+  expect tab.texts(css(".outcome"))
+    == ["There's no error to spread, so every height stands as it was measured."]
+  pick(tab, "Download CSV")
+  expect last_download(tab).name == "Untitled run.csv"
 }

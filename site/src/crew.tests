@@ -186,9 +186,10 @@ pub fn message(tab: BrowserTab) -> List<Text> { tab.texts(css(".message h3, .mes
 // What the open form says is wrong.
 pub fn form_errors(tab: BrowserTab) -> List<Text> { tab.texts(css("form [role=alert]")) }
 
-// The book's names and unadjusted heights, line by line.
+// The book's names, unadjusted heights and corrections, line by line.
 pub fn names(tab: BrowserTab) -> List<Text> { tab.texts(css(".ledger .name")) }
 pub fn heights(tab: BrowserTab) -> List<Text> { tab.texts(css(".height")) }
+pub fn corrections(tab: BrowserTab) -> List<Text> { tab.texts(css(".correction")) }
 
 // A figure from each side shot's line in the book.
 pub fn of_shots(tab: BrowserTab, class: Str) -> List<Text> {
@@ -200,6 +201,9 @@ pub fn error_allowed(tab: BrowserTab) -> Text { tab.texts(css(".tally dt + dd"))
 pub fn verdict(tab: BrowserTab) -> Text {
   tab.texts(css(".report h2, .report .error b")).join(", ")
 }
+
+// The questions that a failed run's report asks.
+pub fn hints(tab: BrowserTab) -> List<Text> { tab.texts(css(".report .hint")) }
 
 // The report's cautions. The CSV file has to give the same ones, just before its result.
 pub fn cautions(tab: BrowserTab) -> List<Text> {

@@ -2,8 +2,8 @@
 import csv
 import test_tabs { css }
 import ./crew {
-  book_setups, cautions, close_at, csv_cells, error_allowed, key_three_setups, open_saved,
-  reload_with, revise, start_run, verdict,
+  book_setups, cautions, close_at, csv_cells, error_allowed, hints, key_in, key_three_setups,
+  open_saved, reload_with, revise, start_run, start_run_in_feet, verdict,
 }
 import ./older_books { book_before_fails, book_with_one_fail }
 import ./rules/helpers { Step, run_of, setup_of, take_step }
@@ -31,6 +31,22 @@ test "a run that's closed again until it passes gives each fail" {
   expect cautions(tab) == [
     failed_by_6_mm,
     "This run failed earlier by −10 mm against ±5.3 mm, from 100.000 m to BM 2 at 101.010 m.",
+  ]
+}
+
+test "a run in feet is asked about a whole foot, and its fail is given in feet" {
+  tab = start_run_in_feet("100.000")
+  key_in(tab, "5500 5000 4500; 3500 3000 2500;")
+  close_at(tab, "103.000")
+  expect verdict(tab) == "Outside tolerance, −1.000 ft"
+  expect tab.has_text(css(".outcome"), "Nothing has been adjusted.")
+  expect hints(tab)
+    == ["The error is about 1 ft. Was a whole number misread, on the rod or in a mark's height?"]
+  tab.click("Reopen the run")
+  close_at(tab, "102.004")
+  expect verdict(tab) == "Within tolerance, −0.004 ft"
+  expect cautions(tab) == [
+    "This run failed earlier by −1.000 ft against ±0.0097 ft, from 100.000 ft to BM 2 at 103.000 ft.",
   ]
 }
 

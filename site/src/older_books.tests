@@ -1,7 +1,7 @@
 // Books as older pages saved them, oldest first, with what those pages gave for them. Browsers
 // still hold such texts, so never edit one to suit the code.
 import test_tabs
-import ./crew { csv_text, open_saved, papers, revise }
+import ./crew { cautions, close_at, csv_text, key_in, message, open_saved, papers, revise, verdict }
 
 with test_tabs
 
@@ -178,3 +178,39 @@ pub const book_with_leftover_names = `{"sheets":[{"id":1,"run":{"plan":{"title":
   + `"entry":{"typed":["","",""],"wire":"upper","is_replacing":false},"is_practice":false,`
   + `"choices":{"is_side_shot":false,"is_middle_only":false,"is_inverted":false,"name":""}}],`
   + `"open_id":1,"next_id":2,"damaged_runs":[],"unread_texts":[]}`
+
+// Two setups that failed at 110.994 and at 100.980, and then a backsight and a Middle only shot
+// that was keyed as 18901. It's from the first page that kept every fail and refused such a shot.
+const book_with_too_many_digits =
+  `{"sheets":[{"id":1,"run":{"plan":{"title":"Mill Lane","units":"meters",`
+    + `"start":{"name":"BM 1","height":100000},"tolerance":{"amount":12,"growth":"root_of_length"},`
+    + `"limits":{"wire_gap":3,"rod_length":5000,"lowest_reading":300,"longest_sight":700,`
+    + `"setup_imbalance":100,"run_imbalance":100},"precision":"fine"},"date":"2027-03-01",`
+    + `"setups":[{"back":{"upper":1700,"middle":1500,"lower":1300},`
+    + `"fore":{"upper":1200,"middle":1000,"lower":800}},`
+    + `{"back":{"upper":1700,"middle":1500,"lower":1300},`
+    + `"fore":{"upper":1200,"middle":1000,"lower":800}}],`
+    + `"stage":{"foresight":{"upper":1700,"middle":1500,"lower":1300}},"names":[],`
+    + `"first_tolerance":{"amount":12,"growth":"root_of_length"},`
+    + `"reopened":[2,{"at_mark":{"name":"BM 2","height":100980}}],`
+    + `"kept_fails":[{"start_height":100000,"mark":{"name":"BM 2","height":110994},`
+    + `"error":-9994,"allowance":48},`
+    + `{"start_height":100000,"mark":{"name":"BM 2","height":100980},"error":20,"allowance":48}],`
+    + `"shots":[]},`
+    + `"entry":{"typed":["","1890",""],"wire":"upper","is_replacing":false,"is_overrun":true},`
+    + `"is_practice":false,`
+    + `"choices":{"is_side_shot":true,"is_middle_only":true,"is_inverted":false,"name":""}}],`
+    + `"open_id":1,"next_id":2,"damaged_runs":[],"unread_texts":[]}`
+
+test "a book that was saved with two fails and too many digits goes on from where it was" {
+  tab = open_saved(book_with_too_many_digits)
+  expect message(tab)[0] == "Too many digits"
+  tab.click("Foresight")
+  key_in(tab, "1200 1000 0800;")
+  close_at(tab, "101.500")
+  expect verdict(tab) == "Within tolerance, 0 mm"
+  expect cautions(tab) == [
+    "This run failed earlier by −9994 mm against ±4.8 mm, from 100.000 m to BM 2 at 110.994 m.",
+    "This run failed earlier by +20 mm against ±4.8 mm, from 100.000 m to BM 2 at 100.980 m.",
+  ]
+}

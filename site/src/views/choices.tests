@@ -43,6 +43,23 @@ test "shots are taken only after a backsight, until the keypad is switched back"
   expect chosen(tab) == ["Side shot"]
 }
 
+test "the screen gives a shot's line of sight, and the arrows pick a wire to key again" {
+  tab = start_run()
+  key_in(tab, "1700 1500 1300;")
+  tab.click("Side shot")
+  expect message(tab) == [
+    "Read the rod for the shot",
+    "Leave the level where it is. Its line of sight is 101.500 m.",
+    "Switch to Foresight after the last shot.",
+  ]
+
+  key_in(tab, "1890 1850 1810")
+  for arrow in ["up", "up", "up", "down"] { tab.press(arrow) }
+  key_in(tab, "1851")
+  expect readings(tab) == "1.890 1.851 1.810"
+  expect message(tab)[..2] == ["Good shot, 8.0 m", "Its height is 99.649 m."]
+}
+
 test "a shot is held for just what's wrong with it, and the screen gives its height" {
   set_time_limit(120s)  // Each of the six starts a run.
   (choice, keys, heading, height, reason) = each(

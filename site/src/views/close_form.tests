@@ -1,7 +1,8 @@
 import test_tabs { BrowserTab, css, open_tab }
 import ../crew {
-  book_regardless, close_at, form_errors, key_in, key_job, key_three_setups, of_shots, open_saved,
-  prompt, rename_shot, revise, take_back_and_clear, verdict,
+  book_regardless, book_setups, close_at, form_errors, key_in, key_job, key_three_setups, names,
+  of_shots, open_saved, prompt, rename_point, rename_shot, revise, start_run, take_back_and_clear,
+  verdict,
 }
 import ../older_books { book_before_side_shots }
 
@@ -80,4 +81,19 @@ test "a form still closes if another tab has only renamed a shot" {
   rename_shot(other, "SS 1", "Manhole")
   closing.click("Check the run")
   expect verdict(other) == "Within tolerance, 0 mm" and of_shots(other, "name")[0] == "Manhole"
+}
+
+test "the last point's name is offered for the mark, and only the drawing shortens it" {
+  tab = start_run()
+  book_setups(tab, 2)
+  rename_point(tab, "TP 1", " Church gate ")
+  rename_point(tab, "TP 2", " Railway arch ")
+  tab.click("Close on a mark")
+  expect tab.value("Closing mark") == "Railway arch"
+  tab.type("Known height", "101.002")
+  tab.click("Check the run")
+  expect names(tab) == ["BM 1", "Church gate", "Railway arch"]
+  expect tab.is_visible("Rename Church gate") and not tab.is_visible("Rename Railway arch")
+  expect tab.texts(css(".station text"))[2..]
+    == ["Church gate", "100.5010", "Railway ar…", "101.0020"]
 }

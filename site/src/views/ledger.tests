@@ -1,8 +1,8 @@
 import test_tabs { BrowserTab, css, open_tab }
 import ../crew {
-  book_setups, close_at, csv_cells, csv_text, empty_keypad, heights, key_in, key_job,
-  key_three_setups, key_two_setups_with_shots, names, of_shots, open_saved, prompt, readings,
-  rename_point, rename_shot, revise, revise_all, saved_text, start_run, start_run_in_feet,
+  book_regardless, book_setups, close_at, corrections, csv_cells, csv_text, empty_keypad, heights,
+  key_in, key_job, key_three_setups, key_two_setups_with_shots, names, of_shots, open_saved, prompt,
+  readings, rename_point, rename_shot, revise, revise_all, saved_text, start_run, start_run_in_feet,
   take_back_and_clear,
 }
 import ../older_books { book_with_leftover_names }
@@ -135,12 +135,36 @@ test "each shot has a line between its setup's points, and the route is as it is
   expect tab.count(css(".flag, .adjusted")) == 0
 }
 
+test "a point, a shot and a half-done setup each have their own line and their own flag" {
+  tab = start_run()
+  key_in(tab, "1700 1500 1300;")
+  book_regardless(tab, ["1208 1000 0800", "5100 4900 4700"])
+  for choice in ["Side shot", "Middle only"] { tab.click(choice) }
+  book_regardless(tab, ["0250"])
+  expect names(tab) == ["BM 1", "TP 1", "SS 1", "TP 2"]
+  expect heights(tab) == ["100.000", "100.500", "105.150"]
+  expect tab.texts(css(".ledger tr:has(.flag) .name")) == ["TP 1", "SS 1", "TP 2"]
+  expect tab.texts(css("p.flag")) == [
+    "Setup 1, to TP 1: The wires disagree by 8 mm (limit 3).",
+    "Side shot to SS 1: 0.250 is too near the ground (limit 0.300).",
+    "Setup 2, to TP 2: 5.100 is off the top of a 5.000 m rod.",
+  ]
+
+  expect csv_cells(tab)[..5].map(row => "{row[0]} | {row[10]} | {row[13]}") == [
+    "Point | Height | Flags",
+    "BM 1 | 100.000 | ",
+    "TP 1 | 100.500 | The wires disagree by 8 mm (limit 3).",
+    "SS 1 | 105.150 | 0.250 is too near the ground (limit 0.300).",
+    "TP 2 |  | 5.100 is off the top of a 5.000 m rod.",
+  ]
+}
+
 test "shots are adjusted with the run, and follow its marks' heights" {
   tab = key_job()
   close_at(tab, "100.995")
   expect tab.texts(css(".adjusted")).join(" ")
     == "100.0000 99.6495 101.0795 100.4990 104.6482 101.2975 99.1212 100.9950"
-  expect tab.texts(css(".correction")) == ["−1.0 mm", "−1.5 mm", "−2.5 mm"]
+  expect corrections(tab) == ["−1.0 mm", "−1.5 mm", "−2.5 mm"]
   tab.click("Reopen the run")
   expect of_shots(tab, "adjusted") == []
   close_at(tab, "101.005")

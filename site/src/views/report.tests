@@ -1,8 +1,8 @@
 import test_tabs { BrowserTab, css }
 import ../crew {
-  book_regardless, book_setups, cautions, close_at, close_loop, empty_keypad, error_allowed,
-  form_errors, heights, key_in, key_job, key_three_setups, message, of_shots, readings, revise,
-  start_run, start_run_in_feet, verdict,
+  book_regardless, book_setups, cautions, close_at, close_loop, corrections, empty_keypad,
+  error_allowed, form_errors, heights, hints, key_in, key_job, key_three_setups, message, of_shots,
+  readings, revise, start_run, start_run_in_feet, verdict,
 }
 
 with test_tabs
@@ -17,7 +17,7 @@ test "an error just inside the tolerance is spread by distance" {
   expect tab.attribute(css(".needle"), "transform") == "translate(47.2)"
 
   // The exact shares are 1.05, 1.5 and 2.45 mm.
-  expect tab.texts(css(".correction")) == ["−1.0 mm", "−1.5 mm", "−2.5 mm"]
+  expect corrections(tab) == ["−1.0 mm", "−1.5 mm", "−2.5 mm"]
   expect tab.texts(css(".adjusted")) == ["100.0000", "100.4990", "101.2975", "100.9950"]
   expect heights(tab) == ["100.000", "100.500", "101.300", "101.000"]
   tab.click("All runs")
@@ -73,7 +73,7 @@ test "a run doesn't close without a height, and takes no keys once it has" {
 test "a failed run's report says where to look" {
   tab = key_three_setups()
   close_at(tab, "99.402")
-  expect tab.texts(css(".report .hint"))
+  expect hints(tab)
     == ["The error is about twice the rise to TP 2. Were the two sights of setup 2 swapped?"]
 }
 
@@ -130,7 +130,7 @@ test "a run with a bad wire can still pass, and is corrected by its outer wires"
   close_at(tab, "100.496")
   expect verdict(tab) == "Within tolerance, +4 mm"
   expect tab.texts(css(".report dd")).last() == "±4.8 mm"
-  expect tab.texts(css(".correction")) == ["−3.5 mm", "−0.5 mm"]
+  expect corrections(tab) == ["−3.5 mm", "−0.5 mm"]
   expect tab.texts(css(".adjusted"))[1] == "100.4965"
   expect cautions(tab) == ["1 setup is flagged.", only_counted("160.0 m")]
 }
@@ -221,8 +221,6 @@ test "Book anyway flags the shot and not its setup, for as long as the limits ca
   revise(tab, "Wires agree within", "20")
   expect cautions(tab) == [unchecked] and tab.count(css(".flag")) == 0
 }
-
-fn hints(tab: BrowserTab) -> List<Text> { tab.texts(css(".report .hint")) }
 
 fn was_swapped(setup: Int, point: Str) -> Text {
   "The error is about twice the rise to {point}. Were the two sights of setup {setup} swapped?"
