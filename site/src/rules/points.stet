@@ -111,6 +111,7 @@ pub fn adjusted(run: Run) -> List<Adjusted>? {
 pub data Point {
   key number: Int,
   name: Text,
+  is_mark: Bool,  // Whether the run starts or is closed on it.
   distance: Int,
   height: Int,
   adjusted: Adjusted?,
@@ -171,6 +172,7 @@ pub fn of(run: Run) -> List<Point> {
     points.push(Point {
       number,
       name,
+      is_mark: number == 0 or (number == run.setups.size and run.is_closed()),
       distance,
       height,
       adjusted: adjustments.get(number),

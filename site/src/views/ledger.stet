@@ -1,70 +1,53 @@
 // The page of the book: a line for each setup and each side shot, and below them the surveyor's
 // check of the sums.
+import fields
 import icons { Icon }
-import extra/data_table { Column, column }
-import ../rules/checks { Concern }
-import ../rules/lines { Line }
+import extra/data_table
+import ../rules/lines { HalfSetup, Line }
 import ../rules/points { Point }
 import ../rules/route
 import ../rules/run { Run }
-import ../rules/shot { BookedShot, Shot }
+import ../rules/shot { Shot }
 import ../rules/side_points { SidePoint }
 import ../rules/sight { Sight }
 import ../rules/units { Precision, Units }
 import ../wording
 import ./rename { RenamePoint, RenameShot }
 
-fn columns(is_adjusted: Bool) -> List<Column> {
-  var labels: List<Text> = ["Backsight", "Foresight", "Rise", "Height"]
-  if is_adjusted { labels.extend(["Correction", "Adjusted"]) }
-  [column("number", "Point", sortable: false, cell_class: "wrap")]
-    + labels.map(label => column(label, label, numeric: true, has_data: false))
+table Column | heading: Str | needs_adjustment: Bool {
+  point      | "Point"      | false
+  backsight  | "Backsight"  | false
+  foresight  | "Foresight"  | false
+  rise       | "Rise"       | false
+  height     | "Height"     | false
+  correction | "Correction" | true
+  adjusted   | "Adjusted"   | true
 }
 
-fn flags(run: Run, points: [Point], number: Int) -> List<Concern> {
-  points.get(number)?.concerns else run.backsight_concerns()
+// The table knows each column by its case's name, and leaves every cell for the views here to draw.
+fn Column.for_table(self) -> data_table.Column {
+  cell_class: HtmlName? = if self == :point { "wrap" } else { none }
+  data_table.column(@name, @heading, numeric: true, cell_class: cell_class, has_data: false)
+}
+
+fn columns(is_adjusted: Bool) -> List<data_table.Column> {
+  Column.all
+    .filter(column => is_adjusted or not column.needs_adjustment)
+    .map(column => column.for_table())
 }
 
 pub view Ledger(run: Run, points: List<Point>) {
-  var renaming: Int? = none
-  var renaming_shot: (Int, BookedShot)? = none
-  live shots = side_points.of(run)
-  live shown_lines = lines.of(run)
-  live shown_columns = columns(points.any(point => point.adjusted is not none))
-  live table = data_table.table(@shown_lines, line => line.id(), @shown_columns, is_paged: false)
+  var renaming: Line? = none
+  live shown_lines = lines.of(run, points)
 
   <section class="leaf ledger">
     <h2>"The book"</h2>
-    <data_table.Table table={@table} label="The book" cards={false} class="pin-first">
-      // The book is read straight down the page, so every line is drawn, and not just those in
-      // view.
-      view body() {
-        for position in @table.positions {
-          row = @table.row_at(position) else continue
-          <data_table.TableRow table={@table} index={position} row={row}>
-            view cell(line, field) {
-              if not line.is_shot {
-                <Cell
-                  run={run}
-                  number={line.number}
-                  points={points}
-                  field={field}
-                  on.rename={@renaming = line.number}
-                />
-              } else if @shots.get(line.number) is some(point) {
-                <ShotCell
-                  point={point}
-                  field={field}
-                  units={run.plan.units}
-                  precision={run.plan.precision}
-                  on.rename={@renaming_shot = (line.number, run.shots[line.number])}
-                />
-              }
-            }
-          </data_table.TableRow>
-        }
-      }
-    </data_table.Table>
+    <Lines
+      shown={@shown_lines}
+      units={run.plan.units}
+      precision={run.plan.precision}
+      on.rename={@renaming = value}
+    />
     if run.setups.is_empty() {
       <p class="muted">
         "Each setup adds a line here, for the point that it carries the height to."
@@ -73,70 +56,109 @@ pub view Ledger(run: Run, points: List<Point>) {
       <PageCheck run={run} last={points[run.setups.size]}/>
     }
     for line in @shown_lines key line.id() {
-      if line.is_shot {
-        point = @shots.get(line.number) else continue
-        for i, concern in point.concerns key i {
-          <Flag>"Side shot to {point.name}: {wording.concern(concern, run.plan)}"</Flag>
-        }
-      } else {
-        for i, concern in flags(run, points, line.number) key i {
-          <Flag>
-            "Setup {line.number}, to {run.point_name(line.number)}: {wording.concern(concern, run.plan)}"
-          </Flag>
-        }
+      for i, concern in line.concerns() key i {
+        <p class="flag">
+          <Icon name={icons.flag}/>" {what_was_read(line)}: {wording.concern(concern, run.plan)}"
+        </p>
       }
     }
   </section>
-  if @renaming is some(number) {
-    <RenamePoint run={run} number={number} on.close={@renaming = none}/>
-  }
-  if @renaming_shot is some((at, seen)) {
-    <RenameShot at={at} seen={seen} on.close={@renaming_shot = none}/>
+  match @renaming {
+    some(:point(Point { number, .. }) | :half_setup(HalfSetup { number, .. })) => <RenamePoint
+      run={run}
+      number={number}
+      on.close={@renaming = none}
+    />
+    some(:shot(at, _)) => <RenameShot run={run} at={at} on.close={@renaming = none}/>
+    none => {}
   }
 }
 
-view Flag(children: view()) {
-  <p class="flag"><Icon name={icons.flag}/>" " children()</p>
+fn what_was_read(line: Line) -> Text {
+  match line {
+    :point(point) => "Setup {point.number}, to {point.name}"
+    :half_setup(setup) => "Setup {setup.number}, to {setup.name}"
+    :shot(_, point) => "Side shot to {point.name}"
+  }
 }
 
-view Cell(run: Run, number: Int, points: [Point], field: Str, on.rename) {
-  point: read Point? = points.get(number)
+// The table reads every field of its rows at each change, which is slow for whole lines. So it's
+// given just their ids, in the same order.
+data Row { id: Text }
+Row is fields.Fields
 
-  if field == "number" {
-    <Name run={run} number={number} on.rename={on.rename()}/>
-    if not flags(run, points, number).is_empty() {
-      <span class="flag"><Icon name={icons.flag}/></span>
+// This doesn't take the run, and nor does the handler that it's given. Otherwise every line would
+// compare the whole run with the last, at each change.
+view Lines(shown: List<Line>, units: Units, precision: Precision, on.rename: Line) {
+  live rows = shown.map(line => Row { id: line.id() })
+  live is_adjusted = shown.any(line => line is :point(point) and point.adjusted is not none)
+  live shown_columns = columns(@is_adjusted)
+  live table = data_table.table(@rows, row => row.id, @shown_columns, is_paged: false)
+
+  <data_table.Table table={@table} label="The book" cards={false} class="pin-first">
+    // The book is read straight down the page, so every line is drawn, and not just those in view.
+    view body() {
+      for position in @table.positions {
+        row = @table.row_at(position) else continue
+        line = shown[position]
+        <data_table.TableRow table={@table} index={position} row={row}>
+          view cell(_, field) {
+            column = Column.from_name(field) else panic("the table has only these columns")
+            match (column, line) {
+              (:point, _) => <Name line={line} on.rename={on.rename(line)}/>
+              (_, :point(point)) => <PointFigure
+                point={point}
+                column={column}
+                units={units}
+                precision={precision}
+              />
+              (_, :shot(_, point)) => <ShotFigure
+                point={point}
+                column={column}
+                units={units}
+                precision={precision}
+              />
+              (:backsight, :half_setup(setup)) => <Wires sight={setup.back} units={units}/>
+              (_, :half_setup(_)) => {}
+            }
+          }
+        </data_table.TableRow>
+      }
     }
-  } else if point is some(it) {
-    <Figure point={it} field={field} units={run.plan.units} precision={run.plan.precision}/>
-  } else if field == "Backsight" and run.stage is :foresight(back) {
-    <Wires sight={back} units={run.plan.units}/>
-  }
+  </data_table.Table>
 }
 
-// The marks are named where their heights are entered, and the points between them here.
-view Name(run: Run, number: Int, on.rename) {
-  name = run.point_name(number)
+// The marks are named where their heights are entered, and everything else here.
+view Name(line: Line, on.rename) {
+  name = line.name()
 
-  if number > 0 and not (run.is_closed() and number == run.setups.size) {
-    <button class="link name" aria-label="Rename {name}" on.click={on.rename()}>{name}</button>
-  } else {
+  if line is :point(point) and point.is_mark {
     <span class="name">{name}</span>
+  } else {
+    <button
+      class="link name"
+      class.shot={line is :shot(_, _)}
+      aria-label="Rename {name}"
+      on.click={on.rename()}
+    >
+      {name}
+    </button>
   }
+  if not line.concerns().is_empty() { <span class="flag"><Icon name={icons.flag}/></span> }
 }
 
-view Figure(point: Point, field: Str, units: Units, precision: Precision) {
+view PointFigure(point: Point, column: Column, units: Units, precision: Precision) {
   scale = units.height()
 
-  match (field, point.setup, point.adjusted) {
-    ("Backsight", some(setup), _) => <Wires sight={setup.back} units={units}/>
-    ("Foresight", some(setup), _) => <Wires sight={setup.fore} units={units}/>
-    ("Rise", some(setup), _) => <span class="rise">{scale.signed_number(setup.rise())}</span>
-    ("Height", _, _) => <span class="height">{scale.number(point.height)}</span>
-    ("Correction", some(_), some(adjusted)) => <span class="correction">
+  match (column, point.setup, point.adjusted) {
+    (:backsight, some(setup), _) => <Wires sight={setup.back} units={units}/>
+    (:foresight, some(setup), _) => <Wires sight={setup.fore} units={units}/>
+    (:rise, some(setup), _) => <span class="rise">{scale.signed_number(setup.rise())}</span>
+    (:height, _, _) => <span class="height">{scale.number(point.height)}</span>
+    (:correction, some(_), some(adjusted)) => <span class="correction">
       {units.error().at(precision).signed_text(adjusted.correction)}
     </span>
-    ("Adjusted", _, some(adjusted)) => <b class="adjusted">
+    (:adjusted, _, some(adjusted)) => <b class="adjusted">
       {scale.at(precision).number(adjusted.height)}
     </b>
     else => {}
@@ -155,26 +177,20 @@ view Wires(sight: Sight, units: Units) {
 }
 
 // A shot's figures have their own labels, since they're no part of their columns' sums.
-view ShotCell(point: SidePoint, field: Str, units: Units, precision: Precision, on.rename) {
+view ShotFigure(point: SidePoint, column: Column, units: Units, precision: Precision) {
   scale = units.height()
 
-  match (field, point.adjusted) {
-    ("number", _) => {
-      <button class="link name shot" aria-label="Rename {point.name}" on.click={on.rename()}>
-        {point.name}
-      </button>
-      if not point.concerns.is_empty() { <span class="flag"><Icon name={icons.flag}/></span> }
-    }
-    ("Backsight", _) => {
+  match (column, point.adjusted) {
+    (:backsight, _) => {
       <small class="label">"Line of sight"</small>
       <span class="line-of-sight">{scale.number(point.line_of_sight)}</span>
     }
-    ("Foresight", _) => {
+    (:foresight, _) => {
       <small class="label">"Side shot"</small>
       <ShotWires shot={point.shot} units={units}/>
     }
-    ("Height", _) => <span class="height">{scale.number(point.height)}</span>
-    ("Adjusted", some(adjusted)) => <span class="adjusted">
+    (:height, _) => <span class="height">{scale.number(point.height)}</span>
+    (:adjusted, some(adjusted)) => <span class="adjusted">
       {scale.at(precision).number(adjusted)}
     </span>
     else => {}

@@ -2,7 +2,7 @@
 import widgets/dialog
 import ../book
 import ../rules/run { Run }
-import ../rules/shot { BookedShot, title }
+import ../rules/shot { title }
 
 pub view RenamePoint(run: Run, number: Int, on.close) {
   var seen = run.backsight_before(number)
@@ -36,19 +36,19 @@ pub view RenamePoint(run: Run, number: Int, on.close) {
   />
 }
 
-// `seen` is the shot that was at this position when the form opened.
-pub view RenameShot(at: Int, seen: BookedShot, on.close) {
+pub view RenameShot(run: Run, at: Int, on.close) {
+  var seen = run.shots[at]  // This stays as it was when the form opened.
   var was_refused = false
 
   fn save(name: Text) {
-    (position, booked) = (at, copy seen)
+    (position, booked) = (at, copy @seen)
     @was_refused = book.change(sheet => sheet.run.name_shot(position, booked, name)) != true
     if not @was_refused { on.close() }
   }
 
   <NameForm
     noun="side shot"
-    given={seen.name}
+    given={@seen.name}
     unnamed={title(at, "")}
     is_gone={@was_refused}
     on.save={save(value)}
