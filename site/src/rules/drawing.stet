@@ -1,7 +1,6 @@
 // Lays out a run as seen from the side, in pixels from the top left.
 import ./points { Point }
 import ./run { Run }
-import ./sight { Sight }
 import ./units { Units }
 
 pub const height = 270.0
@@ -34,12 +33,6 @@ fn Frame.y(self, level: Int) -> F64 {
 
 fn Frame.spot(self, point: Point) -> Spot { Spot { x: @x(point.distance), y: @y(point.height) } }
 
-// The backsight that was read on this point, if it has been.
-fn backsight_on(run: Run, point: Point) -> Sight? {
-  if run.setups.get(point.number) is some(setup) { return setup.back }
-  if run.stage is :foresight(back) { back } else { none }
-}
-
 // The least distance and height to show, so that a run's first setup isn't blown up.
 table least_extent(units: Units) -> (Int, Int) {
   :meters => (2_000, 3_000)
@@ -51,7 +44,7 @@ fn frame_for(run: Run, points: [Point], width: F64) -> Frame {
   var length = run.length(), low = run.plan.start.height, high = run.plan.start.height
   for point in points {
     low = min(low, point.height)
-    back = backsight_on(run, point) else continue
+    back = run.backsight(point.number) else continue
     high = max(high, point.height + back.middle)
     length = max(length, point.distance + back.distance())
   }
@@ -87,7 +80,7 @@ fn stations(frame: Frame, points: [Point]) -> List<Station> {
 fn stands(frame: Frame, run: Run, points: [Point]) -> List<Stand> {
   var placed = List<Stand>()
   for point in points {
-    sight = backsight_on(run, point) else continue
+    sight = run.backsight(point.number) else continue
     eye = Spot {
       x: frame.x(point.distance + sight.distance()),
       y: frame.y(point.height + sight.middle),

@@ -1,6 +1,9 @@
 // A run of levels. It holds what the crew entered, and its fails. Heights, verdicts and
 // corrections are worked out afresh, so none of them can go stale or be saved wrongly.
 //
+// Points and setups both count from 0. Point 0 is the starting mark, and setup n looks back at
+// point n and ahead to point n + 1. The screen calls that one "Setup n + 1".
+//
 // This file has the type, the rules that every change has to keep, and the totals. Each kind of
 // change has its own part, in run/.
 import json { Json }
@@ -111,6 +114,17 @@ pub fn Run.can_close(self) -> Bool { @stage is :backsight and @setups.size > 0 }
 
 pub fn Run.sight_count(self) -> Int {
   2 * @setups.size + if @stage is :foresight(_) { 1 } else { 0 }
+}
+
+// A setup's backsight, if that has been booked. The last setup may be waiting for its foresight.
+pub fn Run.backsight(self, setup: Int) -> Sight? {
+  claim (result is not none) == (0 <= setup < last_point(self))
+  claim if result is some(back) {
+    @setups.get(setup)?.back == back or (setup == @setups.size and @stage == :foresight(back))
+  }
+
+  if setup == @setups.size and @stage is :foresight(back) { return back }
+  @setups.get(setup)?.back
 }
 
 pub fn Run.length(self) -> Int { route.length(@setups) }

@@ -20,17 +20,6 @@ pub data SidePoint {
   concerns: List<Concern>,
 }
 
-// The backsight of a setup, which may still be waiting for its foresight.
-fn backsight(run: Run, setup: Size) -> Sight {
-  require setup < run.setups.size or (setup == run.setups.size and run.stage is :foresight(_))
-  claim run.setups.get(setup)?.back == result
-    or (setup == run.setups.size and run.stage == :foresight(result))
-
-  if setup < run.setups.size { return run.setups[setup].back }
-  :foresight(back) = run.stage else panic("the setup has begun")
-  back
-}
-
 // The line of sight of a setup that's waiting for its foresight.
 pub fn present_line_of_sight(run: Run) -> Int? {
   claim (result is not none) == (run.stage is :foresight(_))
@@ -79,7 +68,8 @@ pub fn of(run: Run) -> List<SidePoint> {
   // Its height is its setup's line of sight less the middle reading, or plus it if it's inverted.
   claim every point in result {
     behind = run.plan.start.height + back_minus_fore(run.setups[..point.setup])
-    point.line_of_sight == behind + backsight(run, point.setup).middle
+    run.backsight(point.setup) is some(back)
+      and point.line_of_sight == behind + back.middle
       and point.height - point.line_of_sight
         == if point.shot.is_inverted { point.shot.middle } else { -point.shot.middle }
   }
@@ -107,7 +97,8 @@ pub fn of(run: Run) -> List<SidePoint> {
 
   var found = List<SidePoint>()
   for at, booked in run.shots {
-    (behind, back) = (route_points[booked.setup], backsight(run, booked.setup))
+    behind = route_points[booked.setup]
+    back = run.backsight(booked.setup) else panic("a shot's setup has its backsight")
     line_of_sight = behind.height + back.middle
     height = booked.shot.height(line_of_sight)
     correction = total.map(it => share(it, behind.distance + back.distance(), whole))

@@ -5,12 +5,12 @@ import ../rules/run { Run }
 import ../rules/shot { title }
 
 pub view RenamePoint(run: Run, number: Int, on.close) {
-  var seen = run.backsight_before(number)
+  var seen = run.backsight(number - 1)  // This is the backsight of the setup that led to the point.
   var was_refused = false
 
   // Once the point has left the book, another with its number isn't it, even by the same readings.
   task forget_point {
-    run while run.backsight_before(number) is none
+    run while run.backsight(number - 1) is none
 
     @seen = none
   }

@@ -7,7 +7,6 @@ pub fn Run.point_name(self, point: Int) -> Text {
   @names.get(point) else "TP {point}"
 }
 
-// Point 0 is the starting mark, and point 1 is the one ahead of the first setup.
 pub fn Run.name_point(edit self, point: Int, name: Str) {
   claim identical(self, Run { ..old self, names: @names })
   claim if name.is_blank() { not @names.has(point) } else { @names.get(point) == name.trim() }
@@ -18,24 +17,16 @@ pub fn Run.name_point(edit self, point: Int, name: Str) {
   if name.is_blank() { @names.swap_remove(point) } else { @names[point] = name.trim() }
 }
 
-// The backsight of the setup that leads to a point, if that point is in the book.
-pub fn Run.backsight_before(self, point: Int) -> Sight? {
-  claim (result is not none) == (1 <= point <= last_point(self))
-
-  if point == @setups.size + 1 and @stage is :foresight(back) { return back }
-  @setups.get(point - 1)?.back
-}
-
 // Names a point only if the backsight that was `seen` still leads to it. Another tab may have taken
 // that back, and gone another way.
 pub fn Run.name_point_if_unchanged(edit self, point: Int, seen: Sight, name: Str) -> Bool {
-  claim result == (old @backsight_before(point) == seen)
+  claim result == (old @backsight(point - 1) == seen)
   claim identical(self, Run { ..old self, names: @names })
   claim every other: Int {
     (result and other == point) or @names.get(other) == (old @names).get(other)
   }
 
-  if @backsight_before(point) != seen { return false }
+  if @backsight(point - 1) != seen { return false }
   @name_point(point, name)
   true
 }
