@@ -42,8 +42,7 @@ pub type Run {
   // The number of the point at which the run was last reopened, and the mark that was there.
   reopened: (Int, Ending)? = none,
 
-  // Read these through `all_fails`. Only an older page, which kept a run's first fail and no other,
-  // sets `older_fail`.
+  // Only run/fails.stet reads or sets these two, and all other code asks it for `all_fails()`.
   kept_fails: List<Fail> = [],
   older_fail: Fail? = none,
 
@@ -105,6 +104,8 @@ spec fn last_point(run: Run) -> Int {
   if run.stage is :foresight(_) { run.setups.size + 1 } else { run.setups.size }
 }
 
+// An older page kept only a run's first fail, as "kept_fail". Nothing sets `older_fail` now, but a
+// run that was saved with a field that isn't known would count as damaged.
 pub Run is Json { older_fail as "kept_fail" }
 
 pub fn Run.new(take plan: Plan, date: time.Date) -> Run { Run { plan, date } }

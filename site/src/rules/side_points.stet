@@ -98,7 +98,7 @@ pub fn of(run: Run) -> List<SidePoint> {
   var found = List<SidePoint>()
   for at, booked in run.shots {
     behind = route_points[booked.setup]
-    back = run.backsight(booked.setup) else panic("a shot's setup has its backsight")
+    back = run.backsight(booked.setup) else never  // A shot is booked after its backsight.
     line_of_sight = behind.height + back.middle
     height = booked.shot.height(line_of_sight)
     correction = total.map(it => share(it, behind.distance + back.distance(), whole))

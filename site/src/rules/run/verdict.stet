@@ -32,9 +32,8 @@ pub fn Run.close(edit self, take ending: Ending) {
   )
 
   if not @can_close() { return }
-  @stage = :closed(ending)
   if @first_tolerance is none { @first_tolerance = @plan.tolerance }
-  @kept_fails = @all_fails()
+  keeping_fails(edit self, run => run.stage = :closed(ending))
 }
 
 // Closes the run only if its readings are still just these. Another tab may have changed them since
@@ -77,9 +76,8 @@ pub fn Run.reopen(edit self) {
   }
 
   :closed(ending) = @stage else return
-  @kept_fails = @all_fails()
   @reopened = (@setups.size, ending)
-  @stage = :backsight
+  keeping_fails(edit self, run => run.stage = :backsight)
 }
 
 // The mark that the run was closed on before, if it's still at that same point.
@@ -101,9 +99,7 @@ pub fn Run.revise(edit self, take plan: Plan) {
     @all_fails() == old @all_fails() and @replaced_tolerance() == old @replaced_tolerance()
   }
 
-  @kept_fails = @all_fails()
-  @plan = Plan { ..plan, units: @plan.units }
-  @kept_fails = @all_fails()
+  keeping_fails(edit self, run => run.plan = Plan { ..plan, units: run.plan.units })
 }
 
 // The tolerance that the run was first judged by, if it has been changed since.
