@@ -189,6 +189,9 @@ pub fn Entry.press_middle(edit self, key: Key) {
   } else if key is :digit(_) | :point and not @is_replacing and is_complete(@typed[1]) {
     @is_overrun = true
   } else {
+    // `press` may move on to another wire, or step back into one and erase there. So it works on a
+    // copy, and the outer wires and the one that's picked stay as they are for when they're back
+    // on.
     var alone = Entry { ..self, wire: :middle }
     alone.press(key)
     @typed[1] = alone.typed[1]

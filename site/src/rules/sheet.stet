@@ -1,10 +1,11 @@
 // A run together with what's on its keypad. They're saved as one, so a sight that's half keyed, or
 // that was taken back, outlasts a reload.
 import json { Json }
-import ./checks { fits_shot }
+import ./checks { Concern, fits_shot }
 import ./entry { Entry, Key }
 import ./run { Run, adds_shot, adds_sight, has_shot_to_take, has_sight_to_take }
 import ./shot { BookedShot, Shot }
+import ./sight { Sight }
 
 // What the crew has chosen for this setup's next shot. It counts only while `is_side_shot` is on.
 pub data Choices {
@@ -24,6 +25,18 @@ pub data Sheet {
 
 pub Sheet is Json
 
+// Readings that are complete and in order, and so can be booked.
+pub type Keyed = sight(Sight) | shot(Shot)
+
+// How things stand with what's on the keypad. Book takes what's sound, and Book anyway also takes
+// what's held.
+pub type Judgment =
+  | unfinished
+  | too_many_digits
+  | out_of_order
+  | held(keyed: Keyed, concerns: List<Concern>)
+  | sound(Keyed)
+
 pub fn Sheet.is_side_shot(self) -> Bool { @choices.is_side_shot and @run.stage is :foresight(_) }
 pub fn Sheet.is_middle_only(self) -> Bool { @is_side_shot() and @choices.is_middle_only }
 pub fn Sheet.is_inverted(self) -> Bool { @is_side_shot() and @choices.is_inverted }
@@ -33,13 +46,8 @@ pub fn Sheet.shot(self) -> Shot? {
   if @is_side_shot() { @entry.shot(@choices.is_middle_only, @choices.is_inverted) } else { none }
 }
 
-// Whether every wire that's needed has all its digits, even if they can't be booked.
-pub fn Sheet.is_complete(self) -> Bool {
-  if @is_middle_only() {
-    @entry.reading(:middle) is not none or @entry.is_overrun
-  } else {
-    @entry.readings() is not none
-  }
+fn Sheet.keyed(self) -> Keyed? {
+  if @is_side_shot() { :shot(try @shot()) } else { :sight(try @entry.sight()) }
 }
 
 // The claims use this, so that a slip in one of the methods above isn't in them too.
@@ -47,21 +55,46 @@ spec fn is_for_shot(sheet: Sheet) -> Bool {
   sheet.choices.is_side_shot and sheet.run.stage is :foresight(_)
 }
 
-// Whether what's on the keypad can be booked, and draws no warning.
-pub fn Sheet.is_sound(self) -> Bool {
-  claim result
-    == if is_for_shot(self) {
-      @entry.shot(@choices.is_middle_only, @choices.is_inverted) is some(shot)
-        and every concern: checks.Concern { not fits_shot(concern, shot, @run.plan.limits) }
-    } else {
-      @entry.sight() is some(sight) and @run.concerns(sight).is_empty()
-    }
-
-  if @is_side_shot() {
-    @shot() is some(shot) and checks.of_shot(shot, @run.plan.limits).is_empty()
+spec fn has_keyed(sheet: Sheet) -> Bool {
+  if is_for_shot(sheet) {
+    sheet.entry.shot(sheet.choices.is_middle_only, sheet.choices.is_inverted) is not none
   } else {
-    @entry.sight() is some(sight) and @run.concerns(sight).is_empty()
+    sheet.entry.sight() is not none
   }
+}
+
+// Whether what's on the keypad deserves this concern.
+spec fn fits_keypad(concern: Concern, sheet: Sheet) -> Bool {
+  if is_for_shot(sheet) {
+    sheet.entry.shot(sheet.choices.is_middle_only, sheet.choices.is_inverted) is some(shot)
+      and fits_shot(concern, shot, sheet.run.plan.limits)
+  } else {
+    sheet.entry.sight() is some(sight) and sheet.run.concerns(sight).has(concern)
+  }
+}
+
+// Whether what's on the keypad can be booked, and draws no warning.
+spec fn is_sound(sheet: Sheet) -> Bool {
+  has_keyed(sheet) and every concern: Concern { not fits_keypad(concern, sheet) }
+}
+
+// The screen's message, the big key's label and what that key does all go by this.
+pub fn Sheet.judge(self) -> Judgment {
+  claim (result is :too_many_digits) == @entry.is_overrun
+  claim (result is :sound(_)) == is_sound(self)
+  claim (result is :held(_, _)) == (has_keyed(self) and not is_sound(self))
+  claim if result is :held(_, concerns) {
+    every concern: Concern { concerns.has(concern) == fits_keypad(concern, self) }
+  }
+
+  if @entry.is_overrun { return :too_many_digits }
+  keyed = @keyed() else return if @entry.readings() is none { :unfinished } else { :out_of_order }
+  concerns = match keyed {
+    :sight(sight) => @run.concerns(sight)
+    :shot(shot) => checks.of_shot(shot, @run.plan.limits)
+  }
+
+  if concerns.is_empty() { :sound(keyed) } else { :held(keyed, concerns) }
 }
 
 pub fn Sheet.press(edit self, key: Key) {
@@ -112,18 +145,10 @@ spec fn has_next_choices(before: Sheet, after: Sheet) -> Bool {
     and after.choices.name == ""
 }
 
-spec fn has_keyed(sheet: Sheet) -> Bool {
-  if is_for_shot(sheet) {
-    sheet.entry.shot(sheet.choices.is_middle_only, sheet.choices.is_inverted) is not none
-  } else {
-    sheet.entry.sight() is not none
-  }
-}
-
 // The big key. It finishes a short reading, or else books the sight or the shot if there's nothing
 // wrong with it.
 pub fn Sheet.enter(edit self) {
-  claim if (old self).is_sound() and old @run.stage is not :closed(_) {
+  claim if is_sound(old self) and old @run.stage is not :closed(_) {
     has_booked(old self, self) and has_next_choices(old self, self)
   } else {
     identical(self, Sheet { ..old self, entry: @entry })
@@ -131,7 +156,7 @@ pub fn Sheet.enter(edit self) {
       and ((old self).shot() is none or @shot() == (old self).shot())
   }
 
-  if @is_sound() { @book_anyway() } else { @press(:next) }
+  if @judge() is :sound(_) { @book_anyway() } else { @press(:next) }
 }
 
 // The ground doesn't always allow a perfect sight, so the crew has the last word.
@@ -146,12 +171,16 @@ pub fn Sheet.book_anyway(edit self) {
   }
 
   if @run.is_closed() { return }  // Another tab may have just closed it.
-  if @is_side_shot() {
-    @run.book_shot(@shot() else return, @choices.name)
-    @choices = Choices { ..@choices, is_inverted: false, name: "" }
-  } else {
-    @run.book(@entry.sight() else return)
-    @choices = Choices {}
+  keyed = @keyed() else return
+  match keyed {
+    :sight(sight) => {
+      @run.book(sight)
+      @choices = Choices {}
+    }
+    :shot(shot) => {
+      @run.book_shot(shot, @choices.name)
+      @choices = Choices { ..@choices, is_inverted: false, name: "" }
+    }
   }
 
   @entry = Entry()

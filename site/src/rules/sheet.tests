@@ -1,5 +1,4 @@
-import ./helpers { run_of, setup_of, sight_at }
-import ./sight { Sight }
+import ./helpers { middle_only, run_of, setup_of, sight_at, three_wires }
 
 test "a sight stays on the keypad if the run was closed before it could be booked" {
   var sheet = Sheet {
@@ -21,6 +20,29 @@ fn after_backsight(choices: Choices) -> Sheet {
 
 fn key_digits(edit sheet: Sheet, digits: Str) {
   for digit in digits.bytes { sheet.press(:digit(digit - '0')) }
+}
+
+test "the keypad is judged by the wires that its choices call for" {
+  (sight, shot) = (Choices {}, Choices { is_side_shot: true })
+  (inverted, middle) =
+    (Choices { ..shot, is_inverted: true }, Choices { ..shot, is_middle_only: true })
+  (choices, digits, expected) = each(
+    (sight, "16501500135", Judgment.unfinished),
+    (sight, "135015001650", Judgment.out_of_order),
+    (sight, "165015001350", Judgment.sound(:sight(sight_at(1500, 300)))),
+    (sight, "040002500100", Judgment.held(:sight(sight_at(250, 300)), [:too_low(100)])),
+    (shot, "0420", Judgment.unfinished),
+    (inverted, "165015001350", Judgment.out_of_order),
+    (inverted, "010002500400", Judgment.sound(:shot(three_wires(100, 250, 400)))),
+    (middle, "042", Judgment.unfinished),
+    (middle, "0420", Judgment.sound(:shot(middle_only(420)))),
+    (middle, "0250", Judgment.held(:shot(middle_only(250)), [:too_low(250)])),
+    (middle, "04209", Judgment.too_many_digits),
+  )
+
+  var sheet = after_backsight(choices)
+  key_digits(edit sheet, digits)
+  expect sheet.judge() == expected
 }
 
 test "Middle only stays on for the setup's next shot, and Inverted and the name don't" {

@@ -2,7 +2,7 @@
 import icons { Icon }
 import ../book
 import ../rules/entry { Entry, Key, Wire }
-import ../rules/sheet { Sheet }
+import ../rules/sheet { Judgment }
 
 fn press(key: Key) { book.change(sheet => sheet.press(key)) }
 
@@ -67,10 +67,7 @@ pub view Readings(keyed: Entry, is_middle_only: Bool) {
   </div>
 }
 
-pub view Keypad(sheet: Sheet) {
-  live is_complete = sheet.is_complete()
-  live is_sound = sheet.is_sound()
-
+pub view Keypad(judgment: Judgment) {
   <div class="keys" role="group" aria-label="Keypad">
     for digit in [7, 8, 9, 4, 5, 6, 1, 2, 3, 0] {
       <button
@@ -95,11 +92,11 @@ pub view Keypad(sheet: Sheet) {
     <button class="plain clear" on.click={book.change(it => it.entry = Entry())}>"Clear"</button>
     <button
       class="plain enter"
-      class.ready={@is_sound}
-      disabled={@is_complete and not @is_sound}
+      class.ready={judgment is :sound(_)}
+      disabled={judgment is not :sound(_) | :unfinished}
       on.click={book.change(it => it.enter())}
     >
-      if @is_complete { "Book" } else { "Next" }
+      if judgment is :unfinished { "Next" } else { "Book" }
     </button>
   </div>
 }

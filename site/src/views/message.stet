@@ -1,40 +1,38 @@
-// What the recorder's screen says: advice until a sight is complete, and then what its checks
-// found.
+// What the recorder's screen says: advice until a sight or a shot is complete, and then what its
+// checks found.
 import icons { Icon }
 import ../book
 import ../rules/balance
 import ../rules/checks { Concern }
 import ../rules/points
 import ../rules/run { Run }
-import ../rules/sheet { Sheet }
+import ../rules/sheet { Judgment, Keyed, Sheet }
 import ../rules/shot { Shot }
 import ../rules/side_points
 import ../rules/sight { Setup, Sight }
-import ../rules/units { Units }
 import ../wording
 
-pub view Message(sheet: Sheet) {
+pub view Message(sheet: Sheet, judgment: Judgment) {
   <div class="message" role="status">
-    if sheet.entry.is_overrun {
-      <TooManyDigits/>
-    } else if sheet.is_side_shot()
-        and side_points.present_line_of_sight(sheet.run) is some(line_of_sight) {
-      <AboutShot sheet={sheet} line_of_sight={line_of_sight}/>
-    } else if sheet.entry.sight() is some(sight) {
-      concerns = sheet.run.concerns(sight)
-      if concerns.is_empty() {
-        <Sound run={sheet.run} sight={sight}/>
-      } else {
-        <Doubtful sheet={sheet} concerns={concerns}/>
-      }
-    } else if sheet.is_complete() {
-      <OutOfOrder sheet={sheet} rule="They should fall from upper to lower."/>
-    } else if sheet.run.stage is :foresight(back) {
-      <PlaceRod run={sheet.run} back={back}/>
-    } else {
-      <PlaceLevel run={sheet.run}/>
+    match judgment {
+      :unfinished => <Advice sheet={sheet}/>
+      :too_many_digits => <TooManyDigits/>
+      :out_of_order => <OutOfOrder sheet={sheet}/>
+      :held(keyed, concerns) => <Held sheet={sheet} keyed={keyed} concerns={concerns}/>
+      :sound(:sight(sight)) => <SoundSight run={sheet.run} sight={sight}/>
+      :sound(:shot(shot)) => <SoundShot run={sheet.run} shot={shot}/>
     }
   </div>
+}
+
+view Advice(sheet: Sheet) {
+  if sheet.is_side_shot() {
+    <ReadShot run={sheet.run}/>
+  } else if sheet.run.stage is :foresight(back) {
+    <PlaceRod run={sheet.run} back={back}/>
+  } else {
+    <PlaceLevel run={sheet.run}/>
+  }
 }
 
 view PlaceLevel(run: Run) {
@@ -81,7 +79,64 @@ view PlaceRod(run: Run, back: Sight) {
   </div>
 }
 
-view Sound(run: Run, sight: Sight) {
+view ReadShot(run: Run) {
+  line_of_sight = side_points.present_line_of_sight(run) else return
+
+  <div>
+    <h3><Icon name={icons.crosshair}/>"Read the rod for the shot"</h3>
+    <p>
+      "Leave the level where it is. Its line of sight is {run.plan.units.height().text(line_of_sight)}."
+    </p>
+    <p>"Switch to Foresight after the last shot."</p>
+  </div>
+}
+
+view TooManyDigits() {
+  <div class="bad">
+    <h3><Icon name={icons.octagon_alert}/>"Too many digits"</h3>
+    <p>"Key only the middle wire, with the point from 10 up."</p>
+  </div>
+}
+
+view OutOfOrder(sheet: Sheet) {
+  <div class="bad">
+    <h3><Icon name={icons.octagon_alert}/>"Wires out of order"</h3>
+    <p>{right_order(sheet)}</p>
+    <WhatToAsk sheet={sheet}/>
+  </div>
+}
+
+fn right_order(sheet: Sheet) -> Str {
+  if sheet.is_inverted() {
+    "They should rise from upper to lower, since the rod is inverted."
+  } else if sheet.is_side_shot() {
+    "They should fall from upper to lower, unless the rod is inverted."
+  } else {
+    "They should fall from upper to lower."
+  }
+}
+
+view Held(sheet: Sheet, keyed: Keyed, concerns: List<Concern>) {
+  <div class="bad">
+    <h3><Icon name={icons.hand}/>"Hold the level"</h3>
+    <button class="small" on.click={book.change(it => it.book_anyway())}>"Book anyway"</button>
+    if keyed is :shot(shot) { <ShotHeight run={sheet.run} shot={shot}/> }
+    for i, concern in concerns key i {
+      <p>{wording.concern(concern, sheet.run.plan)}</p>
+
+      // This comes before the other concerns, since a wrong wire may be the cause of them all.
+      if concern is :wires_disagree(_) { <WhatToAsk sheet={sheet}/> }
+    }
+  </div>
+}
+
+view WhatToAsk(sheet: Sheet) {
+  if sheet.entry.readings() is some(readings) {
+    <p>{wording.what_to_ask(readings, sheet.run.plan, sheet.is_inverted())}</p>
+  }
+}
+
+view SoundSight(run: Run, sight: Sight) {
   units = run.plan.units
 
   <div class="good">
@@ -98,79 +153,23 @@ view Sound(run: Run, sight: Sight) {
   </div>
 }
 
-view AboutShot(sheet: Sheet, line_of_sight: Int) {
-  plan = sheet.run.plan
+view SoundShot(run: Run, shot: Shot) {
+  units = run.plan.units
 
-  if sheet.shot() is some(shot) {
-    concerns = checks.of_shot(shot, plan.limits)
-    height = "Its height is {plan.units.height().text(shot.height(line_of_sight))}."
-    if concerns.is_empty() {
-      <SoundShot shot={shot} height={height} units={plan.units}/>
-    } else {
-      <Doubtful sheet={sheet} concerns={concerns} height={height}/>
-    }
-  } else if sheet.is_complete() {
-    rule = if sheet.is_inverted() {
-      "They should rise from upper to lower, since the rod is inverted."
-    } else {
-      "They should fall from upper to lower, unless the rod is inverted."
-    }
-    <OutOfOrder sheet={sheet} rule={rule}/>
-  } else {
-    <div>
-      <h3><Icon name={icons.crosshair}/>"Read the rod for the shot"</h3>
-      <p>
-        "Leave the level where it is. Its line of sight is {plan.units.height().text(line_of_sight)}."
-      </p>
-      <p>"Switch to Foresight after the last shot."</p>
-    </div>
-  }
-}
-
-view SoundShot(shot: Shot, height: Str, units: Units) {
   <div class="good">
     <h3>
       <Icon name={icons.circle_check}/>"Good shot"
       if shot.distance() is some(distance) { ", {units.distance().text(distance)}" }
     </h3>
-    <p>{height}</p>
+    <ShotHeight run={run} shot={shot}/>
     <p>
       "That's {units.height().text(shot.middle)} {if shot.is_inverted { "above" } else { "below" }} the line of sight."
     </p>
   </div>
 }
 
-view WhatToAsk(sheet: Sheet) {
-  if sheet.entry.readings() is some(readings) {
-    <p>{wording.what_to_ask(readings, sheet.run.plan, sheet.is_inverted())}</p>
-  }
-}
+view ShotHeight(run: Run, shot: Shot) {
+  line_of_sight = side_points.present_line_of_sight(run) else return
 
-view OutOfOrder(sheet: Sheet, rule: Str) {
-  <div class="bad">
-    <h3><Icon name={icons.octagon_alert}/>"Wires out of order"</h3>
-    <p>{rule}</p>
-    <WhatToAsk sheet={sheet}/>
-  </div>
-}
-
-view TooManyDigits() {
-  <div class="bad">
-    <h3><Icon name={icons.octagon_alert}/>"Too many digits"</h3>
-    <p>"Key only the middle wire, with the point from 10 up."</p>
-  </div>
-}
-
-view Doubtful(sheet: Sheet, concerns: List<Concern>, height: Text? = none) {
-  <div class="bad">
-    <h3><Icon name={icons.hand}/>"Hold the level"</h3>
-    <button class="small" on.click={book.change(it => it.book_anyway())}>"Book anyway"</button>
-    if height is some(sentence) { <p>{sentence}</p> }
-    for i, concern in concerns key i {
-      <p>{wording.concern(concern, sheet.run.plan)}</p>
-
-      // This comes before the other concerns, since a wrong wire may be the cause of them all.
-      if concern is :wires_disagree(_) { <WhatToAsk sheet={sheet}/> }
-    }
-  </div>
+  <p>"Its height is {run.plan.units.height().text(shot.height(line_of_sight))}."</p>
 }

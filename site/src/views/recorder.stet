@@ -11,6 +11,7 @@ import ./scope { Scope }
 
 pub view Recorder(sheet: Sheet) {
   var is_closing = false
+  live judgment = sheet.judge()
   live can_close = sheet.run.can_close() and sheet.entry.is_empty()
 
   fn take_back() {
@@ -34,10 +35,10 @@ pub view Recorder(sheet: Sheet) {
         }
         <Readings keyed={sheet.entry} is_middle_only={sheet.is_middle_only()}/>
       </div>
-      <Message sheet={sheet}/>
+      <Message sheet={sheet} judgment={@judgment}/>
     </div>
     <Switch sheet={sheet}/>
-    <Keypad sheet={sheet}/>
+    <Keypad judgment={@judgment}/>
     <footer>
       <button class="plain" disabled={not sheet.can_take_back()} on.click={take_back()}>
         <Icon name={icons.undo_2}/>"Take back"
