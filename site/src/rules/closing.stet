@@ -67,13 +67,11 @@ pub spec fn is_in_proportion(shares: [Int], total: Int, setups: [Setup]) -> Bool
   }
 }
 
-// The corrections so far, at the point after `count` setups, are within half a step of that point's
-// exact part of the total. A half goes up.
-pub spec fn is_nearest_at(count: Int, so_far: Int, total: Int, setups: [Setup]) -> Bool {
-  require 0 <= count <= setups.size
-
-  whole = distance_along(setups)
-  -whole < 2 * (so_far * whole - total * distance_along(setups[..count])) <= whole
+// The one rule of rounding, for points and side shots alike. At `along` of the `whole` distance,
+// the correction so far is the whole number nearest to that part of the `total`, and a half goes
+// up.
+pub spec fn is_rounded_share(correction: Int, total: Int, along: Int, whole: Int) -> Bool {
+  -whole < 2 * (correction * whole - total * along) <= whole
 }
 
 // Judges a route that should have risen by `known_rise`. `max_gap` is the wires' limit.
@@ -94,8 +92,9 @@ pub fn close(
   }
 
   claim if result.corrections is some(shares) {
+    (total, whole) = (in_steps(-result.error, precision), distance_along(setups))
     every i in 0..=setups.size {
-      is_nearest_at(i, shares[..i].sum(), in_steps(-result.error, precision), setups)
+      is_rounded_share(shares[..i].sum(), total, distance_along(setups[..i]), whole)
     }
   }
 
@@ -115,7 +114,9 @@ fn spread(total: Int, setups: [Setup]) -> List<Int> {
   require setups.size > 0
   claim result.sum() == total
   claim is_in_proportion(result, total, setups)
-  claim every i in 0..=setups.size { is_nearest_at(i, result[..i].sum(), total, setups) }
+  claim every i in 0..=setups.size {
+    is_rounded_share(result[..i].sum(), total, distance_along(setups[..i]), distance_along(setups))
+  }
 
   // No setup is corrected the wrong way, or by more than the whole error.
   claim every share in result { min(total, 0) <= share <= max(total, 0) }
@@ -125,7 +126,10 @@ fn spread(total: Int, setups: [Setup]) -> List<Int> {
   for at, setup in setups {
     invariant 0 <= carry < whole and shares.size == at
     invariant shares.sum() * whole + carry == total * distance_along(setups[..at]) + whole / 2
-    invariant every i in 0..=at { is_nearest_at(i, shares[..i].sum(), total, setups) }
+    invariant every i in 0..=at {
+      is_rounded_share(shares[..i].sum(), total, distance_along(setups[..i]), whole)
+    }
+
     invariant every i in 0..at {
       -whole < shares[i] * whole - total * setups[i].length() < whole
     }

@@ -1,7 +1,7 @@
 // A run's points, as the book, the drawing and the spreadsheet show them. The brief's three rules
 // are claimed here, about the very figures that those are given.
 import ./checks { Concern, fits_balance, fits_sight }
-import ./closing { distance_along, is_nearest_at, length_that_counts }
+import ./closing { distance_along, is_rounded_share, length_that_counts }
 import ./route { back_minus_fore, total_lean }
 import ./run { Run }
 import ./sight { Setup }
@@ -12,6 +12,45 @@ import ./units { in_steps }
 // and `height` has all the corrections so far.
 pub data Adjusted { correction: Int, height: Int }
 
+// The unadjusted height of the point with this number.
+pub spec fn measured_height(run: Run, point: Int) -> Int {
+  require 0 <= point <= run.setups.size
+
+  run.plan.start.height + back_minus_fore(run.setups[..point])
+}
+
+spec fn known_end(run: Run) -> Int? {
+  match run.stage {
+    :closed(:at_start) => run.plan.start.height
+    :closed(:at_mark(mark)) => mark.height
+    else => none
+  }
+}
+
+// The last point's measured height less its known one. An open run has none.
+pub spec fn closing_error(run: Run) -> Int? {
+  run.plan.start.height + back_minus_fore(run.setups) - (try known_end(run))
+}
+
+pub spec fn is_acceptable(run: Run) -> Bool {
+  error = closing_error(run) else return false
+  length = length_that_counts(run.setups, run.plan.limits.wire_gap)
+  is_within(error, run.plan.tolerance, run.plan.units, length)
+}
+
+// Whether `adjusted` is the `measured` height with the correction that's due this far along a
+// closed run.
+pub spec fn is_adjusted_at(along: Int, measured: Int, adjusted: Int, run: Run) -> Bool {
+  error = closing_error(run) else return false
+  total = in_steps(-error, run.plan.precision)
+  is_rounded_share(moved_by(measured, adjusted, run), total, along, distance_along(run.setups))
+}
+
+// The correction that turned a measured height into an adjusted one.
+pub spec fn moved_by(measured: Int, adjusted: Int, run: Run) -> Int {
+  adjusted - in_steps(measured, run.plan.precision)
+}
+
 pub fn heights(run: Run) -> List<Int> {
   claim result.size == run.setups.size + 1
   claim every i in 0..result.size {
@@ -21,27 +60,11 @@ pub fn heights(run: Run) -> List<Int> {
   route.heights(run.plan.start.height, run.setups)
 }
 
-pub spec fn known_end(run: Run) -> Int? {
-  match run.stage {
-    :closed(:at_start) => run.plan.start.height
-    :closed(:at_mark(mark)) => mark.height
-    else => none
-  }
-}
-
-pub spec fn is_acceptable(run: Run) -> Bool {
-  known = known_end(run) else return false
-  error = run.plan.start.height + back_minus_fore(run.setups) - known
-  length = length_that_counts(run.setups, run.plan.limits.wire_gap)
-  is_within(error, run.plan.tolerance, run.plan.units, length)
-}
-
 // The report and the list of runs take the error and the verdict straight from the closure.
 pub proof fn closure_matches_the_readings(run: Run) {
   claim (run.closure() is none) == (known_end(run) is none)
-  claim if run.closure() is some(closure) and known_end(run) is some(known) {
-    closure.error == run.plan.start.height + back_minus_fore(run.setups) - known
-      and closure.passes() == is_acceptable(run)
+  claim if run.closure() is some(closure) {
+    closing_error(run) == closure.error and closure.passes() == is_acceptable(run)
   }
 }
 
@@ -61,8 +84,7 @@ pub fn adjusted(run: Run) -> List<Adjusted>? {
 
   // From one point to the next, the height changes by the measured rise plus a correction, which
   // is that setup's share of the error by distance.
-  claim if result is some(points) and known_end(run) is some(known) {
-    error = run.plan.start.height + back_minus_fore(run.setups) - known
+  claim if result is some(points) and closing_error(run) is some(error) {
     whole = distance_along(run.setups)
     every i, setup in run.setups {
       points[i + 1].height - points[i].height
@@ -75,12 +97,14 @@ pub fn adjusted(run: Run) -> List<Adjusted>? {
 
   // However long the run is, rounding never builds up. Each point is moved by its share of the
   // error, by its distance from the start, to the nearest step.
-  claim if result is some(points) and known_end(run) is some(known) {
-    error = run.plan.start.height + back_minus_fore(run.setups) - known
+  claim if result is some(points) {
     every i in 0..=run.setups.size {
-      measured = run.plan.start.height + back_minus_fore(run.setups[..i])
-      moved = points[i].height - in_steps(measured, precision)
-      is_nearest_at(i, moved, in_steps(-error, precision), run.setups)
+      is_adjusted_at(
+        distance_along(run.setups[..i]),
+        measured_height(run, i),
+        points[i].height,
+        run,
+      )
     }
   }
 
@@ -128,13 +152,12 @@ spec fn fits_point(concern: Concern, run: Run, number: Int) -> Bool {
 }
 
 pub fn of(run: Run) -> List<Point> {
-  // The points carry those figures unchanged.
-  claim result.map(point => point.height) == heights(run)
-  claim every i, point in result { point.adjusted == (adjusted(run) else []).get(i) }
+  // Each point has its measured height, and its adjustment exactly when the run passes.
   claim result.size == run.setups.size + 1 and every i, point in result {
-    point.height == run.plan.start.height + back_minus_fore(run.setups[..i])
-      and (point.adjusted is not none) == is_acceptable(run)
+    point.height == measured_height(run, i) and (point.adjusted is not none) == is_acceptable(run)
   }
+
+  claim every i, point in result { point.adjusted == (adjusted(run) else []).get(i) }
 
   // Beside them are the point's own name, setup, distance and flags.
   claim every i, point in result {

@@ -1,9 +1,7 @@
 // A run's side shots, as the book and the spreadsheet show them.
 import ./checks { Concern, fits_shot }
-import ./closing { distance_along }
-import ./plan { Plan }
-import ./points { Point, is_acceptable, known_end }
-import ./route { back_minus_fore }
+import ./closing { distance_along, is_rounded_share }
+import ./points { Point, closing_error, is_acceptable, is_adjusted_at, measured_height, moved_by }
 import ./run { Run }
 import ./shot { Shot, title }
 import ./sight { Sight }
@@ -24,17 +22,11 @@ pub data SidePoint {
 pub fn present_line_of_sight(run: Run) -> Int? {
   claim (result is not none) == (run.stage is :foresight(_))
   claim if run.stage is :foresight(back) {
-    result == run.plan.start.height + back_minus_fore(run.setups) + back.middle
+    result == measured_height(run, run.setups.size) + back.middle
   }
 
   :foresight(back) = run.stage else return none
   points.heights(run)[run.setups.size] + back.middle
-}
-
-// Whether `correction` is the whole number nearest to `total` × `along` / `whole`, or the higher of
-// two that are as near.
-spec fn is_rounded_share(correction: Int, total: Int, along: Int, whole: Int) -> Bool {
-  -whole < 2 * (correction * whole - total * along) <= whole
 }
 
 fn share(total: Int, along: Int, whole: Int) -> Int {
@@ -44,9 +36,12 @@ fn share(total: Int, along: Int, whole: Int) -> Int {
   (2 * total * along + whole).floor_div(2 * whole)
 }
 
-// The correction that turned a measured height into an adjusted one.
-spec fn moved_by(height: Int, adjusted: Int, run: Run) -> Int {
-  adjusted - in_steps(height, run.plan.precision)
+// How far along the route the level stood, for a whole setup.
+spec fn distance_to_level(run: Run, setup: Size) -> Int {
+  require setup < run.setups.size
+
+  back = run.setups[setup].back
+  distance_along(run.setups[..setup]) + back.upper - back.lower
 }
 
 pub fn of(run: Run) -> List<SidePoint> {
@@ -67,9 +62,8 @@ pub fn of(run: Run) -> List<SidePoint> {
 
   // Its height is its setup's line of sight less the middle reading, or plus it if it's inverted.
   claim every point in result {
-    behind = run.plan.start.height + back_minus_fore(run.setups[..point.setup])
     run.backsight(point.setup) is some(back)
-      and point.line_of_sight == behind + back.middle
+      and point.line_of_sight == measured_height(run, point.setup) + back.middle
       and point.height - point.line_of_sight
         == if point.shot.is_inverted { point.shot.middle } else { -point.shot.middle }
   }
@@ -77,12 +71,8 @@ pub fn of(run: Run) -> List<SidePoint> {
   // It's adjusted exactly when the run passes, by the correction that's due where its level stood.
   claim every point in result { (point.adjusted is not none) == is_acceptable(run) }
   claim every point in result {
-    if point.adjusted is some(adjusted) and known_end(run) is some(known) {
-      error = run.plan.start.height + back_minus_fore(run.setups) - known
-      back = run.setups[point.setup].back
-      along = distance_along(run.setups[..point.setup]) + back.upper - back.lower
-      (moved, due) = (moved_by(point.height, adjusted, run), in_steps(-error, run.plan.precision))
-      is_rounded_share(moved, due, along, distance_along(run.setups))
+    if point.adjusted is some(adjusted) {
+      is_adjusted_at(distance_to_level(run, point.setup), point.height, adjusted, run)
     }
   }
 
@@ -144,12 +134,11 @@ pub proof fn a_shot_moves_between_its_points(
     )
 
   if (behind.adjusted, point.adjusted, ahead.adjusted) is (some(from), some(own), some(to))
-      and known_end(run) is some(known) {
-    error = run.plan.start.height + back_minus_fore(run.setups) - known
+      and closing_error(run) is some(error) {
     total = in_steps(-error, run.plan.precision)
     (at, whole) = (point.setup, distance_along(run.setups))
     (start, end) = (distance_along(run.setups[..at]), distance_along(run.setups[..at + 1]))
-    level = start + run.setups[at].back.upper - run.setups[at].back.lower
+    level = distance_to_level(run, at)
     correction = moved_by(point.height, own, run)
     before = moved_by(behind.height, from.height, run)
     after = moved_by(ahead.height, to.height, run)
@@ -172,8 +161,8 @@ proof fn rounding_keeps_order(
   whole: Int,
 ) {
   require whole > 0 and near < far
-  require -whole <= 2 * (first * whole - total * near) <= whole
-  require -whole <= 2 * (second * whole - total * far) <= whole
+  require is_rounded_share(first, total, near, whole)
+    and is_rounded_share(second, total, far, whole)
   claim if total < 0 { first >= second } else { first <= second }
 }
 
@@ -189,31 +178,6 @@ pub proof fn shots_never_change_the_route(one: Run, other: Run, next: Sight) {
   claim every i, point in points.of(one) {
     twin = points.of(other)[i]
     (point.height, point.distance, point.adjusted) == (twin.height, twin.distance, twin.adjusted)
-      and every concern: Concern { point.concerns.has(concern) == twin.concerns.has(concern) }
-  }
-}
-
-// Two runs that differ only in how finely they're adjusted have the same verdict, and the same
-// figures and flags apart from the adjusted ones.
-pub proof fn precision_changes_only_the_adjustment(one: Run, other: Run, next: Sight) {
-  require other.plan == Plan { ..one.plan, precision: other.plan.precision }
-  require (one.setups, one.stage, one.shots) == (other.setups, other.stage, other.shots)
-
-  claim one.allowance() == other.allowance()
-  claim one.closure()?.error == other.closure()?.error
-  claim one.closure()?.passes() == other.closure()?.passes()
-  claim one.concerns(next) == other.concerns(next)
-  claim one.backsight_concerns() == other.backsight_concerns()
-  claim points.of(one).size == points.of(other).size and of(one).size == of(other).size
-  claim every i, point in points.of(one) {
-    twin = points.of(other)[i]
-    (point.height, point.distance, point.setup) == (twin.height, twin.distance, twin.setup)
-      and every concern: Concern { point.concerns.has(concern) == twin.concerns.has(concern) }
-  }
-
-  claim every i, point in of(one) {
-    twin = of(other)[i]
-    (point.height, point.line_of_sight, point.shot) == (twin.height, twin.line_of_sight, twin.shot)
       and every concern: Concern { point.concerns.has(concern) == twin.concerns.has(concern) }
   }
 }

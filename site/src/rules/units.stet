@@ -6,7 +6,7 @@ pub const fine_per_thousandth = 10
 
 // How finely a run is adjusted. Its corrections and adjusted heights count "steps" of that size.
 // Fine ones let an error of a few millimeters be shared among many setups, and coarse ones are the
-// rod's own.
+// rod's own. adjust_to.stet proves that nothing else depends on the choice.
 pub table Precision | per_thousandth: Int {
   fine              | fine_per_thousandth
   coarse            | 1
