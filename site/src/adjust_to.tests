@@ -185,9 +185,9 @@ test "the precision changes no other cell, and leaves no trace once it's the fin
   steps: List<Step>,
 ) {
   var run = run_of([])
-  run.book(sight_at(1500, 800))
+  run.book_sight(sight_at(1500, 800))
   run.book_shot(middle_only(299), "")
-  run.book(sight_at(1500, 800))
+  run.book_sight(sight_at(1500, 800))
   var always_fine = copy run
   for number, step in steps {
     take_step(edit run, step, number)

@@ -1,6 +1,6 @@
 import site
 import widgets/dialog
-import ./book
+import ./state
 import ./views/home { Home }
 import ./views/keypad
 import ./views/not_saved { NotSaved }
@@ -10,12 +10,16 @@ import ./views/run_screen { RunScreen }
 const config = site.Config { base: "./", offline: site.Offline { files: ["icon.svg"] } }
 
 // A run can't be measured again from a desk, so none is deleted without asking.
-claim before book.delete(_) { dialog.confirm returned true }
+claim before state.delete(_) { dialog.confirm returned true }
 
 view Page() {
   <main on.keydown={keypad.hear(event)}>
-    if book.is_unsaved { <NotSaved/> }
-    if book.open_sheet is some(sheet) { <RunScreen key={sheet.id} sheet={sheet}/> } else { <Home/> }
+    if state.is_unsaved { <NotSaved/> }
+    if state.open_sheet is some(sheet) {
+      <RunScreen key={sheet.id} sheet={sheet}/>
+    } else {
+      <Home/>
+    }
     <dialog.ConfirmDialog/>
   </main>
 }

@@ -156,7 +156,7 @@ fn cells_named(name: Str, is_closed: Bool) -> List<Text> {
     run.close(:at_mark(mark))
   } else {
     run.name_point(2, name)
-    _ = run.take_back()
+    _ = run.take_back_sight()
   }
 
   rows = csv.rows(of(run), ',')
@@ -198,7 +198,7 @@ test "the file has a row for each shot, and five more columns" {
 
 test "a half-done setup's shots have their own flags and signs, and names that are guarded" {
   var run = run_of([])
-  run.book(sight_at(1500, 300))
+  run.book_sight(sight_at(1500, 300))
   run.book_shot(middle_only(299), "=1+1")
   run.book_shot(middle_only(0, is_inverted: true), "DEC 5")
   run.book_shot(middle_only(1500), "007")

@@ -78,8 +78,9 @@ fn earlier_fail(earlier: Fail, units: Units) -> Text {
     + "from {height.text(earlier.start_height)} to {earlier.mark.name} at {height.text(earlier.mark.height)}."
 }
 
-// What whoever signs a closed run has to know beside its verdict, each with a label. The report and
-// the CSV file both give all of these.
+// The cautions that a closed run's report and its CSV file give in the same words, each with its
+// label in the file. A changed tolerance isn't one of them. The file gives that beside the present
+// tolerance, even for a run that has been reopened, and the report gives `changed_tolerance`.
 pub fn cautions(run: Run) -> List<(Text, Text)> {
   var found = List<(Text, Text)>()
   if run.closure()?.passes() == true {
@@ -112,6 +113,11 @@ pub fn cautions(run: Run) -> List<(Text, Text)> {
   }
 
   found
+}
+
+pub fn changed_tolerance(run: Run) -> Text? {
+  first = try run.replaced_tolerance()
+  "The tolerance was {first.describe(run.plan.units)} when this run was first closed."
 }
 
 pub fn verdict(closure: read Closure?) -> Text {

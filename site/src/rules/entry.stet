@@ -1,5 +1,6 @@
-// What has been keyed for one sight. A reading always has three decimals, so the point can be left
-// out: 1432 is 1.432. The entry moves on to the next wire as soon as a reading is complete.
+// What has been keyed for one sight or one side shot. A reading always has three decimals, so the
+// point can be left out: 1432 is 1.432. The entry moves on to the next wire as soon as a reading is
+// complete.
 import json { Json }
 import ./shot { Shot }
 import ./sight { Reading, Sight }

@@ -41,8 +41,8 @@ pub fn run_of(setups: [Setup]) -> Run {
 
   var run = Run(plan, time.Date.of(2027, 1, 8) else panic("that's a date"))
   for setup in setups {
-    run.book(setup.back)
-    run.book(setup.fore)
+    run.book_sight(setup.back)
+    run.book_sight(setup.fore)
   }
 
   run
@@ -59,9 +59,9 @@ pub fn saved_sheet(id: Int, title: Str) -> Text {
 // The saved text of a sheet with a shot from a whole setup, and one from a setup that's half done.
 pub fn saved_sheet_with_shots(id: Int) -> Text {
   var run = run_of([])
-  run.book(sight_at(1500, 300))
+  run.book_sight(sight_at(1500, 300))
   run.book_shot(three_wires(2090, 2150, 2210), "Soffit")
-  for _ in 0..2 { run.book(sight_at(1500, 300)) }
+  for _ in 0..2 { run.book_sight(sight_at(1500, 300)) }
   run.book_shot(middle_only(420), "")
   json.encode(Sheet { id, run })
 }
@@ -98,8 +98,8 @@ pub fn take_step(edit run: Run, step: Step, number: Int) {
     :reopen => run.reopen()
     :rekey(middle, upper) => {
       run.reopen()
-      _ = run.take_back()
-      run.book(Sight { upper: 1900 + 100 * upper, middle: 1500 + middle, lower: 1100 })
+      _ = run.take_back_sight()
+      run.book_sight(Sight { upper: 1900 + 100 * upper, middle: 1500 + middle, lower: 1100 })
     }
     :move_start(shift) => plan.start = Mark { name: "S{number}", height: 100_000 + shift }
     :set_tolerance(amount) => plan.tolerance.amount = 2 * amount

@@ -17,7 +17,7 @@ test "each point and each shot has one line, in the order that the rod stood on 
   for step in steps {
     is_looking_ahead = run.stage is :foresight(_)
     if step == :sight {
-      run.book(sight_at(1500, 300))
+      run.book_sight(sight_at(1500, 300))
       if is_looking_ahead {
         expected.push("point {run.setups.size}, TP {run.setups.size}")
       }

@@ -49,7 +49,7 @@ pub fn new_run(title: Str, date: time.Date) -> Run {
 
 pub fn finished_run(date: time.Date) -> Run {
   var run = new_run("Sample: Mill Hill", date)
-  for call in calls { run.book(call.again) }
+  for call in calls { run.book_sight(call.again) }
   run.name_point(2, "Hilltop")
   run.name_point(4, "Culvert")
   run.close(:at_mark(closing_mark))

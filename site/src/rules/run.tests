@@ -2,17 +2,17 @@ import ./helpers { middle_only, run_of, setup_of, sight_at }
 
 test "taking a sight back undoes booking it" (sights: List<Sight>, last: Sight) {
   var run = run_of([])
-  for sight in sights { run.book(sight) }
+  for sight in sights { run.book_sight(sight) }
   before = copy run
-  run.book(last)
+  run.book_sight(last)
   expect run.sight_count() == sights.size + 1
-  taken = run.take_back()
+  taken = run.take_back_sight()
   expect taken == last and run == before
 }
 
 test "a run can't close before its first setup, or halfway through one" {
   var run = run_of([])
-  for _ in 0..each(0, 1, 3) { run.book(sight_at(1500, 300)) }
+  for _ in 0..each(0, 1, 3) { run.book_sight(sight_at(1500, 300)) }
   run.close(:at_start)
   expect run.closure() is none
 }
@@ -21,8 +21,8 @@ test "a closed run's readings can't change until it's reopened" {
   var run = run_of([setup_of(1500, 1498, 300)])
   run.close(:at_start)
   closed = copy run
-  run.book(sight_at(1500, 300))
-  _ = run.take_back()
+  run.book_sight(sight_at(1500, 300))
+  _ = run.take_back_sight()
   expect run == closed
   run.reopen()
   expect run.can_close()
@@ -38,7 +38,7 @@ test "correcting a loop's starting height leaves its error alone" {
 test "only a foresight is checked for balance, against the whole run" {
   var run = run_of([Setup { back: sight_at(1500, 380), fore: sight_at(1500, 300) }])
   expect run.concerns(sight_at(1500, 350)) == []
-  run.book(sight_at(1500, 400))
+  run.book_sight(sight_at(1500, 400))
   expect run.concerns(sight_at(1500, 350)) == [:run_uneven(130)]
 }
 
@@ -54,11 +54,11 @@ test "a run is saved whole" (run: Run) { expect json.try_decode<Run>(json.encode
 // Two whole setups, with shots of 0.401 and 0.402 from the first and 0.403 from the second.
 fn run_with_shots() -> Run {
   var run = run_of([])
-  run.book(sight_at(1500, 300))
+  run.book_sight(sight_at(1500, 300))
   for middle in [401, 402] { run.book_shot(middle_only(middle), "") }
-  for _ in 0..2 { run.book(sight_at(1500, 300)) }
+  for _ in 0..2 { run.book_sight(sight_at(1500, 300)) }
   run.book_shot(middle_only(403), "Sill")
-  run.book(sight_at(1500, 300))
+  run.book_sight(sight_at(1500, 300))
   run
 }
 
@@ -74,7 +74,7 @@ test "a shot can't be taken back before its foresight, nor a backsight before it
   var run = run_with_shots(), taken = List<Int>()
   while run.sight_count() > 0 {
     var other_way = copy run
-    (sight, booked) = (run.take_back(), other_way.take_back_shot())
+    (sight, booked) = (run.take_back_sight(), other_way.take_back_shot())
     expect (sight is none) != (booked is none)
     if sight is none { run = other_way }
     taken.push(sight?.middle else (booked?.shot.middle else 0))
@@ -86,13 +86,13 @@ test "a shot can't be taken back before its foresight, nor a backsight before it
 test "a shot is renamed only if it's still the one that was seen" {
   var run = run_with_shots()
   seen = copy run.shots[2]
-  _ = run.take_back()
+  _ = run.take_back_sight()
   _ = run.take_back_shot()
-  was_named_when_gone = run.name_shot(2, seen, "Step")
+  was_named_when_gone = run.name_shot_if_unchanged(2, seen, "Step")
   run.book_shot(middle_only(404), "")
-  was_named_when_replaced = run.name_shot(2, seen, "Step")
+  was_named_when_replaced = run.name_shot_if_unchanged(2, seen, "Step")
   expect not was_named_when_gone and not was_named_when_replaced
-  _ = run.name_shot(1, copy run.shots[1], "Drain")
+  _ = run.name_shot_if_unchanged(1, copy run.shots[1], "Drain")
   expect run.shots.map(booked => booked.name) == ["", "Drain", ""]
 }
 
@@ -100,10 +100,10 @@ test "a run closes on what was seen if a shot has been renamed since, but not if
   seen = run_with_shots()
   var run = copy seen
   middle = each(403, 404)
-  foresight = run.take_back() else panic("there's a foresight")
+  foresight = run.take_back_sight() else panic("there's a foresight")
   _ = run.take_back_shot()
   run.book_shot(middle_only(middle), "Step")
-  run.book(foresight)
+  run.book_sight(foresight)
   closed = run.close_if_unchanged(seen.setups, seen.shots, :at_start)
   expect closed == (middle == 403) and run.is_closed() == closed
 }

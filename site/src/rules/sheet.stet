@@ -156,11 +156,12 @@ pub fn Sheet.enter(edit self) {
       and ((old self).shot() is none or @shot() == (old self).shot())
   }
 
-  if @judge() is :sound(_) { @book_anyway() } else { @press(:next) }
+  if @judge() is :sound(_) { @book() } else { @press(:next) }
 }
 
-// The ground doesn't always allow a perfect sight, so the crew has the last word.
-pub fn Sheet.book_anyway(edit self) {
+// Books what's on the keypad, whether or not it's held. `enter` calls this only for what's sound.
+// Book anyway calls it directly, since the ground doesn't always allow a perfect sight.
+pub fn Sheet.book(edit self) {
   claim if old @entry.is_overrun { identical(self, old self) }
 
   // A sight or a shot never leaves the keypad without reaching the book.
@@ -174,7 +175,7 @@ pub fn Sheet.book_anyway(edit self) {
   keyed = @keyed() else return
   match keyed {
     :sight(sight) => {
-      @run.book(sight)
+      @run.book_sight(sight)
       @choices = Choices {}
     }
     :shot(shot) => {
@@ -208,7 +209,7 @@ pub fn Sheet.take_back(edit self) {
       name,
     }
   } else {
-    @entry = Entry.of(@run.take_back() else return)
+    @entry = Entry.of(@run.take_back_sight() else return)
     @choices = Choices {}
   }
 }

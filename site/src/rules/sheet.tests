@@ -8,13 +8,13 @@ test "a sight stays on the keypad if the run was closed before it could be booke
   }
 
   sheet.run.close(:at_start)
-  if each(true, false) { sheet.enter() } else { sheet.book_anyway() }
+  if each(true, false) { sheet.enter() } else { sheet.book() }
   expect sheet.entry.sight() == sight_at(1500, 300) and sheet.run.sight_count() == 2
 }
 
 fn after_backsight(choices: Choices) -> Sheet {
   var sheet = Sheet { id: 1, run: run_of([]), choices }
-  sheet.run.book(sight_at(1500, 300))
+  sheet.run.book_sight(sight_at(1500, 300))
   sheet
 }
 
@@ -90,7 +90,7 @@ test "a middle that can be booked has every digit that was keyed since it was pi
     if key is :digit(digit) { digits.add("{digit}") }
 
     var reloaded = json.decode<Sheet>(json.encode(sheet))
-    reloaded.book_anyway()
+    reloaded.book()
     if reloaded.run.shots.last() is some(booked) {
       expect booked.shot.middle.zero_pad(5).contains(digits)
     }
@@ -119,7 +119,7 @@ test "Take back returns sights and shots in reverse order, just as they were key
     }
 
     keyed.push(sheet)
-    sheet.book_anyway()
+    sheet.book()
   }
 
   for before in keyed.reversed() {

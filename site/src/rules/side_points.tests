@@ -6,14 +6,14 @@ import ./tolerance { Tolerance, max_tolerance }
 // It rises by 1.000 over 200 m. Its levels stand 22, 71 and 153 m along.
 fn job() -> Run {
   var run = run_of([])
-  run.book(sight_at(1500, 220))
+  run.book_sight(sight_at(1500, 220))
   run.book_shot(three_wires(1890, 1850, 1810), "")
   run.book_shot(middle_only(420), " ")
-  for sight in [sight_at(1000, 200), sight_at(2000, 290)] { run.book(sight) }
+  for sight in [sight_at(1000, 200), sight_at(2000, 290)] { run.book_sight(sight) }
   run.book_shot(three_wires(2090, 2150, 2210), " Soffit ")
-  for sight in [sight_at(1200, 310), sight_at(1100, 510)] { run.book(sight) }
+  for sight in [sight_at(1200, 310), sight_at(1100, 510)] { run.book_sight(sight) }
   run.book_shot(middle_only(3275), "")
-  run.book(sight_at(1400, 470))
+  run.book_sight(sight_at(1400, 470))
   run
 }
 
@@ -25,7 +25,7 @@ fn adjusted_at(height: Int) -> List<Int> {
 
 test "a shot's height is from its own setup's line of sight, even before the foresight" {
   var run = job()
-  if each(true, false) { _ = run.take_back() }
+  if each(true, false) { _ = run.take_back_sight() }
   expect of(run).map(point => point.name) == ["SS 1", "SS 2", "Soffit", "SS 4"]
   expect of(run).map(point => point.line_of_sight) == [101_500, 101_500, 102_500, 102_400]
   expect of(run).map(point => point.height) == [99_650, 101_080, 104_650, 99_125]
@@ -65,9 +65,9 @@ test "shots from a thousand of the longest setups are adjusted, at the greatest 
   longest = Sight { upper: max_reading, middle: 50_000, lower: 0 }
   var run = run_of([])
   for _ in 0..1000 {
-    run.book(longest)
+    run.book_sight(longest)
     run.book_shot(middle_only(max_reading, is_inverted: true), "")
-    run.book(longest)
+    run.book_sight(longest)
   }
 
   run.revise(Plan {

@@ -1,13 +1,13 @@
 // The switch between a foresight and a side shot, and the choices that a shot has.
 import icons { Icon }
-import ../book
 import ../rules/sheet { Choices, Sheet }
 import ../rules/shot { title }
+import ../state
 import ./keypad
 
 // The focus goes back to the readings, or Enter would undo the choice in place of booking.
 fn choose(make_choice: pure fn(edit Choices)) {
-  book.change(sheet => sheet.choose(make_choice))
+  state.change(sheet => sheet.choose(make_choice))
   keypad.focus_readings()
 }
 
@@ -44,7 +44,7 @@ pub view ShotChoices(choices: Choices, at: Int) {
       autocomplete="off"
       enterkeyhint="done"
       value={choices.name}
-      on.input={book.change(sheet => sheet.choices.name = copy value)}
+      on.input={state.change(sheet => sheet.choices.name = copy value)}
       on.keydown.enter.prevent={keypad.focus_readings()}
     />
     <Toggle

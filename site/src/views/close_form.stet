@@ -1,8 +1,8 @@
 // Asks which known mark the last foresight was on.
 import widgets/dialog
-import ../book
 import ../rules/plan { Mark, max_height }
 import ../rules/run { Ending, Run }
+import ../state
 import ./number_field { NumberField }
 
 fn former_mark(run: Run) -> Mark? {
@@ -30,7 +30,8 @@ pub view CloseForm(run: Run, on.close) {
     @was_sent = true
     ending = entered() else return
     (setups, shots) = (copy @setups_when_opened, copy @shots_when_opened)
-    @was_refused = book.change(sheet => sheet.run.close_if_unchanged(setups, shots, ending)) != true
+    @was_refused =
+      state.change(sheet => sheet.run.close_if_unchanged(setups, shots, ending)) != true
     if not @was_refused { on.close() }
   }
 

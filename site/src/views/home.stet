@@ -2,10 +2,10 @@
 import browser
 import icons { Icon }
 import locale
-import ../book
 import ../rules/points
 import ../rules/practice
 import ../rules/run { Run }
+import ../state
 import ./plan_form { PlanForm }
 import ./profile { Profile }
 import ../wording
@@ -24,20 +24,20 @@ pub view Home() {
         <button class="primary" on.click={@is_starting = true}>
           <Icon name={icons.plus}/>"Start a run"
         </button>
-        <button on.click={book.start_practice()}>
+        <button on.click={state.start_practice()}>
           <Icon name={icons.megaphone}/>"Practice with a crew"
         </button>
-        <button on.click={book.open_sample()}>
+        <button on.click={state.open_sample()}>
           <Icon name={icons.book_open}/>"See a finished run"
         </button>
       </div>
     </header>
-    <Unread runs={book.damaged_runs} texts={book.unread_texts}/>
-    if not book.sheets.is_empty() { <RunList/> }
+    <Unread runs={state.damaged_runs} texts={state.unread_texts}/>
+    if not state.sheets.is_empty() { <RunList/> }
     <HowItWorks/>
   </div>
   if @is_starting {
-    <PlanForm plan={none} on.save={book.start(value)} on.close={@is_starting = false}/>
+    <PlanForm plan={none} on.save={state.start(value)} on.close={@is_starting = false}/>
   }
 }
 
@@ -60,7 +60,7 @@ view Unread(runs: List<Text>, texts: List<Text>) {
 }
 
 view HowItWorks() {
-  var sample = practice.finished_run(book.today())
+  var sample = practice.finished_run(state.today())
 
   <Profile run={@sample} points={points.of(@sample)}/>
   <ol class="steps">
@@ -83,11 +83,11 @@ view RunList() {
   <section class="leaf">
     <h2>"Your runs"</h2>
     <ul class="runs">
-      for sheet in book.sheets {
+      for sheet in state.sheets {
         run = sheet.run
         length = run.plan.units.distance().text(run.length())
         <li>
-          <button class="plain" on.click={book.open(sheet.id)}>
+          <button class="plain" on.click={state.open(sheet.id)}>
             <strong>{run.plan.title}</strong>
             <small class="muted">
               "{locale.date(run.date)} · {run.setups.size.with_noun("setup")} · {length}"

@@ -1,16 +1,16 @@
 // The keys on the screen, and the keyboard's that do the same.
 import icons { Icon }
-import ../book
 import ../rules/entry { Entry, Key, Wire }
 import ../rules/sheet { Judgment }
+import ../state
 
-fn press(key: Key) { book.change(sheet => sheet.press(key)) }
+fn press(key: Key) { state.change(sheet => sheet.press(key)) }
 
 // The digits have this handler too, or Enter would press whichever of them was last clicked.
 fn hear_enter(event: KeyEvent) {
   if event.key != "Enter" or not event.target_is_self { return }
   event.prevent_default()
-  if not event.repeat { book.change(sheet => sheet.enter()) }
+  if not event.repeat { state.change(sheet => sheet.enter()) }
 }
 
 // From here, Enter books the sight, and doesn't press some other button.
@@ -18,7 +18,7 @@ pub fn focus_readings() { Window.focus("readings") }
 
 // Hears a key from anywhere on the page.
 pub fn hear(event: KeyEvent) {
-  sheet = book.open_sheet else return
+  sheet = state.open_sheet else return
   if sheet.run.is_closed() or event.in_text_field or event.ctrl or event.meta or event.alt {
     return
   }
@@ -89,12 +89,12 @@ pub view Keypad(judgment: Judgment) {
     <button class="plain erase" aria-label="Backspace" on.click={press(:backspace)}>
       <Icon name={icons.delete}/>
     </button>
-    <button class="plain clear" on.click={book.change(it => it.entry = Entry())}>"Clear"</button>
+    <button class="plain clear" on.click={state.change(it => it.entry = Entry())}>"Clear"</button>
     <button
       class="plain enter"
       class.ready={judgment is :sound(_)}
       disabled={judgment is not :sound(_) | :unfinished}
-      on.click={book.change(it => it.enter())}
+      on.click={state.change(it => it.enter())}
     >
       if judgment is :unfinished { "Next" } else { "Book" }
     </button>

@@ -1,5 +1,5 @@
-// The page of the book: a line for each setup and each side shot, and below them the surveyor's
-// check of the sums.
+// Draws a run's book, which is its table of readings: a line for each point and each side shot, and
+// below them the surveyor's check of the sums.
 import fields
 import icons { Icon }
 import extra/data_table

@@ -1,7 +1,6 @@
 // What the recorder's screen says: advice until a sight or a shot is complete, and then what its
 // checks found.
 import icons { Icon }
-import ../book
 import ../rules/balance
 import ../rules/checks { Concern }
 import ../rules/points
@@ -10,6 +9,7 @@ import ../rules/sheet { Judgment, Keyed, Sheet }
 import ../rules/shot { Shot }
 import ../rules/side_points
 import ../rules/sight { Setup, Sight }
+import ../state
 import ../wording
 
 pub view Message(sheet: Sheet, judgment: Judgment) {
@@ -119,7 +119,7 @@ fn right_order(sheet: Sheet) -> Str {
 view Held(sheet: Sheet, keyed: Keyed, concerns: List<Concern>) {
   <div class="bad">
     <h3><Icon name={icons.hand}/>"Hold the level"</h3>
-    <button class="small" on.click={book.change(it => it.book_anyway())}>"Book anyway"</button>
+    <button class="small" on.click={state.change(it => it.book())}>"Book anyway"</button>
     if keyed is :shot(shot) { <ShotHeight run={sheet.run} shot={shot}/> }
     for i, concern in concerns key i {
       <p>{wording.concern(concern, sheet.run.plan)}</p>

@@ -1,10 +1,10 @@
 // The practice run's observer, who calls each sight.
 import icons { Icon }
-import ../book
 import ../rules/entry { Entry }
 import ../rules/practice { Call, calls, closing_mark }
 import ../rules/run { Run }
 import ../rules/units { Scale }
+import ../state
 import ./keypad
 
 pub view Observer(run: Run) {
@@ -28,7 +28,7 @@ view Calling(call: Call, scale: Scale) {
 
   fn key_it() {
     keyed = Entry.of(@sight)
-    book.change(sheet => sheet.entry = keyed)
+    state.change(sheet => sheet.entry = keyed)
     keypad.focus_readings()
   }
 

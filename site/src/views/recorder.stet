@@ -1,8 +1,8 @@
 // The handheld recorder: its screen, its keypad, and the buttons below them.
 import icons { Icon }
-import ../book
 import ../rules/sheet { Sheet }
 import ../rules/shot { title }
+import ../state
 import ./choices { ShotChoices, Switch }
 import ./close_form { CloseForm }
 import ./keypad { Keypad, Readings }
@@ -15,7 +15,7 @@ pub view Recorder(sheet: Sheet) {
   live can_close = sheet.run.can_close() and sheet.entry.is_empty()
 
   fn take_back() {
-    book.change(it => it.take_back())
+    state.change(it => it.take_back())
     keypad.focus_readings()
   }
 

@@ -1,8 +1,8 @@
 // The forms that name a turning point or a side shot.
 import widgets/dialog
-import ../book
 import ../rules/run { Run }
 import ../rules/shot { title }
+import ../state
 
 pub view RenamePoint(run: Run, number: Int, on.close) {
   var seen = run.backsight(number - 1)  // This is the backsight of the setup that led to the point.
@@ -19,7 +19,7 @@ pub view RenamePoint(run: Run, number: Int, on.close) {
     point = number
     @was_refused = match copy @seen {
       some(back) =>
-        book.change(sheet => sheet.run.name_point_if_unchanged(point, back, name)) != true
+        state.change(sheet => sheet.run.name_point_if_unchanged(point, back, name)) != true
       none => true
     }
 
@@ -42,7 +42,8 @@ pub view RenameShot(run: Run, at: Int, on.close) {
 
   fn save(name: Text) {
     (position, booked) = (at, copy @seen)
-    @was_refused = book.change(sheet => sheet.run.name_shot(position, booked, name)) != true
+    @was_refused =
+      state.change(sheet => sheet.run.name_shot_if_unchanged(position, booked, name)) != true
     if not @was_refused { on.close() }
   }
 

@@ -1,11 +1,11 @@
 // The verdict on a closed run, which takes the recorder's place.
 import icons { Icon }
-import ../book
 import ../rules/closing { Closure }
 import ../rules/plan { Mark }
 import ../rules/run { Run }
 import ../rules/slips
 import ../rules/units { fine_per_thousandth }
+import ../state
 import ../wording
 
 pub view Report(run: Run, closure: Closure, mark: Mark, measured: Int) {
@@ -43,12 +43,8 @@ pub view Report(run: Run, closure: Closure, mark: Mark, measured: Int) {
     for i, (_, caution) in wording.cautions(run) key i {
       <p class="alert warning caution">{caution}</p>
     }
-    if run.replaced_tolerance() is some(first) {
-      <p class="alert warning">
-        "The tolerance was {first.describe(units)} when this run was first closed."
-      </p>
-    }
-    <button on.click={book.change(sheet => sheet.run.reopen())}>
+    if wording.changed_tolerance(run) is some(sentence) { <p class="alert warning">{sentence}</p> }
+    <button on.click={state.change(sheet => sheet.run.reopen())}>
       <Icon name={icons.undo_2}/>"Reopen the run"
     </button>
   </section>

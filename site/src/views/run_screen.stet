@@ -4,12 +4,12 @@ import icons { Icon }
 import locale
 import widgets/dialog
 import widgets/menus { Menu, MenuItem }
-import ../book
 import ../rules/plan { Plan }
 import ../rules/points
 import ../rules/run { Run }
 import ../rules/sheet { Sheet }
 import ../spreadsheet
+import ../state
 import ./ledger { Ledger }
 import ./observer { Observer }
 import ./plan_form { PlanForm }
@@ -59,14 +59,14 @@ view Heading(id: Int, run: Run) {
       accept: "Delete",
       is_destructive: true,
     ) {
-      book.delete(id)
+      state.delete(id)
     }
   }
 
   plan = run.plan
 
   <header>
-    <button class="ghost icon" aria-label="All runs" on.click={book.open(none)}>
+    <button class="ghost icon" aria-label="All runs" on.click={state.open(none)}>
       <Icon name={icons.arrow_left}/>
     </button>
     <hgroup>
@@ -89,7 +89,7 @@ view Heading(id: Int, run: Run) {
     <PlanForm
       plan={shown}
       on.save={
-        book.change(sheet => sheet.run.revise(sheet.run.plan.with_changes(shown, value)))
+        state.change(sheet => sheet.run.revise(sheet.run.plan.with_changes(shown, value)))
         @revising = none
       }
       on.close={@revising = none}

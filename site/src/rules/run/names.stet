@@ -7,6 +7,7 @@ pub fn Run.point_name(self, point: Int) -> Text {
   @names.get(point) else "TP {point}"
 }
 
+// A blank name brings back the point's number. A form uses `name_point_if_unchanged` instead.
 pub fn Run.name_point(edit self, point: Int, name: Str) {
   claim identical(self, Run { ..old self, names: @names })
   claim if name.is_blank() { not @names.has(point) } else { @names.get(point) == name.trim() }
@@ -33,7 +34,7 @@ pub fn Run.name_point_if_unchanged(edit self, point: Int, seen: Sight, name: Str
 
 // Names the shot at this position, if it's still the one that was `seen` there. Another tab may
 // have taken that one back, and booked another.
-pub fn Run.name_shot(edit self, at: Int, seen: BookedShot, name: Str) -> Bool {
+pub fn Run.name_shot_if_unchanged(edit self, at: Int, seen: BookedShot, name: Str) -> Bool {
   claim result == ((old @shots).get(at)?.reading() == seen.reading())
   claim identical(self, Run { ..old self, shots: @shots }) and @shots.size == old @shots.size
   claim every i, booked in old @shots {

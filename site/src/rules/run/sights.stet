@@ -49,7 +49,7 @@ pub spec fn adds_sight(before: Run, sight: Sight, after: Run) -> Bool {
 }
 
 // Books the next sight. A closed run takes none.
-pub fn Run.book(edit self, sight: Sight) {
+pub fn Run.book_sight(edit self, sight: Sight) {
   claim if old @stage is :closed(_) {
     identical(self, old self)
   } else {
@@ -75,7 +75,7 @@ pub spec fn has_sight_to_take(run: Run) -> Bool {
 }
 
 // Removes the last sight of an open run, and returns it. A backsight stays while it has shots.
-pub fn Run.take_back(edit self) -> Sight? {
+pub fn Run.take_back_sight(edit self) -> Sight? {
   claim (result is not none) == has_sight_to_take(old self)
   claim if result is some(sight) {
     adds_sight(self, sight, old self)

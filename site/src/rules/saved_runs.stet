@@ -3,7 +3,7 @@ import json { Json, RawJson }
 import ./sheet { Sheet }
 
 // What couldn't be read is saved again with the rest, and no other file can change it.
-pub type Book {
+pub type SavedRuns {
   pub sheets: List<Sheet> = [],
   pub open_id: Int? = none,
   pub next_id: Int = 1,
@@ -11,52 +11,52 @@ pub type Book {
   pub readonly unread_texts: List<Text> = [],  // Saved texts in which no runs could be made out.
 }
 
-pub Book is Json { is_saved = true }
+pub SavedRuns is Json { is_saved = true }
 
-pub fn Book.new() -> Book { Book {} }
+pub fn SavedRuns.new() -> SavedRuns { SavedRuns {} }
 
 // Reads every run that can be read, and keeps the rest as it was.
-pub fn Book.from_saved(text: Str) -> Book {
-  var book = read_whole(text) else (take_apart(text) catch _ { Book { unread_texts: [text] } })
+pub fn SavedRuns.from_saved(text: Str) -> SavedRuns {
+  var runs = read_whole(text) else (take_apart(text) catch _ { SavedRuns { unread_texts: [text] } })
 
   // A run that was set aside before may since have been mended, or be from a later page.
-  for saved in replace(edit book.damaged_runs, []) {
+  for saved in replace(edit runs.damaged_runs, []) {
     match read_sheet(saved) {
-      some(sheet) => book.sheets.push(sheet)
-      none => book.damaged_runs.push(saved)
+      some(sheet) => runs.sheets.push(sheet)
+      none => runs.damaged_runs.push(saved)
     }
   }
 
-  book.mend_ids()
-  book
+  runs.mend_ids()
+  runs
 }
 
 // Reads a text that's just as this page would have written it.
-fn read_whole(text: Str) -> Book? {
-  book = try json.try_decode<Book>(text)
-  if json.encode(book) == text { book } else { none }
+fn read_whole(text: Str) -> SavedRuns? {
+  runs = try json.try_decode<SavedRuns>(text)
+  if json.encode(runs) == text { runs } else { none }
 }
 
 // Sets every run aside, to be read by itself. Fails unless the text is a JSON object.
-fn take_apart(text: Str) -> Book {
+fn take_apart(text: Str) -> SavedRuns {
   // A repeated name may be the damage to one run, so it mustn't stop the others from being read.
   saved = json.parse_with(text, json.Options { allow_duplicates: true, keep_deeper_raw: true })
-  var book = Book()
+  var runs = SavedRuns()
   for member in saved.root().entries() {
     match (member.name, member.value.value()) {
-      ("open_id", _) => book.open_id = member.value.as_int()
-      ("next_id", _) => book.next_id = member.value.as_int() else 1
+      ("open_id", _) => runs.open_id = member.value.as_int()
+      ("next_id", _) => runs.next_id = member.value.as_int() else 1
       ("unread_texts", :list(texts)) =>
-        book.unread_texts.append(texts.map(it => it.as_text() else it.json()))
+        runs.unread_texts.append(texts.map(it => it.as_text() else it.json()))
 
       // Any other list holds runs, even if its name is spoiled.
-      (_, :list(runs)) => book.damaged_runs.append(runs.map(run => run.raw()))
-      ("sheets" | "damaged_runs" | "unread_texts", _) => book.unread_texts.push(text)
+      (_, :list(listed)) => runs.damaged_runs.append(listed.map(run => run.raw()))
+      ("sheets" | "damaged_runs" | "unread_texts", _) => runs.unread_texts.push(text)
       else => {}
     }
   }
 
-  book
+  runs
 }
 
 fn read_sheet(saved: RawJson) -> Sheet? {
@@ -70,7 +70,7 @@ fn read_sheet(saved: RawJson) -> Sheet? {
 }
 
 // If a spoiled id let two runs share one, keying or deleting either would reach both.
-fn Book.mend_ids(edit self) {
+fn SavedRuns.mend_ids(edit self) {
   ids = Set.of(@sheets.map(sheet => sheet.id))
   if ids.size == @sheets.size and @sheets.all(sheet => sheet.id < @next_id) { return }
 

@@ -147,7 +147,7 @@ test "the text that an older page set aside can be downloaded too" {
     and unread_file(tab) == "7\n8\n[1"
 }
 
-test "two tabs that work on a damaged book keep each other's runs, and the damaged one" {
+test "two tabs that work beside a damaged run keep each other's runs, and the damaged one" {
   (first, second) = (open_tab("/"), open_tab("/"))
   first.store(:unsent, "field-book", `{"sheets":[{"id":1,"run":1411}],"next_id":2}`)
   add_run(first, "Weir", "")

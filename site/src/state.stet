@@ -1,25 +1,25 @@
-// The field book, which is saved in the browser at every change. This is the page's only lasting
-// state, and other files change it only through the functions here.
+// The page's only lasting state: the crew's runs, and which one is open. It's saved in the browser
+// at every change, and other files change it only through the functions here.
 import locale
 import storage
 import time
-import ./rules/field_book { Book }
 import ./rules/plan { Plan }
 import ./rules/practice
 import ./rules/run { Run }
+import ./rules/saved_runs { SavedRuns }
 import ./rules/sheet { Sheet }
 
-fn read_book(text: Str) -> Book? { Book.from_saved(text) }
+fn read_saved(text: Str) -> SavedRuns? { SavedRuns.from_saved(text) }
 
 // The slot's own notice can be dismissed, so the page draws one from `is_unsaved` in its place.
 live saved =
-  storage.slot("field-book", Book(), from_text: read_book, area: :unsent, shows_notice: false)
+  storage.slot("field-book", SavedRuns(), from_text: read_saved, area: :unsent, shows_notice: false)
 
 // Whether a reload would lose something. The slot holds on to what it couldn't save, and tries all
 // of that again at each change, unless another tab has saved meanwhile.
 pub live is_unsaved = @saved.has_failed
 
-// When an older page couldn't read the book, it moved the text here and started an empty one.
+// When an older page couldn't read what was saved, it moved the text here and started afresh.
 var set_aside: List<Text> = if Storage.get(:unsent, "field-book.unread") is some(text) {
   [text]
 } else {
@@ -49,24 +49,24 @@ pub fn open_sample() {
 }
 
 fn add(run: Run, is_practice: Bool = false) {
-  @saved.change(book => {
-    book.sheets.insert(0, Sheet { id: book.next_id, run, is_practice })
-    book.open_id = book.next_id
-    book.next_id += 1
+  @saved.change(runs => {
+    runs.sheets.insert(0, Sheet { id: runs.next_id, run, is_practice })
+    runs.open_id = runs.next_id
+    runs.next_id += 1
   })
 }
 
-pub fn open(id: Int?) { @saved.change(book => book.open_id = id) }
+pub fn open(id: Int?) { @saved.change(runs => runs.open_id = id) }
 
 pub fn delete(id: Int) {
-  @saved.change(book => book.sheets.retain(sheet => sheet.id != id))
+  @saved.change(runs => runs.sheets.retain(sheet => sheet.id != id))
 }
 
 // Changes the sheet that's on the screen. The result is none if another tab has just deleted it.
 pub fn change<R: Owned>(make_change: pure fn(edit Sheet) -> R) -> ignorable R? {
   id = copy @saved.value.open_id
-  @saved.change(book => {
-    at = try book.sheets.find_where(sheet => sheet.id == id)
-    some(make_change(edit book.sheets[at]))
+  @saved.change(runs => {
+    at = try runs.sheets.find_where(sheet => sheet.id == id)
+    some(make_change(edit runs.sheets[at]))
   })
 }
