@@ -1,4 +1,4 @@
-import test_tabs { BrowserTab, css }
+import test_tabs { css }
 import ../crew {
   book_regardless, book_setups, cautions, close_at, close_loop, corrections, empty_keypad,
   error_allowed, form_errors, heights, hints, key_in, key_job, key_three_setups, message, of_shots,
